@@ -1,0 +1,61 @@
+// Reads the partly received files.
+import crc
+import grants
+import io
+import ./extents { Extents, OpenedFile }
+import ./ranges { Offset, Ranges, Span }
+import ./receipts { Receipt }
+import ./survey { Layout, Piece }
+
+// `file` is none if nothing has created it yet.
+pub type PartialFile { file: io.File?, pub readonly layout: Layout }
+
+pub data Unmappable { file: Text, reason: Text }
+
+pub Unmappable is Shown {
+  fn text(self) -> LogLine { "{@file}: can't map its holes: {@reason}" }
+}
+
+// `grant` is the same folder, for the code in C.
+pub fn PartialFile.open(folder: io.Folder, grant: grants.Readable, name: Str) -> PartialFile {
+  file = folder.open(name) catch io.Error { reason: :missing, .. } {
+    return PartialFile { file: none, layout: Layout { size: 0, allocated: Ranges.below(0) } }
+  }
+
+  stat = file.stat()
+  size = Offset.of(stat.size) else fail file.error(:too_large)
+  opened = OpenedFile { name, device: stat.device, inode: stat.inode, size }
+  found = Extents.allocated(grant, opened) catch e {
+    fail Unmappable { file: file.name, reason: e.message }
+  }
+
+  allocated = Ranges.of(found.map(extent => Span { start: extent.start, end: extent.end }))
+  PartialFile { file, layout: Layout { size, allocated } }
+}
+
+// Compares a receipt with the file. Its piece is only read if it has a checksum.
+pub fn PartialFile.check(self, receipt: Receipt) -> Piece {
+  is_checkable = receipt.checksum is not none and receipt.span.end <= @layout.size
+  survey.judge(receipt, @layout, if is_checkable { @checksum(receipt.span) } else { none })
+}
+
+fn PartialFile.checksum(self, span: Span) -> u32 {
+  var checksum: u32 = 0
+  @read(span, chunk => checksum = crc.crc32(checksum, chunk))
+  checksum
+}
+
+// Passes on the bytes in chunks. Fails if the file has been cut short since it was opened.
+fn PartialFile.read(self, span: Span, visit: fn([u8])) {
+  require span.end <= @layout.size
+
+  file = @file else panic("a file that has a size exists")
+  var buffer = List.filled(min(span.length(), chunk_size), u8(0))
+  for at in span.start..span.end by chunk_size {
+    size = min(span.end - at, chunk_size)
+    if file.read_at(at, edit buffer[..size]) < size { fail file.error(:changed) }
+    visit(buffer[..size])
+  }
+}
+
+const chunk_size = 1 << 17
