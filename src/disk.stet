@@ -6,6 +6,7 @@ import ./extents { Extents, OpenedFile }
 import ./ranges { Offset, Ranges, Span }
 import ./receipts { Receipt }
 import ./survey { Layout, Piece }
+import ./zeros { ZeroFinder }
 
 // `file` is none if nothing has created it yet.
 pub type PartialFile { file: io.File?, pub readonly layout: Layout }
@@ -43,6 +44,12 @@ fn PartialFile.checksum(self, span: Span) -> u32 {
   var checksum: u32 = 0
   @read(span, chunk => checksum = crc.crc32(checksum, chunk))
   checksum
+}
+
+pub fn PartialFile.zero_runs(self, stretch: Span) -> List<Span> {
+  var finder = ZeroFinder.new(stretch)
+  @read(stretch, chunk => finder.add(chunk))
+  finder.finish()
 }
 
 // Passes on the bytes in chunks. Fails if the file has been cut short since it was opened.

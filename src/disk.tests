@@ -28,6 +28,12 @@ test "a piece may be longer than a chunk" {
   expect open_with_data(contents).check(receipt).verdict == :verified
 }
 
+test "a run of zeros may cross from one chunk to the next" {
+  var contents = List.filled(chunk_size + 600, u8(0))
+  contents[9] = 1
+  expect open_with_data(contents).zero_runs(span(3, contents.size)) == [span(10, contents.size)]
+}
+
 test "a file that doesn't exist bears out no receipt" {
   io.make_folders("data")
   file = open_in_data(each("a", "day1/a"))
