@@ -36,20 +36,17 @@ pub fn regions<E>(
   written = layout.allocated.minus(Ranges.of(runs))
 
   var found = List<Region>()
-  for state in State.all {
-    bytes = match state {
-      :received => arrived.intersection(written)
-      :zeros => arrived.minus(written)
-      :hole => unclaimed.minus(layout.allocated)
-      :unfilled => unclaimed_blocks.minus(written)
-      :unlogged => unclaimed.intersection(written)
-      :disputed => disputed
-      :damaged => damaged
-    }
-
-    for span in bytes.spans { found.push(Region { span, state }) }
-  }
-
+  add_regions(edit found, :received, arrived.intersection(written))
+  add_regions(edit found, :zeros, arrived.minus(written))
+  add_regions(edit found, :hole, unclaimed.minus(layout.allocated))
+  add_regions(edit found, :unfilled, unclaimed_blocks.minus(written))
+  add_regions(edit found, :unlogged, unclaimed.intersection(written))
+  add_regions(edit found, :disputed, disputed)
+  add_regions(edit found, :damaged, damaged)
   found.sort_by_int(region => region.span.start)
   found
+}
+
+fn add_regions(edit found: List<Region>, state: State, bytes: Ranges) {
+  for span in bytes.spans { found.push(Region { span, state }) }
 }

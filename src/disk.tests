@@ -1,4 +1,3 @@
-import glue
 import system { FakeDisk }
 import ./extents { Extent }
 import ./samples { span }
