@@ -23,7 +23,8 @@ Options is cli.Cli {
 type Logs = List<cli.File> where it.size > 0, "is required"
 
 type Command =
-  | map  // list every range of every file with its state, as CSV
+  | survey  // count each file's bytes in each state
+  | map     // list every range of every file with its state, as CSV
 
 fn map_files(options: Options) -> List<FileMap> {
   manifest = inputs.read_manifest(options.manifest)
@@ -38,6 +39,7 @@ fn map_files(options: Options) -> List<FileMap> {
 
 fn run(options: Options) -> Text {
   match options.command {
+    :survey => report.survey_table(map_files(options))
     :map => report.map_csv(map_files(options))
   }
 }

@@ -49,6 +49,20 @@ test "the map tells real zeros from the others" with scenarios {
   })
 }
 
+test "the survey counts the bytes in each state" with scenarios {
+  with_downlink(() => {
+    expect run_command("survey {arguments}") == CommandResult {
+      stdout: """
+        file         arrived  received  zeros  hole  unfilled  unlogged  disputed  damaged
+        image          26.6%         4      4    14         4         4         0        0
+        radar           0.0%         0      0    10         0         0         0        0
+        (all files)    20.0%         4      4    24         4         4         0        0
+
+        """,
+    }
+  })
+}
+
 test "what's left out of a survey gets a warning" with scenarios {
   with_downlink(() => {
     write_file("b.csv", "file,offset,length\nother,0,1\nradar,0,1")

@@ -1,6 +1,8 @@
 // The program's output.
 import csv
-import ./byte_map { Region }
+import printf
+import unicode
+import ./byte_map { Region, State }
 
 pub data FileMap { file: Text, regions: List<Region> }
 
@@ -15,3 +17,44 @@ pub fn map_csv(maps: [FileMap]) -> Text {
 
   out.take_text()
 }
+
+// A table for people, of how many bytes of each file are in each state.
+pub fn survey_table(maps: [FileMap]) -> Text {
+  header: List<Text> = ["file", "arrived"]
+  var rows: List<List<Text>> = [header + State.all.map(state => "{state.name}")]
+  var totals = List.filled(State.all.size, 0)
+  for map in maps {
+    var counts = List.filled(State.all.size, 0)
+    for region in map.regions {
+      counts[Int(region.state)] += region.span.length()
+      totals[Int(region.state)] += region.span.length()
+    }
+
+    rows.push(survey_row(map.file, counts))
+  }
+
+  rows.push(survey_row("(all files)", totals))
+  alignments = List.filled_by(rows[0].size, column => {
+    if column == 0 { unicode.Align.left } else { unicode.Align.right }
+  })
+
+  unicode.format_table(rows, alignments)
+}
+
+// `counts` has the number of bytes in each state.
+fn survey_row(name: Str, counts: [Int]) -> List<Text> {
+  arrived = State.all.filter(state => state.has_arrived).sum(state => counts[Int(state)])
+  var row: List<Text> = [printf.replace_control_chars(name), percentage(arrived, counts.sum())]
+  for count in counts { row.push(count.with_commas()) }
+  row
+}
+
+// This rounds down, so that 100.0% means that no byte is missing.
+fn percentage(part: Int, whole: Int) -> Text {
+  if part == whole { return "100.0%" }
+  tenths = part.mul_div(1000, whole, :down) else panic("a part is less than its whole")
+  "{tenths / 10}.{tenths % 10}%"
+}
+
+expect percentage(0, 0) == "100.0%" and percentage(0, 5) == "0.0%" and percentage(2, 3) == "66.6%"
+expect percentage((1 << 62) - 1, 1 << 62) == "99.9%"
