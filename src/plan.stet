@@ -1,0 +1,55 @@
+// A request list that has passed the rules. Whatever chooses the requests, only a Plan is printed.
+import ./ranges { Offset, Ranges }
+
+// Each request takes one command. All of its bytes count, even those that we already have.
+pub data Budget { commands: Size, bytes: Offset }
+
+// What one file lacks.
+pub data Need { file: Text, missing: Ranges, overwritten_at: Moment? }
+
+// Each span of `requests` is one command.
+pub type FilePlan {
+  pub readonly need: Need,
+  pub readonly requests: Ranges,
+  pub readonly deferred: Ranges,
+}
+  // No two requests overlap. This follows from the claim on Ranges.
+  claim every i in 0..@requests.spans.size {
+    every j in 0..@requests.spans.size {
+      every at: Int {
+        if @requests.spans[i].has(at) and @requests.spans[j].has(at) { i == j }
+      }
+    }
+  }
+
+  // Every missing byte is either requested or deferred, and nothing else is deferred.
+  claim every at: Int {
+    @deferred.has(at) == (@need.missing.has(at) and not @requests.has(at))
+  }
+
+fn FilePlan.new(need: Need, requests: Ranges) -> FilePlan {
+  claim result.need == need and result.requests == requests
+
+  FilePlan { need, requests, deferred: need.missing.minus(requests) }
+}
+
+pub type Plan { pub readonly files: List<FilePlan>, pub readonly budget: Budget }
+  // It never uses more commands or more bytes than we have.
+  claim @files.sum(file => file.requests.spans.size) <= @budget.commands
+  claim @files.sum(file => file.requests.spans.sum(span => span.end - span.start)) <= @budget.bytes
+
+// `requests` has an entry for each need. Returns none if they exceed the budget.
+pub fn Plan.of(needs: [Need], requests: [Ranges], budget: Budget) -> Plan? {
+  require requests.size == needs.size
+  claim if result is some(plan) {
+    plan.budget == budget and plan.files.size == needs.size and every i in 0..needs.size {
+      plan.files[i].need == needs[i] and plan.files[i].requests == requests[i]
+    }
+  }
+
+  files = List.filled_by(needs.size, i => FilePlan.new(needs[i], requests[i]))
+  commands = files.sum(file => file.requests.spans.size)
+  bytes = files.sum(file => file.requests.byte_count())
+  if commands > budget.commands or bytes > budget.bytes { return none }
+  Plan { files, budget }
+}

@@ -1,0 +1,22 @@
+import ./samples { ranges_of, span }
+
+// Three commands and 19 bytes, over two files.
+fn plan_within(commands: Size, bytes: Offset) -> Plan? {
+  needs = [
+    Need { file: "a", missing: ranges_of([(0, 4), (6, 10), (20, 30)]), overwritten_at: none },
+    Need { file: "b", missing: ranges_of([(0, 9)]), overwritten_at: none },
+  ]
+  requests = [ranges_of([(0, 10), (23, 27)]), ranges_of([(0, 5)])]
+  Plan.of(needs, requests, Budget { commands, bytes })
+}
+
+test "what isn't requested is deferred" {
+  plan = plan_within(3, 19) else panic("it fits exactly")
+  expect plan.files[0].deferred.spans == [span(20, 23), span(27, 30)]
+  expect plan.files[1].deferred.spans == [span(5, 9)]
+}
+
+test "one command or one byte too many is refused" {
+  expect plan_within(2, 19) is none
+  expect plan_within(3, 18) is none
+}
