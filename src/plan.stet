@@ -7,6 +7,10 @@ pub data Budget { commands: Size, bytes: Offset }
 // What one file lacks.
 pub data Need { file: Text, missing: Ranges, overwritten_at: Moment? }
 
+pub fn Need.is_overwritten(self, at: Moment) -> Bool {
+  @overwritten_at is some(moment) and moment <= at
+}
+
 // Each span of `requests` is one command.
 pub type FilePlan {
   pub readonly need: Need,

@@ -1,0 +1,95 @@
+import ./samples { SmallSpan, is_covered, ranges_of, span, world_size }
+
+// The resend is always at hour 0.
+fn at_hour(hour: Int) -> Moment { Moment.epoch() + 1h * hour }
+
+fn need(hour: Int?, gaps: [(Offset, Offset)]) -> Need {
+  Need { file: "f", missing: ranges_of(gaps), overwritten_at: hour.map(each => at_hour(each)) }
+}
+
+// Returns each file's requests, as in "0-4 6-9 | 2-3".
+fn requests(needs: [Need], commands: Size, bytes: Offset) -> Text {
+  plan = make_plan(needs, Budget { commands, bytes }, at_hour(0))
+  plan.files
+    .map(file => file.requests.spans.map(each => "{each.start}-{each.end}").join(" "))
+    .join(" | ")
+}
+
+test "with enough of both budgets, each gap is a request" {
+  expect requests([need(1, [(0, 4), (5, 9)]), need(none, [(2, 3)])], 3, 9) == "0-4 5-9 | 2-3"
+  expect requests([], 3, 9) == ""
+}
+
+test "with none of either budget, nothing is requested" {
+  expect requests([need(1, [(0, 4)])], 0, 9) == "" and requests([need(1, [(0, 4)])], 9, 0) == ""
+}
+
+test "the soonest overwrite comes first, and no overwrite comes last" {
+  needs = [need(none, [(0, 90)]), need(70_000_000, [(0, 50)]), need(1, [(0, 1)])]
+  expect requests(needs, 1, 999) == " |  | 0-1"
+  expect requests(needs, 2, 999) == " | 0-50 | 0-1"
+  expect requests(needs, 3, 60) == "0-9 | 0-50 | 0-1"
+}
+
+test "between equal deadlines, the larger gap comes first, and then the earlier file" {
+  expect requests([need(1, [(0, 4)]), need(1, [(0, 5)]), need(1, [(0, 5)])], 1, 99) == " | 0-5 | "
+}
+
+test "nothing is spent on data that's overwritten by the time of the resend" {
+  expect requests([need(each(-1, 0), [(0, 4)]), need(9, [(0, 4)])], 9, 99) == " | 0-4"
+}
+
+test "the largest file and budgets" {
+  most = ranges.max_offset
+  expect requests([need(1, [(0, most)])], 1 << 56, most) == "0-{most}"
+}
+
+table Deadline | hour: Int? {
+  soon         | 1
+  later        | 2
+  unscheduled  | none
+  past         | 0
+}
+
+data SmallFile { deadline: Deadline, gaps: List<SmallSpan> }
+data SmallBudget { commands: SmallCount, bytes: SmallBytes }
+type SmallCount = Int where 0 <= it <= 8
+type SmallBytes = Int where 0 <= it <= 120
+
+fn small_plan(files: [SmallFile], budget: SmallBudget) -> Plan {
+  needs =
+    files.map(file => need(file.deadline.hour, file.gaps.map(gap => (gap.start, gap.span().end))))
+  make_plan(needs, Budget { commands: budget.commands, bytes: budget.bytes }, at_hour(0))
+}
+
+test "a plan keeps every rule, counted byte by byte" (files: List<SmallFile>, budget: SmallBudget) {
+  plan = small_plan(files, budget)
+  var commands = 0, bytes = 0, requested = List<Int>(), waiting = List<Int>()
+  for i, file in plan.files {
+    gaps = files[i].gaps.map(gap => gap.span())
+    for at in 0..world_size {
+      times = file.requests.spans.count(request => is_covered([request], at))
+      expect times <= 1
+      expect is_covered(file.deferred.spans, at) == (is_covered(gaps, at) and times == 0)
+      bytes += times
+    }
+
+    // A request never begins or ends with bytes that we have.
+    for request in file.requests.spans {
+      expect is_covered(gaps, request.start) and is_covered(gaps, request.end - 1)
+      commands += 1
+    }
+
+    if files[i].deadline is :past {
+      expect file.requests.spans.is_empty()
+      continue
+    }
+
+    if not file.requests.spans.is_empty() { requested.push(Int(files[i].deadline)) }
+    if not file.deferred.spans.is_empty() { waiting.push(Int(files[i].deadline)) }
+  }
+
+  expect commands <= budget.commands and bytes <= budget.bytes
+  expect waiting.all(deferred => requested.all(sent => sent <= deferred))
+  expect waiting.is_empty() or commands == budget.commands or bytes == budget.bytes
+}
