@@ -1,9 +1,14 @@
 // The command line. README.md describes the commands and the formats.
 import cli
 import io
+import settings
 import ./byte_map
 import ./inputs
+import ./plan { Budget, Need }
+import ./planner
+import ./ranges { Offset }
 import ./report { FileMap }
+import ./survey
 
 // Surveys partly received spacecraft files, and plans which bytes to request again.
 data Options {
@@ -23,8 +28,33 @@ Options is cli.Cli {
 type Logs = List<cli.File> where it.size > 0, "is required"
 
 type Command =
-  | survey  // count each file's bytes in each state
-  | map     // list every range of every file with its state, as CSV
+  | survey             // count each file's bytes in each state
+  | map                // list every range of every file with its state, as CSV
+  | plan(PlanOptions)  // list the ranges to request and those that are deferred, as CSV
+
+data PlanOptions {
+  commands: Size,    // the most resend commands to use
+  bytes: ByteCount,  // the most bytes to request, such as 500000, 500K or 2MiB
+  at: Moment?,       // when the resend will happen, in RFC 3339, if not now
+}
+
+PlanOptions is cli.Cli {
+  commands as "-c --commands N", bytes as "-b --bytes SIZE", at as "--at TIME"
+}
+
+data ByteCount { count: Offset }
+
+ByteCount is Shown {
+  fn text(self) -> Text { "{@count}" }
+}
+
+ByteCount is FromText {
+  misfit = "must be a size from 0 to 2^62 bytes, such as 500000, 500K or 2MiB"
+
+  fn read(text: Str) -> ByteCount? {
+    ByteCount { count: try Offset.of(try settings.SizeBase.decimal.parse_size(text)) }
+  }
+}
 
 fn map_files(options: Options) -> List<FileMap> {
   manifest = inputs.read_manifest(options.manifest)
@@ -37,10 +67,35 @@ fn map_files(options: Options) -> List<FileMap> {
   maps
 }
 
-fn run(options: Options) -> Text {
+fn find_needs(options: Options) -> List<Need> {
+  manifest = inputs.read_manifest(options.manifest)
+  var needs = List<Need>()
+  inputs.examine_each(options.folder.path(), manifest, options.logs, (product, _, pieces) => {
+    missing = survey.missing_bytes(product.size, pieces)
+    needs.push(Need { file: product.file, missing, overwritten_at: product.overwritten_at })
+  })
+
+  needs
+}
+
+// The summary goes to standard error, so that it can't end up in a request list.
+data Output { report: Text, summary: Text? = none }
+
+fn plan_resend(needs: [Need], options: PlanOptions) -> Output {
+  resend_at = options.at else Clock.now()
+  budget = Budget { commands: options.commands, bytes: options.bytes.count }
+  chosen = planner.make_plan(needs, budget, resend_at)
+  Output {
+    report: report.plan_csv(chosen, resend_at),
+    summary: report.plan_summary(chosen, resend_at),
+  }
+}
+
+fn run(options: Options) -> Output {
   match options.command {
-    :survey => report.survey_table(map_files(options))
-    :map => report.map_csv(map_files(options))
+    :survey => Output { report: report.survey_table(map_files(options)) }
+    :map => Output { report: report.map_csv(map_files(options)) }
+    :plan(plan_options) => plan_resend(find_needs(options), plan_options)
   }
 }
 
@@ -48,9 +103,10 @@ fn run(options: Options) -> Text {
 fn main() -> u8 {
   options = cli.read<Options>("downlink") catch e { return cli.report(e) }
   output = run(options) catch e { return io.report(1, "downlink: {e}") }
-  io.write_stdout(output) catch e {
+  io.write_stdout(output.report) catch e {
     return io.report(3, "downlink: the output is incomplete: {e}")
   }
 
+  if output.summary is some(summary) { io.print_error(summary) }
   0
 }

@@ -1,5 +1,6 @@
 // These tests run the real main on a simulated machine. test/sparse.py uses real sparse files.
 import grants
+import tasks
 import server/scenarios { CommandResult, run_command, start_command, write_file }
 import ./extents { Extent, Extents, OpenedFile }
 
@@ -59,6 +60,62 @@ test "the survey counts the bytes in each state" with scenarios {
         (all files)    20.0%         4      4    24         4         4         0        0
 
         """,
+    }
+  })
+}
+
+test "the plan asks for the urgent file first, and defers the rest" with scenarios {
+  with_downlink(() => {
+    expect run_command("plan {arguments} --commands 2 --bytes 15") == CommandResult {
+      stdout: """
+        action,file,offset,length,overwritten_at,reason
+        request,radar,0,10,2100-01-01T00:00:00Z,
+        request,image,4,5,2100-01-02T00:00:00Z,
+        defer,image,9,7,2100-01-02T00:00:00Z,budget
+        defer,image,20,10,2100-01-02T00:00:00Z,budget
+
+        """,
+      stderr: """
+        Commands: 2 of 2. Bytes: 15 of 15.
+        Missing bytes: 15 requested, 17 over budget, 0 overwritten aboard.
+
+        """,
+    }
+  })
+}
+
+test "data that's gone by the time of the resend is listed, and not requested" with scenarios {
+  with_downlink(() => {
+    expect run_command("plan {arguments} -c 9 -b 2KiB --at 2100-01-01T00:00:00Z") == CommandResult {
+      stdout: """
+        action,file,offset,length,overwritten_at,reason
+        request,image,4,12,2100-01-02T00:00:00Z,
+        request,image,20,10,2100-01-02T00:00:00Z,
+        defer,radar,0,10,2100-01-01T00:00:00Z,overwritten
+
+        """,
+      stderr: """
+        Commands: 2 of 9. Bytes: 22 of 2,048.
+        Missing bytes: 22 requested, 0 over budget, 10 overwritten aboard.
+
+        """,
+    }
+  })
+}
+
+test "the resend is now, unless a time is given" with scenarios {
+  with_downlink(() => {
+    write_file("manifest.csv", "file,size,overwritten_at\nimage,30,{Clock.now() + 1h}\n")
+    expect run_command("plan {arguments} -c 9 -b 1K").stderr.contains("22 requested")
+    _ = tasks.sleep(1h)
+    expect run_command("plan {arguments} -c 9 -b 1K").stderr.contains("22 overwritten")
+  })
+}
+
+test "both budgets are required, and have to be in range" with scenarios {
+  with_downlink(() => {
+    for budgets in ["-c 1", "-b 1", "-c -1 -b 1", "-c 1 -b -1", "-c 1 -b 5000P", "-c 1 -b many"] {
+      expect run_command("plan {arguments} {budgets}").exit_code == 2
     }
   })
 }

@@ -11,6 +11,11 @@ pub fn Need.is_overwritten(self, at: Moment) -> Bool {
   @overwritten_at is some(moment) and moment <= at
 }
 
+// The lower this is, the more urgent the file.
+pub fn Need.deadline(self) -> Int {
+  if @overwritten_at is some(moment) { moment.micros() } else { Int.max_value() }
+}
+
 // Each span of `requests` is one command.
 pub type FilePlan {
   pub readonly need: Need,

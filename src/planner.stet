@@ -24,8 +24,7 @@ fn gaps_of(needs: [Need], resend_at: Moment) -> List<Gap> {
   var gaps = List<Gap>()
   for file, need in needs {
     if need.is_overwritten(resend_at) { continue }
-    deadline = if need.overwritten_at is some(moment) { moment.micros() } else { Int.max_value() }
-    for span in need.missing.spans { gaps.push(Gap { file, deadline, span }) }
+    for span in need.missing.spans { gaps.push(Gap { file, deadline: need.deadline(), span }) }
   }
 
   gaps

@@ -1,8 +1,11 @@
 // The program's output.
 import csv
 import printf
+import time
 import unicode
 import ./byte_map { Region, State }
+import ./plan { Need, Plan }
+import ./ranges { Span }
 
 pub data FileMap { file: Text, regions: List<Region> }
 
@@ -58,3 +61,48 @@ fn percentage(part: Int, whole: Int) -> Text {
 
 expect percentage(0, 0) == "100.0%" and percentage(0, 5) == "0.0%" and percentage(2, 3) == "66.6%"
 expect percentage((1 << 62) - 1, 1 << 62) == "99.9%"
+
+// The requests and then the deferred ranges, each with the most urgent first.
+pub fn plan_csv(plan: Plan, resend_at: Moment) -> Text {
+  var out = csv.Writer.for_programs(',', line_ending: :lf)
+  out.write_row(["action", "file", "offset", "length", "overwritten_at", "reason"])
+  files = plan.files.sorted_by(file => file.need.deadline())
+  for file in files {
+    for span in file.requests.spans { out.write_row(plan_row("request", file.need, span, "")) }
+  }
+
+  for file in files {
+    reason = if file.need.is_overwritten(resend_at) { "overwritten" } else { "budget" }
+    for span in file.deferred.spans { out.write_row(plan_row("defer", file.need, span, reason)) }
+  }
+
+  out.take_text()
+}
+
+fn plan_row(action: Str, need: Need, span: Span, reason: Str) -> List<Text> {
+  overwritten_at: Text = if need.overwritten_at is some(moment) {
+    "{time.Timestamp.of(moment)}"
+  } else {
+    ""
+  }
+
+  [action, need.file, "{span.start}", "{span.length()}", overwritten_at, reason]
+}
+
+pub fn plan_summary(plan: Plan, resend_at: Moment) -> Text {
+  var commands = 0, bytes = 0, missing = 0, waiting = 0, overwritten = 0
+  for file in plan.files {
+    commands += file.requests.spans.size
+    bytes += file.requests.byte_count()
+    missing += file.need.missing.byte_count()
+    deferred = file.deferred.byte_count()
+    if file.need.is_overwritten(resend_at) { overwritten += deferred } else { waiting += deferred }
+  }
+
+  requested = missing - waiting - overwritten
+  budget = plan.budget
+  "Commands: {commands.with_commas()} of {budget.commands.with_commas()}. "
+    + "Bytes: {bytes.with_commas()} of {budget.bytes.with_commas()}.\n"
+    + "Missing bytes: {requested.with_commas()} requested, {waiting.with_commas()} over budget, "
+    + "{overwritten.with_commas()} overwritten aboard."
+}
