@@ -1,4 +1,8 @@
 // Chooses which ranges to request. Plan checks the choice against the budget.
+//
+// A bridge is the data that we already have between two gaps of a file. Requesting it again merges
+// the gaps, which saves a command and costs bytes. So the planner crosses the narrowest bridges
+// first, for as long as commands are short and the bytes last.
 import ./plan { Budget, Need, Plan }
 import ./ranges { Offset, Ranges, Span }
 
@@ -16,8 +20,9 @@ pub fn make_plan(needs: [Need], budget: Budget, resend_at: Moment) -> Plan {
 // A missing range. `file` is a position in the needs, and a lower `deadline` is more urgent.
 data Gap { file: Size, deadline: Int, span: Span }
 
-// What one command would request.
-data Run { file: Size, deadline: Int, span: Span }
+// What one command would request. It begins and ends in a gap, and `missing` leaves out its
+// bridges.
+data Run { file: Size, deadline: Int, span: Span, first_gap: Size, missing: Int }
 
 // Returns the gaps that can still be filled, with each file's together and in order.
 fn gaps_of(needs: [Need], resend_at: Moment) -> List<Gap> {
@@ -31,21 +36,105 @@ fn gaps_of(needs: [Need], resend_at: Moment) -> List<Gap> {
 }
 
 fn choose_runs(gaps: [Gap], budget: Budget) -> List<Run> {
-  var runs = gaps.map(gap => Run { file: gap.file, deadline: gap.deadline, span: gap.span })
-  runs.sort_by(run => (run.deadline, -run.span.length()))
-  runs.truncate(budget.commands)
-  trimmed(runs, budget.bytes)
+  bridges = bridges_by_width(gaps)
+
+  // Once every run has a command, another merge would only waste bytes.
+  most_merges = min(bridges.size, max(gaps.size - budget.commands, 0))
+
+  // Search for a number of merges that fits the bytes, where one more doesn't. If the most urgent
+  // files can be requested whole, every number up to the one that they need fits, so the search
+  // can't stop short of it. If not even 0 fits, the bytes run out first, and nothing is merged.
+  var merges = 0, too_many = most_merges + 1
+  while merges + 1 < too_many {
+    middle = (merges + too_many) / 2
+    cost = best_runs(gaps, bridges[..middle], budget.commands).sum(run => run.span.length())
+    if cost <= budget.bytes { merges = middle } else { too_many = middle }
+  }
+
+  chosen = trimmed(best_runs(gaps, bridges[..merges], budget.commands), gaps, budget.bytes)
+  if too_many > most_merges { return chosen }
+
+  // One more merge may free a command for a large gap, of which the spare bytes can buy a part.
+  other = trimmed(best_runs(gaps, bridges[..too_many], budget.commands), gaps, budget.bytes)
+
+  // Both choices serve the files in order of urgency, so the larger one is the better.
+  if other.sum(run => run.missing) > chosen.sum(run => run.missing) { other } else { chosen }
 }
 
-// Spends the bytes on the runs in order, and cuts short the one that they run out in.
-fn trimmed(runs: [Run], bytes: Offset) -> List<Run> {
-  var kept = List<Run>(), bytes_left = bytes
+// Names each bridge by the gap that follows it. The narrowest comes first.
+fn bridges_by_width(gaps: [Gap]) -> List<Size> {
+  var bridges = List<Size>()
+  for i in 1..gaps.size {
+    if gaps[i].file == gaps[i - 1].file { bridges.push(i) }
+  }
+
+  bridges.sort_by_int(i => gaps[i].span.start - gaps[i - 1].span.end)
+  bridges
+}
+
+// Merges the gaps across these bridges, and gives the commands to the most urgent runs. Between
+// equals, they go to those with the most missing bytes.
+fn best_runs(gaps: [Gap], bridges: [Size], commands: Size) -> List<Run> {
+  var is_merged = List.filled(gaps.size, false)
+  for i in bridges { is_merged[i] = true }
+
+  var runs = List<Run>()
+  for i, gap in gaps {
+    if is_merged[i] {
+      runs[runs.size - 1].add(gap.span)
+    } else {
+      runs.push(Run {
+        file: gap.file,
+        deadline: gap.deadline,
+        span: gap.span,
+        first_gap: i,
+        missing: gap.span.length(),
+      })
+    }
+  }
+
+  runs.sort_by(run => (run.deadline, -run.missing))
+  runs.truncate(commands)
+  runs
+}
+
+// Stretches the run over some missing bytes.
+fn Run.add(edit self, span: Span) {
+  @span = Span { start: min(@span.start, span.start), end: max(@span.end, span.end) }
+  @missing += span.length()
+}
+
+// Spends the bytes on the most urgent runs, and between equals on those that waste the least.
+fn trimmed(take runs: List<Run>, gaps: [Gap], bytes: Offset) -> List<Run> {
+  runs.sort_by(run => (run.deadline, F64(run.span.length()) / F64(run.missing)))
+  var kept = List<Run>(), bytes_left = bytes, last_deadline = Int.max_value()
   for run in runs {
-    if bytes_left == 0 { break }
-    length = min(run.span.length(), bytes_left)
-    kept.push(Run { ..run, span: Span { start: run.span.start, end: run.span.start + length } })
-    bytes_left -= length
+    if bytes_left == 0 or run.deadline > last_deadline { break }
+
+    var part = run
+    if run.span.length() > bytes_left {
+      part = run.cut_at(run.span.start + bytes_left, gaps)
+      last_deadline = run.deadline  // Less urgent data can't have the bytes that the cut leaves.
+    }
+
+    kept.push(part)
+    bytes_left -= part.span.length()
   }
 
   kept
+}
+
+// Returns the run up to its last missing byte before `end`.
+fn Run.cut_at(self, end: Offset, gaps: [Gap]) -> Run {
+  require @span.start < end < @span.end
+
+  var part = Run { ..self, missing: 0 }
+  for gap in gaps[@first_gap..] {
+    if gap.span.start >= end { break }
+    part.span.end = min(gap.span.end, end)
+    part.missing += part.span.end - gap.span.start
+    if gap.span.end >= end { break }
+  }
+
+  part
 }

@@ -44,6 +44,35 @@ test "the largest file and budgets" {
   expect requests([need(1, [(0, most)])], 1 << 56, most) == "0-{most}"
 }
 
+test "the nearest gaps are merged, and only when commands are short" {
+  needs = [need(1, [(0, 2), (5, 7), (8, 10), (30, 32)])]
+  expect requests(needs, 4, 999) == "0-2 5-7 8-10 30-32"
+  expect requests(needs, 3, 999) == "0-2 5-10 30-32"
+  expect requests(needs, 2, 999) == "0-10 30-32"
+  expect requests(needs, 1, 32) == "0-32"
+  expect requests(needs, 1, 31) == "0-31"
+  expect requests(needs, 1, 30) == "0-10"
+}
+
+test "nothing is merged if the bytes would run out first" {
+  expect requests([need(1, [(0, 4), (5, 9), (10, 14)])], 2, 7) == "0-4 5-8"
+}
+
+test "a cluster of small gaps can beat one larger gap" {
+  needs = [need(1, [(0, 5)]), need(1, [(0, 3), (4, 7), (8, 11)])]
+  expect requests(needs, 1, 99) == " | 0-11"
+}
+
+test "urgent gaps are merged to free a command for part of a later file" {
+  needs = [need(1, [(0, 4), (6, 10)]), need(2, [(0, 1000)])]
+  expect requests(needs, 2, 100) == "0-10 | 0-90"
+  expect requests(needs, 2, 10) == "0-4 6-10 | "
+}
+
+test "urgent data isn't given up to free a command" {
+  expect requests([need(1, [(0, 1), (500, 501)]), need(2, [(0, 99)])], 2, 200) == "0-1 500-501 | "
+}
+
 table Deadline | hour: Int? {
   soon         | 1
   later        | 2
@@ -92,4 +121,43 @@ test "a plan keeps every rule, counted byte by byte" (files: List<SmallFile>, bu
   expect commands <= budget.commands and bytes <= budget.bytes
   expect waiting.all(deferred => requested.all(sent => sent <= deferred))
   expect waiting.is_empty() or commands == budget.commands or bytes == budget.bytes
+}
+
+// Tries every way to split the gaps into requests. Returns the fewest bytes that cover them all, or
+// none if there aren't enough commands.
+fn cheapest_cover(gaps: [(Int, Span)], commands: Int) -> Int? {
+  (file, first) = gaps.first() else return 0
+  if commands == 0 { return none }
+
+  var costs = List<Int>()
+  for i, (other_file, last) in gaps {
+    if other_file != file { break }
+    if cheapest_cover(gaps[i + 1..], commands - 1) is some(rest) {
+      costs.push(last.end - first.start + rest)
+    }
+  }
+
+  costs.min()
+}
+
+test "if any plan could save all that's due by a deadline, this one does" (
+  files: [SmallFile; 3],
+  budget: SmallBudget,
+) {
+  plan = small_plan(files, budget)
+  for deadline in [Deadline.soon, Deadline.later, Deadline.unscheduled] {
+    var gaps = List<(Int, Span)>(), is_saved = true, bytes = 0
+    for i, file in plan.files {
+      if Int(files[i].deadline) > Int(deadline) { continue }
+      for gap in file.need.missing.spans { gaps.push((i, gap)) }
+      is_saved = is_saved and file.deferred.spans.is_empty()
+      bytes += file.requests.byte_count()
+    }
+
+    cheapest = cheapest_cover(gaps, budget.commands)
+    expect is_saved == (cheapest is some(cost) and cost <= budget.bytes)
+
+    // A plan that saves everything does so with the fewest bytes.
+    if is_saved and deadline is :unscheduled { expect cheapest == bytes }
+  }
 }
