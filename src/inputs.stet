@@ -60,6 +60,8 @@ pub fn examine_each<E>(
       warn("{product.file}: only the {product.size} bytes that the manifest gives it are surveyed")
     }
 
-    visit(product, file, receipts.by_product[position].map(receipt => file.check(receipt)))
+    // Pieces arrive in any order, but the kernel only reads ahead if they're read in the file's.
+    in_order = receipts.by_product[position].sorted_by(receipt => receipt.span.start)
+    visit(product, file, in_order.map(receipt => file.check(receipt)))
   }
 }
