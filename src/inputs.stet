@@ -2,15 +2,16 @@
 import cli
 import grants
 import io
+import system
 import ./disk { PartialFile }
 import ./manifest { Manifest, Product }
 import ./receipts { Receipts }
 import ./survey { Piece }
 
-pub data BadInput { file: Text, reason: LogLine }
+pub data BadInput { file: Text, reason: Text }
 
 pub BadInput is Shown {
-  fn text(self) -> LogLine { "{@file}: {@reason}" }
+  fn text(self) -> LogLine { "{@file}: {system.unquoted_line(@reason)}" }
 }
 
 pub fn read_manifest(file: cli.File) -> Manifest {

@@ -146,6 +146,9 @@ test "a bad input ends the run with no report" with scenarios {
     write_file("b.csv", "file,offset,length\nradar,5,6\n")
     expect run_command("map {arguments} --log b.csv")
       == refusal(`"b.csv": line 2: the piece ends past the 10 bytes that the manifest gives radar`)
+    write_file("b.csv", "file,offset,length\nradar,five,1\n")
+    expect run_command("map {arguments} --log b.csv")
+      == refusal(`"b.csv": offset: must be a whole number, on line 2`)
     write_file("data/radar/part", "")
     expect run_command("map {arguments}") == refusal(`"data/radar": it's a folder`)
     expect run_command("map -f data -m manifest.csv").exit_code == 2
