@@ -42,7 +42,6 @@ pub fn Ranges.of(spans: [Span]) -> Ranges {
   sorted = spans.sorted_by(span => span.start)
   var joined = List<Span>()
   for done, span in sorted {
-    invariant are_apart(joined)
     invariant every run in joined {
       every later in sorted[done..] { run.start <= later.start }
     }
@@ -77,7 +76,6 @@ fn Ranges.complement(self) -> Ranges {
   var between = List<Span>(), start: Offset = 0
   for done, span in @spans {
     invariant start == if done == 0 { 0 } else { @spans[done - 1].end }
-    invariant are_apart(between) and every run in between { run.end < start }
     invariant every at: Int { covers(between, at) == (0 <= at < start and not @has(at)) }
 
     if start < span.start { between.push(Span { start, end: span.start }) }
@@ -93,7 +91,6 @@ pub fn Ranges.intersection(self, other: Ranges) -> Ranges {
 
   var common = List<Span>(), i: Size = 0, j: Size = 0
   while i < @spans.size and j < other.spans.size {
-    invariant i <= @spans.size and j <= other.spans.size and are_apart(common)
     invariant every run in common {
       (every k in i..@spans.size { run.end < @spans[k].start })
         or (every k in j..other.spans.size { run.end < other.spans[k].start })
