@@ -1,7 +1,7 @@
 // Chooses which ranges to request. Plan checks the choice against the budget.
 //
 // A bridge is the data that we already have between two gaps of a file. Requesting it again merges
-// the gaps, which saves a command and costs bytes. So the planner crosses the narrowest bridges
+// the gaps, which saves a command and costs bytes. So the planner crosses the cheapest bridges
 // first, for as long as commands are short and the bytes last.
 import ./plan { Budget, Need, Plan }
 import ./ranges { Offset, Ranges, Span }
@@ -35,15 +35,33 @@ fn gaps_of(needs: [Need], resend_at: Moment) -> List<Gap> {
   gaps
 }
 
+// Crossing the narrowest bridges first is the cheapest way to request everything. But if something
+// has to wait, it can spend all the bytes on a trail of tiny gaps. So this also tries the bridges
+// that are narrowest for the size of their gaps.
 fn choose_runs(gaps: [Gap], budget: Budget) -> List<Run> {
-  bridges = bridges_by_width(gaps)
+  var bridges = bridges_of(gaps)
+  bridges.sort_by_int(i => bridge_width(gaps, i))
+  by_width = merge_to_fit(gaps, bridges, budget)
 
+  bridges.sort_by(
+    i => F64(bridge_width(gaps, i)) / F64(gaps[i - 1].span.length() + gaps[i].span.length())
+  )
+  better_of(by_width, merge_to_fit(gaps, bridges, budget))
+}
+
+// Every choice serves the files in order of urgency, so the one with more missing bytes is better.
+fn better_of(take first: List<Run>, take second: List<Run>) -> List<Run> {
+  if second.sum(run => run.missing) > first.sum(run => run.missing) { second } else { first }
+}
+
+// Crosses as many of the bridges as the budget calls for, from the first.
+fn merge_to_fit(gaps: [Gap], bridges: [Size], budget: Budget) -> List<Run> {
   // Once every run has a command, another merge would only waste bytes.
   most_merges = min(bridges.size, max(gaps.size - budget.commands, 0))
 
-  // Search for a number of merges that fits the bytes, where one more doesn't. If the most urgent
-  // files can be requested whole, every number up to the one that they need fits, so the search
-  // can't stop short of it. If not even 0 fits, the bytes run out first, and nothing is merged.
+  // Search for a number of merges that fits the bytes, where one more doesn't. If these bridges
+  // let the most urgent files be requested whole, every number up to the one that they need fits,
+  // so the search can't stop short of it. If not even 0 fits, the bytes run out first.
   var merges = 0, too_many = most_merges + 1
   while merges + 1 < too_many {
     middle = (merges + too_many) / 2
@@ -56,21 +74,20 @@ fn choose_runs(gaps: [Gap], budget: Budget) -> List<Run> {
 
   // One more merge may free a command for a large gap, of which the spare bytes can buy a part.
   other = trimmed(best_runs(gaps, bridges[..too_many], budget.commands), gaps, budget.bytes)
-
-  // Both choices serve the files in order of urgency, so the larger one is the better.
-  if other.sum(run => run.missing) > chosen.sum(run => run.missing) { other } else { chosen }
+  better_of(chosen, other)
 }
 
-// Names each bridge by the gap that follows it. The narrowest comes first.
-fn bridges_by_width(gaps: [Gap]) -> List<Size> {
+// Names each bridge by the gap that follows it.
+fn bridges_of(gaps: [Gap]) -> List<Size> {
   var bridges = List<Size>()
   for i in 1..gaps.size {
     if gaps[i].file == gaps[i - 1].file { bridges.push(i) }
   }
 
-  bridges.sort_by_int(i => gaps[i].span.start - gaps[i - 1].span.end)
   bridges
 }
+
+fn bridge_width(gaps: [Gap], i: Size) -> Int { gaps[i].span.start - gaps[i - 1].span.end }
 
 // Merges the gaps across these bridges, and gives the commands to the most urgent runs. Between
 // equals, they go to those with the most missing bytes.

@@ -63,6 +63,12 @@ test "a cluster of small gaps can beat one larger gap" {
   expect requests(needs, 1, 99) == " | 0-11"
 }
 
+test "the bytes go to long bursts, and not to a trail of tiny gaps" {
+  trail = need(1, List.filled_by(1000, i => (10 * i, 10 * i + 1)))
+  bursts = need(1, List.filled_by(50, i => (120 * i, 120 * i + 100)))
+  expect requests([trail, bursts], 1, 1180) == " | 0-1180"
+}
+
 test "urgent gaps are merged to free a command for part of a later file" {
   needs = [need(1, [(0, 4), (6, 10)]), need(2, [(0, 1000)])]
   expect requests(needs, 2, 100) == "0-10 | 0-90"
