@@ -19,3 +19,24 @@ SPEC.md is a brief, so these are decided here. Each takes the side that can't lo
 5. Every missing byte is either requested or listed as deferred, and never both.
 6. Nothing is requested while data that will be overwritten sooner waits for budget.
 7. A survey never changes our files.
+
+## Other rules
+- "Nearby" has no fixed distance. Gaps in a file are merged only when commands are short, and the
+  bytes between them count against the budget.
+- A request may cover part of a gap, and needn't line up with pieces or blocks.
+- A file whose overwrite time equals the time of the resend counts as overwritten.
+- Where receipts overlap, a matching checksum outweighs one that doesn't match, which outweighs a
+  believed receipt with no checksum, which outweighs a disputed one.
+- A run of zeros is shown as `zeros` or `unfilled` if it's 512 bytes or more, or fills a whole
+  stretch of allocated bytes that all arrived or all lack a receipt. A shorter run takes the state
+  of the data around it.
+- A survey may run during a pass, provided that the station writes each piece before its receipt.
+- These get a warning, and are left out: a log's last line if it has no line ending, receipts for
+  files that aren't in the manifest, and bytes on disk past the manifest's size.
+- Files in the folder that the manifest doesn't list are ignored. An empty log has no receipts.
+- These end the run with no report: a malformed row, a file that's listed twice, a receipt that ends
+  past the manifest's size, sizes that add up to more than 2^62 bytes, a missing folder, and a listed
+  file that can't be read, isn't a regular file or is reached through a symbolic link in the folder.
+- Each surveyed file is dropped from the kernel's page cache, or reserved blocks that something has
+  read would pass for data.
+- On a file system that doesn't report holes, all of a file counts as allocated.

@@ -78,7 +78,7 @@ for _ in range(2):
         (256 * BLOCK, "hole"))
     os.pread(file, 256 * BLOCK, 0)
 
-# Holes are never read, or this would run out of time.
+# A hole with no receipt is never read, or this would run out of time.
 file = create("huge", TERABYTE)
 os.pwrite(file, b"x" * BLOCK, TERABYTE - BLOCK)
 log_receipt("huge", TERABYTE - BLOCK, b"x" * BLOCK, with_checksum=True)
