@@ -1,5 +1,4 @@
 // The C side of extents.stet.
-#define _GNU_SOURCE
 #include <errno.h>
 #include <fcntl.h>
 #include <string.h>
