@@ -72,7 +72,12 @@ fn find_needs(options: Options) -> List<Need> {
   var needs = List<Need>()
   inputs.examine_each(options.folder.path(), manifest, options.logs, (product, _, pieces) => {
     missing = survey.missing_bytes(product.size, pieces)
-    needs.push(Need { file: product.file, missing, overwritten_at: product.overwritten_at })
+    needs.push(Need {
+      file: product.file,
+      size: product.size,
+      missing,
+      overwritten_at: product.overwritten_at,
+    })
   })
 
   needs

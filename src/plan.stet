@@ -5,7 +5,8 @@ import ./ranges { Offset, Ranges }
 pub data Budget { commands: Size, bytes: Offset }
 
 // What one file lacks.
-pub data Need { file: Text, missing: Ranges, overwritten_at: Moment? }
+pub data Need { file: Text, size: Offset, missing: Ranges, overwritten_at: Moment? }
+  where missing.spans.all(span => span.end <= size)
 
 pub fn Need.is_overwritten(self, at: Moment) -> Bool {
   @overwritten_at is some(moment) and moment <= at

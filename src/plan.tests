@@ -3,8 +3,13 @@ import ./samples { ranges_of, span }
 // Three commands and 19 bytes, over two files.
 fn plan_within(commands: Size, bytes: Offset) -> Plan? {
   needs = [
-    Need { file: "a", missing: ranges_of([(0, 4), (6, 10), (20, 30)]), overwritten_at: none },
-    Need { file: "b", missing: ranges_of([(0, 9)]), overwritten_at: none },
+    Need {
+      file: "a",
+      size: 30,
+      missing: ranges_of([(0, 4), (6, 10), (20, 30)]),
+      overwritten_at: none,
+    },
+    Need { file: "b", size: 9, missing: ranges_of([(0, 9)]), overwritten_at: none },
   ]
   requests = [ranges_of([(0, 10), (23, 27)]), ranges_of([(0, 5)])]
   Plan.of(needs, requests, Budget { commands, bytes })

@@ -11,10 +11,49 @@ pub fn make_plan(needs: [Need], budget: Budget, resend_at: Moment) -> Plan {
   claim result.budget == budget and result.files.size == needs.size
   claim every i in 0..needs.size { result.files[i].need == needs[i] }
 
-  var spans = List.filled(needs.size, List<Span>())
-  for run in choose_runs(gaps_of(needs, resend_at), budget) { spans[run.file].push(run.span) }
-  Plan.of(needs, spans.map(of_file => Ranges.of(of_file)), budget)
+  // A request begins and ends with a missing byte.
+  claim every file in result.files {
+    every request in file.requests.spans {
+      file.need.missing.has(request.start) and file.need.missing.has(request.end - 1)
+    }
+  }
+
+  // The spacecraft is never asked for bytes that it doesn't have.
+  claim every file in result.files {
+    every request in file.requests.spans {
+      request.end <= file.need.size
+        and if file.need.overwritten_at is some(moment) { resend_at < moment }
+    }
+  }
+
+  runs = choose_runs(gaps_of(needs, resend_at), budget)
+  Plan.of(needs, requests_by_file(runs, needs.size), budget)
     else panic("the planner exceeded its budget")
+}
+
+fn requests_by_file(runs: [Run], file_count: Size) -> List<Ranges> {
+  proved require are_clear(runs), every run in runs { run.file < file_count }
+  claim result.size == file_count
+  claim every file, requests in result {
+    every span in requests.spans {
+      any run in runs { run.file == file and run.span == span }
+    }
+  }
+
+  var spans = List.filled(file_count, List<Span>())
+  for done, run in runs {
+    invariant spans.size == file_count
+    invariant every of_file in spans { ranges.never_touch(of_file) }
+    invariant every file, of_file in spans {
+      every span in of_file {
+        any earlier in runs[..done] { earlier.file == file and earlier.span == span }
+      }
+    }
+
+    spans[run.file].push(run.span)
+  }
+
+  spans.map(of_file => Ranges.of(of_file))
 }
 
 // A missing range. `file` is a position in the needs, and a lower `deadline` is more urgent.
@@ -24,12 +63,73 @@ data Gap { file: Size, deadline: Int, span: Span }
 // bridges.
 data Run { file: Size, deadline: Int, span: Span, first_gap: Size, missing: Int }
 
+// Each file's gaps are together and in order, and have one deadline.
+spec fn are_in_order(gaps: [Gap]) -> Bool {
+  every j in 0..gaps.size {
+    every i in 0..j {
+      gaps[i].file < gaps[j].file
+        or (gaps[i].file == gaps[j].file
+          and gaps[i].deadline == gaps[j].deadline
+          and gaps[i].span.end < gaps[j].span.start)
+    }
+  }
+}
+
+spec fn are_bridges(bridges: [Size], gaps: [Gap]) -> Bool {
+  every i in bridges { 0 < i < gaps.size and gaps[i - 1].file == gaps[i].file }
+}
+
+// The run begins with a gap, and ends in a gap of the same file.
+spec fn Run.lies_on(self, gaps: [Gap]) -> Bool {
+  @first_gap < gaps.size
+    and gaps[@first_gap].file == @file
+    and gaps[@first_gap].deadline == @deadline
+    and gaps[@first_gap].span.start == @span.start
+    and any last in gaps { last.file == @file and last.span.has(@span.end - 1) }
+}
+
+spec fn Run.is_start_of(self, whole: Run) -> Bool {
+  @file == whole.file
+    and @deadline == whole.deadline
+    and @first_gap == whole.first_gap
+    and @span.start == whole.span.start
+    and @span.end <= whole.span.end
+}
+
+spec fn Run.is_clear_of(self, other: Run) -> Bool {
+  @file != other.file or @span.is_clear_of(other.span)
+}
+
+// No two runs overlap or touch, so each is a request of its own.
+spec fn are_clear(runs: [Run]) -> Bool {
+  every i in 0..runs.size {
+    every j in 0..runs.size { i == j or runs[i].is_clear_of(runs[j]) }
+  }
+}
+
+spec fn are_runs_of(runs: [Run], gaps: [Gap]) -> Bool {
+  are_clear(runs) and every run in runs { run.lies_on(gaps) }
+}
+
+spec fn Gap.is_of(self, needs: [Need], resend_at: Moment) -> Bool {
+  @file < needs.size
+    and not needs[@file].is_overwritten(resend_at)
+    and @deadline == needs[@file].deadline()
+    and needs[@file].missing.spans.has(@span)
+}
+
 // Returns the gaps that can still be filled, with each file's together and in order.
 fn gaps_of(needs: [Need], resend_at: Moment) -> List<Gap> {
+  claim are_in_order(result)
+  claim every gap in result { gap.is_of(needs, resend_at) }
+
   var gaps = List<Gap>()
   for file, need in needs {
+    invariant are_in_order(gaps)
+    invariant every gap in gaps { gap.file < file and gap.is_of(needs, resend_at) }
+
     if need.is_overwritten(resend_at) { continue }
-    for span in need.missing.spans { gaps.push(Gap { file, deadline: need.deadline(), span }) }
+    gaps.append(need.missing.spans.map(span => Gap { file, deadline: need.deadline(), span }))
   }
 
   gaps
@@ -39,6 +139,9 @@ fn gaps_of(needs: [Need], resend_at: Moment) -> List<Gap> {
 // has to wait, it can spend all the bytes on a trail of tiny gaps. So this also tries the bridges
 // that are narrowest for the size of their gaps.
 fn choose_runs(gaps: [Gap], budget: Budget) -> List<Run> {
+  proved require are_in_order(gaps)
+  claim are_runs_of(result, gaps)
+
   var bridges = bridges_of(gaps)
   bridges.sort_by_int(i => bridge_width(gaps, i))
   by_width = merge_to_fit(gaps, bridges, budget)
@@ -51,11 +154,16 @@ fn choose_runs(gaps: [Gap], budget: Budget) -> List<Run> {
 
 // Every choice serves the files in order of urgency, so the one with more missing bytes is better.
 fn better_of(take first: List<Run>, take second: List<Run>) -> List<Run> {
+  claim result == first or result == second
+
   if second.sum(run => run.missing) > first.sum(run => run.missing) { second } else { first }
 }
 
 // Crosses as many of the bridges as the budget calls for, from the first.
 fn merge_to_fit(gaps: [Gap], bridges: [Size], budget: Budget) -> List<Run> {
+  proved require are_in_order(gaps), are_bridges(bridges, gaps)
+  claim are_runs_of(result, gaps)
+
   // Once every run has a command, another merge would only waste bytes.
   most_merges = min(bridges.size, max(gaps.size - budget.commands, 0))
 
@@ -79,6 +187,8 @@ fn merge_to_fit(gaps: [Gap], bridges: [Size], budget: Budget) -> List<Run> {
 
 // Names each bridge by the gap that follows it.
 fn bridges_of(gaps: [Gap]) -> List<Size> {
+  claim are_bridges(result, gaps)
+
   var bridges = List<Size>()
   for i in 1..gaps.size {
     if gaps[i].file == gaps[i - 1].file { bridges.push(i) }
@@ -92,11 +202,48 @@ fn bridge_width(gaps: [Gap], i: Size) -> Int { gaps[i].span.start - gaps[i - 1].
 // Merges the gaps across these bridges, and gives the commands to the most urgent runs. Between
 // equals, they go to those with the most missing bytes.
 fn best_runs(gaps: [Gap], bridges: [Size], commands: Size) -> List<Run> {
+  proved require are_in_order(gaps), are_bridges(bridges, gaps)
+  claim are_runs_of(result, gaps)
+
+  var runs = merged(gaps, bridges)
+  runs.sort_by(run => (run.deadline, -run.missing))
+  runs.truncate(commands)
+  runs
+}
+
+fn merged(gaps: [Gap], bridges: [Size]) -> List<Run> {
+  proved require are_in_order(gaps), are_bridges(bridges, gaps)
+  claim are_runs_of(result, gaps)
+
   var is_merged = List.filled(gaps.size, false)
-  for i in bridges { is_merged[i] = true }
+  for i in bridges {
+    invariant is_merged.size == gaps.size
+    invariant every k in 0..gaps.size {
+      if is_merged[k] { bridges.has(k) }
+    }
+
+    is_merged[i] = true
+  }
 
   var runs = List<Run>()
   for i, gap in gaps {
+    invariant if i == 0 {
+      runs.size == 0
+    } else {
+      runs.last() is some(last)
+        and last.file == gaps[i - 1].file
+        and last.span.end == gaps[i - 1].span.end
+    }
+
+    invariant every b in 0..runs.size {
+      every a in 0..b {
+        runs[a].file < runs[b].file
+          or (runs[a].file == runs[b].file and runs[a].span.end < runs[b].span.start)
+      }
+    }
+
+    invariant every run in runs { run.lies_on(gaps) }
+
     if is_merged[i] {
       runs[runs.size - 1].add(gap.span)
     } else {
@@ -110,8 +257,6 @@ fn best_runs(gaps: [Gap], bridges: [Size], commands: Size) -> List<Run> {
     }
   }
 
-  runs.sort_by(run => (run.deadline, -run.missing))
-  runs.truncate(commands)
   runs
 }
 
@@ -123,9 +268,16 @@ fn Run.add(edit self, span: Span) {
 
 // Spends the bytes on the most urgent runs, and between equals on those that waste the least.
 fn trimmed(take runs: List<Run>, gaps: [Gap], bytes: Offset) -> List<Run> {
+  proved require are_in_order(gaps), are_runs_of(runs, gaps)
+  claim are_runs_of(result, gaps)
+
   runs.sort_by(run => (run.deadline, F64(run.span.length()) / F64(run.missing)))
   var kept = List<Run>(), bytes_left = bytes, last_deadline = Int.max_value()
-  for run in runs {
+  prove are_runs_of(runs, gaps)
+  for done, run in runs {
+    invariant kept.size == done
+    invariant every i in 0..done { kept[i].is_start_of(runs[i]) and kept[i].lies_on(gaps) }
+
     if bytes_left == 0 or run.deadline > last_deadline { break }
 
     var part = run
@@ -144,9 +296,18 @@ fn trimmed(take runs: List<Run>, gaps: [Gap], bytes: Offset) -> List<Run> {
 // Returns the run up to its last missing byte before `end`.
 fn Run.cut_at(self, end: Offset, gaps: [Gap]) -> Run {
   require @span.start < end < @span.end
+  proved require are_in_order(gaps), @lies_on(gaps)
+  claim result.is_start_of(self) and result.span.end <= end and result.lies_on(gaps)
 
   var part = Run { ..self, missing: 0 }
-  for gap in gaps[@first_gap..] {
+  for done, gap in gaps[@first_gap..] {
+    invariant part.is_start_of(self) and part.lies_on(gaps)
+    invariant if done > 0 {
+      gaps[@first_gap + done - 1].file == @file
+        and part.span.end == gaps[@first_gap + done - 1].span.end
+        and part.span.end < end
+    }
+
     if gap.span.start >= end { break }
     part.span.end = min(gap.span.end, end)
     part.missing += part.span.end - gap.span.start

@@ -4,7 +4,13 @@ import ./samples { SmallSpan, is_covered, ranges_of, span, world_size }
 fn at_hour(hour: Int) -> Moment { Moment.epoch() + 1h * hour }
 
 fn need(hour: Int?, gaps: [(Offset, Offset)]) -> Need {
-  Need { file: "f", missing: ranges_of(gaps), overwritten_at: hour.map(each => at_hour(each)) }
+  size = gaps.map(((_, end)) => end).max() else 0
+  Need {
+    file: "f",
+    size,
+    missing: ranges_of(gaps),
+    overwritten_at: hour.map(each => at_hour(each)),
+  }
 }
 
 // Returns each file's requests, as in "0-4 6-9 | 2-3".

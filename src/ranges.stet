@@ -23,6 +23,16 @@ pub spec fn are_apart(spans: [Span]) -> Bool {
   }
 }
 
+// There's at least one byte between the two, whichever comes first.
+pub spec fn Span.is_clear_of(self, other: Span) -> Bool { @end < other.start or other.end < @start }
+
+// Like `are_apart`, for spans in any order.
+pub spec fn never_touch(spans: [Span]) -> Bool {
+  every i in 0..spans.size {
+    every j in 0..spans.size { i == j or spans[i].is_clear_of(spans[j]) }
+  }
+}
+
 pub type Ranges { pub readonly spans: List<Span> }
   claim are_apart(@spans)
 
@@ -38,6 +48,7 @@ pub fn Ranges.below(size: Offset) -> Ranges {
 // The spans may be in any order, and may overlap.
 pub fn Ranges.of(spans: [Span]) -> Ranges {
   claim every at: Int { result.has(at) == covers(spans, at) }
+  claim if never_touch(spans) { is_permutation(result.spans, spans) }
 
   sorted = spans.sorted_by(span => span.start)
   var joined = List<Span>()
@@ -47,6 +58,7 @@ pub fn Ranges.of(spans: [Span]) -> Ranges {
     }
 
     invariant every at: Int { covers(joined, at) == covers(sorted[..done], at) }
+    invariant if never_touch(sorted) { joined == sorted[..done] }
 
     if joined.last() is some(last) and span.start <= last.end {
       joined[joined.size - 1] = Span { start: last.start, end: max(last.end, span.end) }
