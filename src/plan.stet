@@ -51,6 +51,9 @@ pub type Plan { pub readonly files: List<FilePlan>, pub readonly budget: Budget 
 // `requests` has an entry for each need. Returns none if they exceed the budget.
 pub fn Plan.of(needs: [Need], requests: [Ranges], budget: Budget) -> Plan? {
   require requests.size == needs.size
+  claim (result is not none)
+    == (requests.sum(of_file => of_file.spans.size) <= budget.commands
+      and requests.sum(of_file => of_file.spans.sum(span => span.end - span.start)) <= budget.bytes)
   claim if result is some(plan) {
     plan.budget == budget and plan.files.size == needs.size and every i in 0..needs.size {
       plan.files[i].need == needs[i] and plan.files[i].requests == requests[i]
@@ -58,8 +61,8 @@ pub fn Plan.of(needs: [Need], requests: [Ranges], budget: Budget) -> Plan? {
   }
 
   files = List.filled_by(needs.size, i => FilePlan.new(needs[i], requests[i]))
-  commands = files.sum(file => file.requests.spans.size)
-  bytes = files.sum(file => file.requests.byte_count())
+  commands = files.sum(file => i128(file.requests.spans.size))
+  bytes = files.sum(file => i128(file.requests.byte_count()))
   if commands > budget.commands or bytes > budget.bytes { return none }
   Plan { files, budget }
 }

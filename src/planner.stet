@@ -8,6 +8,9 @@ import ./ranges { Offset, Ranges, Span }
 
 // `resend_at` is when the spacecraft will answer the requests.
 pub fn make_plan(needs: [Need], budget: Budget, resend_at: Moment) -> Plan {
+  // There's always a plan, so the choice always passes Plan's check of the budget.
+  claim never panics
+  claim terminates
   claim result.budget == budget and result.files.size == needs.size
   claim every i in 0..needs.size { result.files[i].need == needs[i] }
 
@@ -40,9 +43,15 @@ fn requests_by_file(runs: [Run], file_count: Size) -> List<Ranges> {
     }
   }
 
+  claim result.sum(requests => requests.spans.size) == runs.size
+  claim result.sum(requests => requests.spans.sum(span => span.end - span.start)) == bytes_in(runs)
+
   var spans = List.filled(file_count, List<Span>())
   for done, run in runs {
     invariant spans.size == file_count
+    invariant spans.sum(of_file => of_file.size) == done
+    invariant spans.sum(of_file => of_file.sum(span => span.end - span.start))
+      == bytes_in(runs[..done])
     invariant every of_file in spans { ranges.never_touch(of_file) }
     invariant every file, of_file in spans {
       every span in of_file {
@@ -53,7 +62,14 @@ fn requests_by_file(runs: [Run], file_count: Size) -> List<Ranges> {
     spans[run.file].push(run.span)
   }
 
-  spans.map(of_file => Ranges.of(of_file))
+  requests = spans.map(of_file => Ranges.of(of_file))
+  prove every file in 0..file_count {
+    requests[file].spans.size == spans[file].size
+      and requests[file].spans.sum(span => span.end - span.start)
+        == spans[file].sum(span => span.end - span.start)
+  }
+
+  requests
 }
 
 // A missing range. `file` is a position in the needs, and a lower `deadline` is more urgent.
@@ -85,6 +101,7 @@ spec fn Run.lies_on(self, gaps: [Gap]) -> Bool {
     and gaps[@first_gap].file == @file
     and gaps[@first_gap].deadline == @deadline
     and gaps[@first_gap].span.start == @span.start
+    and 0 < @missing <= @span.end - @span.start
     and any last in gaps { last.file == @file and last.span.has(@span.end - 1) }
 }
 
@@ -109,6 +126,12 @@ spec fn are_clear(runs: [Run]) -> Bool {
 
 spec fn are_runs_of(runs: [Run], gaps: [Gap]) -> Bool {
   are_clear(runs) and every run in runs { run.lies_on(gaps) }
+}
+
+spec fn bytes_in(runs: [Run]) -> Int { runs.sum(run => run.span.end - run.span.start) }
+
+spec fn fit(runs: [Run], budget: Budget) -> Bool {
+  runs.size <= budget.commands and bytes_in(runs) <= budget.bytes
 }
 
 spec fn Gap.is_of(self, needs: [Need], resend_at: Moment) -> Bool {
@@ -140,7 +163,7 @@ fn gaps_of(needs: [Need], resend_at: Moment) -> List<Gap> {
 // that are narrowest for the size of their gaps.
 fn choose_runs(gaps: [Gap], budget: Budget) -> List<Run> {
   proved require are_in_order(gaps)
-  claim are_runs_of(result, gaps)
+  claim are_runs_of(result, gaps) and fit(result, budget)
 
   var bridges = bridges_of(gaps)
   bridges.sort_by_int(i => bridge_width(gaps, i))
@@ -156,13 +179,18 @@ fn choose_runs(gaps: [Gap], budget: Budget) -> List<Run> {
 fn better_of(take first: List<Run>, take second: List<Run>) -> List<Run> {
   claim result == first or result == second
 
-  if second.sum(run => run.missing) > first.sum(run => run.missing) { second } else { first }
+  if total_missing(second) > total_missing(first) { second } else { first }
 }
+
+// Totals over many files are 128 bits wide, so that no list of needs can overflow them.
+fn total_missing(runs: [Run]) -> i128 { runs.sum(run => i128(run.missing)) }
+
+fn total_length(runs: [Run]) -> i128 { runs.sum(run => i128(run.span.length())) }
 
 // Crosses as many of the bridges as the budget calls for, from the first.
 fn merge_to_fit(gaps: [Gap], bridges: [Size], budget: Budget) -> List<Run> {
   proved require are_in_order(gaps), are_bridges(bridges, gaps)
-  claim are_runs_of(result, gaps)
+  claim are_runs_of(result, gaps) and fit(result, budget)
 
   // Once every run has a command, another merge would only waste bytes.
   most_merges = min(bridges.size, max(gaps.size - budget.commands, 0))
@@ -172,8 +200,10 @@ fn merge_to_fit(gaps: [Gap], bridges: [Size], budget: Budget) -> List<Run> {
   // so the search can't stop short of it. If not even 0 fits, the bytes run out first.
   var merges = 0, too_many = most_merges + 1
   while merges + 1 < too_many {
+    decreases too_many - merges
+
     middle = (merges + too_many) / 2
-    cost = best_runs(gaps, bridges[..middle], budget.commands).sum(run => run.span.length())
+    cost = total_length(best_runs(gaps, bridges[..middle], budget.commands))
     if cost <= budget.bytes { merges = middle } else { too_many = middle }
   }
 
@@ -203,7 +233,7 @@ fn bridge_width(gaps: [Gap], i: Size) -> Int { gaps[i].span.start - gaps[i - 1].
 // equals, they go to those with the most missing bytes.
 fn best_runs(gaps: [Gap], bridges: [Size], commands: Size) -> List<Run> {
   proved require are_in_order(gaps), are_bridges(bridges, gaps)
-  claim are_runs_of(result, gaps)
+  claim are_runs_of(result, gaps) and result.size <= commands
 
   var runs = merged(gaps, bridges)
   runs.sort_by(run => (run.deadline, -run.missing))
@@ -269,13 +299,13 @@ fn Run.add(edit self, span: Span) {
 // Spends the bytes on the most urgent runs, and between equals on those that waste the least.
 fn trimmed(take runs: List<Run>, gaps: [Gap], bytes: Offset) -> List<Run> {
   proved require are_in_order(gaps), are_runs_of(runs, gaps)
-  claim are_runs_of(result, gaps)
+  claim are_runs_of(result, gaps) and result.size <= runs.size and bytes_in(result) <= bytes
 
   runs.sort_by(run => (run.deadline, F64(run.span.length()) / F64(run.missing)))
   var kept = List<Run>(), bytes_left = bytes, last_deadline = Int.max_value()
   prove are_runs_of(runs, gaps)
   for done, run in runs {
-    invariant kept.size == done
+    invariant kept.size == done and 0 <= bytes_left and bytes_in(kept) + bytes_left == bytes
     invariant every i in 0..done { kept[i].is_start_of(runs[i]) and kept[i].lies_on(gaps) }
 
     if bytes_left == 0 or run.deadline > last_deadline { break }
@@ -301,7 +331,8 @@ fn Run.cut_at(self, end: Offset, gaps: [Gap]) -> Run {
 
   var part = Run { ..self, missing: 0 }
   for done, gap in gaps[@first_gap..] {
-    invariant part.is_start_of(self) and part.lies_on(gaps)
+    invariant part.is_start_of(self)
+    invariant if done == 0 { part.missing == 0 } else { part.lies_on(gaps) }
     invariant if done > 0 {
       gaps[@first_gap + done - 1].file == @file
         and part.span.end == gaps[@first_gap + done - 1].span.end

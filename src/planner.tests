@@ -50,6 +50,12 @@ test "the largest file and budgets" {
   expect requests([need(1, [(0, most)])], 1 << 56, most) == "0-{most}"
 }
 
+test "missing bytes that add up to more than an Int holds" {
+  most = ranges.max_offset
+  large = need(1, [(0, 1), (2, most)])
+  expect requests([large, large, large], 3, most) == "2-{most} | 2-4 | "
+}
+
 test "the nearest gaps are merged, and only when commands are short" {
   needs = [need(1, [(0, 2), (5, 7), (8, 10), (30, 32)])]
   expect requests(needs, 4, 999) == "0-2 5-7 8-10 30-32"

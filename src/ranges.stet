@@ -132,4 +132,17 @@ pub fn Ranges.contains(self, span: Span) -> Bool {
   @spans.get(first) is some(run) and run.start <= span.start and span.end <= run.end
 }
 
-pub fn Ranges.byte_count(self) -> Int { @spans.sum(span => span.length()) }
+pub fn Ranges.byte_count(self) -> Offset {
+  claim never panics
+  claim result == @spans.sum(span => span.end - span.start)
+
+  var count: Offset = 0
+  for done, span in @spans {
+    invariant count == @spans[..done].sum(each => each.end - each.start)
+    invariant count <= if done == 0 { 0 } else { @spans[done - 1].end }
+
+    count += span.length()
+  }
+
+  count
+}
