@@ -12,6 +12,10 @@ pub fn Need.is_overwritten(self, at: Moment) -> Bool {
   @overwritten_at is some(moment) and moment <= at
 }
 
+pub spec fn Need.is_lost_before(self, other: Need) -> Bool {
+  @overwritten_at is some(ours) and if other.overwritten_at is some(theirs) { ours < theirs }
+}
+
 // The lower this is, the more urgent the file.
 pub fn Need.deadline(self) -> Int {
   if @overwritten_at is some(moment) { moment.micros() } else { Int.max_value() }
@@ -36,6 +40,11 @@ pub type FilePlan {
   claim every at: Int {
     @deferred.has(at) == (@need.missing.has(at) and not @requests.has(at))
   }
+
+// Some of the file is deferred, though it could still be fetched.
+pub spec fn FilePlan.waits(self, resend_at: Moment) -> Bool {
+  @deferred.spans.size > 0 and not @need.is_overwritten(resend_at)
+}
 
 fn FilePlan.new(need: Need, requests: Ranges) -> FilePlan {
   claim result.need == need and result.requests == requests

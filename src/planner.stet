@@ -29,9 +29,51 @@ pub fn make_plan(needs: [Need], budget: Budget, resend_at: Moment) -> Plan {
     }
   }
 
-  runs = choose_runs(gaps_of(needs, resend_at), budget)
-  Plan.of(needs, requests_by_file(runs, needs.size), budget)
-    else panic("the planner exceeded its budget")
+  // Nothing is requested while data that will be overwritten sooner waits for budget.
+  claim every served in result.files {
+    every sooner in result.files {
+      if served.requests.spans.size > 0 and sooner.need.is_lost_before(served.need) {
+        not sooner.waits(resend_at)
+      }
+    }
+  }
+
+  gaps = gaps_of(needs, resend_at)
+  runs = choose_runs(gaps, budget)
+  prove every run in runs {
+    needs[run.file].missing.has(run.span.start) and needs[run.file].missing.has(run.span.end - 1)
+  }
+
+  requests = requests_by_file(runs, needs.size)
+  prove every file, need in needs {
+    if not need.is_overwritten(resend_at)
+        and (every gap in gaps {
+          if gap.file == file { gap.is_in(runs) }
+        }) {
+      every at: Int {
+        if need.missing.has(at) { requests[file].has(at) }
+      }
+    }
+  }
+
+  plan = Plan.of(needs, requests, budget) else panic("the planner exceeded its budget")
+  prove every i, file in plan.files {
+    if file.waits(resend_at) {
+      any gap in gaps { gap.file == i and not gap.is_in(runs) }
+    }
+  } by {
+    prove file.deferred.has(file.deferred.spans[0].start)
+  }
+
+  prove every i, file in plan.files {
+    if file.requests.spans.size > 0 {
+      any run in runs { run.deadline == file.need.deadline() }
+    }
+  } by {
+    prove any run in runs { run.file == i and run.span == requests[i].spans[0] }
+  }
+
+  plan
 }
 
 fn requests_by_file(runs: [Run], file_count: Size) -> List<Ranges> {
@@ -43,6 +85,7 @@ fn requests_by_file(runs: [Run], file_count: Size) -> List<Ranges> {
     }
   }
 
+  claim every run in runs { result[run.file].spans.has(run.span) }
   claim result.sum(requests => requests.spans.size) == runs.size
   claim result.sum(requests => requests.spans.sum(span => span.end - span.start)) == bytes_in(runs)
 
@@ -52,6 +95,7 @@ fn requests_by_file(runs: [Run], file_count: Size) -> List<Ranges> {
     invariant spans.sum(of_file => of_file.size) == done
     invariant spans.sum(of_file => of_file.sum(span => span.end - span.start))
       == bytes_in(runs[..done])
+    invariant every earlier in runs[..done] { spans[earlier.file].has(earlier.span) }
     invariant every of_file in spans { ranges.never_touch(of_file) }
     invariant every file, of_file in spans {
       every span in of_file {
@@ -128,6 +172,25 @@ spec fn are_runs_of(runs: [Run], gaps: [Gap]) -> Bool {
   are_clear(runs) and every run in runs { run.lies_on(gaps) }
 }
 
+// One of the runs has all of the gap.
+spec fn Gap.is_in(self, runs: [Run]) -> Bool {
+  any run in runs {
+    run.file == @file
+      and run.deadline == @deadline
+      and run.span.start <= @span.start
+      and @span.end <= run.span.end
+  }
+}
+
+// The runs have every gap that's more urgent than one of them.
+spec fn respect_urgency(runs: [Run], gaps: [Gap]) -> Bool {
+  every run in runs {
+    every gap in gaps {
+      if gap.deadline < run.deadline { gap.is_in(runs) }
+    }
+  }
+}
+
 spec fn bytes_in(runs: [Run]) -> Int { runs.sum(run => run.span.end - run.span.start) }
 
 spec fn fit(runs: [Run], budget: Budget) -> Bool {
@@ -141,15 +204,27 @@ spec fn Gap.is_of(self, needs: [Need], resend_at: Moment) -> Bool {
     and needs[@file].missing.spans.has(@span)
 }
 
+spec fn lists_all(gaps: [Gap], file: Int, need: Need) -> Bool {
+  every span in need.missing.spans {
+    any gap in gaps { gap.file == file and gap.span == span }
+  }
+}
+
 // Returns the gaps that can still be filled, with each file's together and in order.
 fn gaps_of(needs: [Need], resend_at: Moment) -> List<Gap> {
   claim are_in_order(result)
   claim every gap in result { gap.is_of(needs, resend_at) }
+  claim every file, need in needs {
+    need.is_overwritten(resend_at) or lists_all(result, file, need)
+  }
 
   var gaps = List<Gap>()
   for file, need in needs {
     invariant are_in_order(gaps)
     invariant every gap in gaps { gap.file < file and gap.is_of(needs, resend_at) }
+    invariant every done in 0..file {
+      needs[done].is_overwritten(resend_at) or lists_all(gaps, done, needs[done])
+    }
 
     if need.is_overwritten(resend_at) { continue }
     gaps.append(need.missing.spans.map(span => Gap { file, deadline: need.deadline(), span }))
@@ -163,7 +238,7 @@ fn gaps_of(needs: [Need], resend_at: Moment) -> List<Gap> {
 // that are narrowest for the size of their gaps.
 fn choose_runs(gaps: [Gap], budget: Budget) -> List<Run> {
   proved require are_in_order(gaps)
-  claim are_runs_of(result, gaps) and fit(result, budget)
+  claim are_runs_of(result, gaps) and fit(result, budget) and respect_urgency(result, gaps)
 
   var bridges = bridges_of(gaps)
   bridges.sort_by_int(i => bridge_width(gaps, i))
@@ -190,7 +265,7 @@ fn total_length(runs: [Run]) -> i128 { runs.sum(run => i128(run.span.length())) 
 // Crosses as many of the bridges as the budget calls for, from the first.
 fn merge_to_fit(gaps: [Gap], bridges: [Size], budget: Budget) -> List<Run> {
   proved require are_in_order(gaps), are_bridges(bridges, gaps)
-  claim are_runs_of(result, gaps) and fit(result, budget)
+  claim are_runs_of(result, gaps) and fit(result, budget) and respect_urgency(result, gaps)
 
   // Once every run has a command, another merge would only waste bytes.
   most_merges = min(bridges.size, max(gaps.size - budget.commands, 0))
@@ -233,17 +308,22 @@ fn bridge_width(gaps: [Gap], i: Size) -> Int { gaps[i].span.start - gaps[i - 1].
 // equals, they go to those with the most missing bytes.
 fn best_runs(gaps: [Gap], bridges: [Size], commands: Size) -> List<Run> {
   proved require are_in_order(gaps), are_bridges(bridges, gaps)
-  claim are_runs_of(result, gaps) and result.size <= commands
+  claim are_runs_of(result, gaps) and result.size <= commands and respect_urgency(result, gaps)
 
   var runs = merged(gaps, bridges)
   runs.sort_by(run => (run.deadline, -run.missing))
+  prove every gap in gaps { gap.is_in(runs) }
+  prove every j in 0..runs.size {
+    every i in 0..j { runs[i].deadline <= runs[j].deadline }
+  }
+
   runs.truncate(commands)
   runs
 }
 
 fn merged(gaps: [Gap], bridges: [Size]) -> List<Run> {
   proved require are_in_order(gaps), are_bridges(bridges, gaps)
-  claim are_runs_of(result, gaps)
+  claim are_runs_of(result, gaps) and every gap in gaps { gap.is_in(result) }
 
   var is_merged = List.filled(gaps.size, false)
   for i in bridges {
@@ -273,6 +353,7 @@ fn merged(gaps: [Gap], bridges: [Size]) -> List<Run> {
     }
 
     invariant every run in runs { run.lies_on(gaps) }
+    invariant every done in gaps[..i] { done.is_in(runs) }
 
     if is_merged[i] {
       runs[runs.size - 1].add(gap.span)
@@ -298,15 +379,26 @@ fn Run.add(edit self, span: Span) {
 
 // Spends the bytes on the most urgent runs, and between equals on those that waste the least.
 fn trimmed(take runs: List<Run>, gaps: [Gap], bytes: Offset) -> List<Run> {
-  proved require are_in_order(gaps), are_runs_of(runs, gaps)
+  proved require are_in_order(gaps), are_runs_of(runs, gaps), respect_urgency(runs, gaps)
+  claim respect_urgency(result, gaps)
   claim are_runs_of(result, gaps) and result.size <= runs.size and bytes_in(result) <= bytes
 
-  runs.sort_by(run => (run.deadline, F64(run.span.length()) / F64(run.missing)))
+  // The second sort is stable, and keeps urgency from resting on how floats compare.
+  runs.sort_by(run => F64(run.span.length()) / F64(run.missing))
+  runs.sort_by_int(run => run.deadline)
   var kept = List<Run>(), bytes_left = bytes, last_deadline = Int.max_value()
-  prove are_runs_of(runs, gaps)
+  prove are_runs_of(runs, gaps) and respect_urgency(runs, gaps)
+  prove every j in 0..runs.size {
+    every i in 0..j { runs[i].deadline <= runs[j].deadline }
+  }
+
   for done, run in runs {
     invariant kept.size == done and 0 <= bytes_left and bytes_in(kept) + bytes_left == bytes
     invariant every i in 0..done { kept[i].is_start_of(runs[i]) and kept[i].lies_on(gaps) }
+    invariant every i in 0..done {
+      kept[i].deadline <= last_deadline
+        and (kept[i] == runs[i] or kept[i].deadline == last_deadline)
+    }
 
     if bytes_left == 0 or run.deadline > last_deadline { break }
 
