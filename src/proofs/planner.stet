@@ -1,0 +1,89 @@
+// The terms in which the planner's steps make their claims.
+part of planner
+
+// Each file's gaps are together and in order, and have one deadline.
+spec fn are_in_order(gaps: [Gap]) -> Bool {
+  every j in 0..gaps.size {
+    every i in 0..j {
+      gaps[i].file < gaps[j].file
+        or (gaps[i].file == gaps[j].file
+          and gaps[i].deadline == gaps[j].deadline
+          and gaps[i].span.end < gaps[j].span.start)
+    }
+  }
+}
+
+spec fn are_bridges(bridges: [Size], gaps: [Gap]) -> Bool {
+  every i in bridges { 0 < i < gaps.size and gaps[i - 1].file == gaps[i].file }
+}
+
+// The run begins with a gap, and ends in a gap of the same file.
+spec fn Run.lies_on(self, gaps: [Gap]) -> Bool {
+  @first_gap < gaps.size
+    and gaps[@first_gap].file == @file
+    and gaps[@first_gap].deadline == @deadline
+    and gaps[@first_gap].span.start == @span.start
+    and 0 < @missing <= @span.end - @span.start
+    and any last in gaps { last.file == @file and last.span.has(@span.end - 1) }
+}
+
+spec fn Run.is_start_of(self, whole: Run) -> Bool {
+  @file == whole.file
+    and @deadline == whole.deadline
+    and @first_gap == whole.first_gap
+    and @span.start == whole.span.start
+    and @span.end <= whole.span.end
+}
+
+spec fn Run.is_clear_of(self, other: Run) -> Bool {
+  @file != other.file or @span.is_clear_of(other.span)
+}
+
+// No two runs overlap or touch, so each is a request of its own.
+spec fn are_clear(runs: [Run]) -> Bool {
+  every i in 0..runs.size {
+    every j in 0..runs.size { i == j or runs[i].is_clear_of(runs[j]) }
+  }
+}
+
+spec fn are_runs_of(runs: [Run], gaps: [Gap]) -> Bool {
+  are_clear(runs) and every run in runs { run.lies_on(gaps) }
+}
+
+// One of the runs has all of the gap.
+spec fn Gap.is_in(self, runs: [Run]) -> Bool {
+  any run in runs {
+    run.file == @file
+      and run.deadline == @deadline
+      and run.span.start <= @span.start
+      and @span.end <= run.span.end
+  }
+}
+
+// The runs have every gap that's more urgent than one of them.
+spec fn respect_urgency(runs: [Run], gaps: [Gap]) -> Bool {
+  every run in runs {
+    every gap in gaps {
+      if gap.deadline < run.deadline { gap.is_in(runs) }
+    }
+  }
+}
+
+spec fn bytes_in(runs: [Run]) -> Int { runs.sum(run => run.span.end - run.span.start) }
+
+spec fn fit(runs: [Run], budget: Budget) -> Bool {
+  runs.size <= budget.commands and bytes_in(runs) <= budget.bytes
+}
+
+spec fn Gap.is_of(self, needs: [Need], resend_at: Moment) -> Bool {
+  @file < needs.size
+    and not needs[@file].is_overwritten(resend_at)
+    and @deadline == needs[@file].deadline()
+    and needs[@file].missing.spans.has(@span)
+}
+
+spec fn lists_all(gaps: [Gap], file: Int, need: Need) -> Bool {
+  every span in need.missing.spans {
+    any gap in gaps { gap.file == file and gap.span == span }
+  }
+}
