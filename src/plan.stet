@@ -57,6 +57,12 @@ pub type Plan { pub readonly files: List<FilePlan>, pub readonly budget: Budget 
   claim @files.sum(file => file.requests.spans.size) <= @budget.commands
   claim @files.sum(file => file.requests.spans.sum(span => span.end - span.start)) <= @budget.bytes
 
+pub spec fn Plan.commands_used(self) -> Int { @files.sum(file => file.requests.spans.size) }
+
+pub spec fn Plan.bytes_used(self) -> Int {
+  @files.sum(file => file.requests.spans.sum(span => span.end - span.start))
+}
+
 // `requests` has an entry for each need. Returns none if they exceed the budget.
 pub fn Plan.of(needs: [Need], requests: [Ranges], budget: Budget) -> Plan? {
   require requests.size == needs.size

@@ -40,6 +40,17 @@ pub fn make_plan(needs: [Need], budget: Budget, resend_at: Moment) -> Plan {
     }
   }
 
+  // Data only waits if all of the commands or all of the bytes are spent.
+  claim if any file in result.files { file.waits(resend_at) } {
+    result.commands_used() == budget.commands or result.bytes_used() == budget.bytes
+  }
+
+  // Given a command for each gap, and the bytes to fill them all, nothing waits.
+  claim if gap_count(needs, resend_at) <= budget.commands
+      and gap_bytes(needs, resend_at) <= budget.bytes {
+    every file in result.files { not file.waits(resend_at) }
+  }
+
   gaps = gaps_of(needs, resend_at)
   runs = choose_runs(gaps, budget)
   prove every run in runs {
@@ -76,6 +87,19 @@ pub fn make_plan(needs: [Need], budget: Budget, resend_at: Moment) -> Plan {
   }
 
   plan
+}
+
+// These two count only the files that are still aboard.
+pub spec fn gap_count(needs: [Need], resend_at: Moment) -> Int {
+  needs.sum(need => if need.is_overwritten(resend_at) { 0 } else { need.missing.spans.size })
+}
+
+pub spec fn gap_bytes(needs: [Need], resend_at: Moment) -> Int {
+  needs.sum(need => if need.is_overwritten(resend_at) {
+    0
+  } else {
+    need.missing.spans.sum(span => span.end - span.start)
+  })
 }
 
 fn requests_by_file(runs: [Run], file_count: Size) -> List<Ranges> {
@@ -128,6 +152,8 @@ data Run { file: Size, deadline: Int, span: Span, first_gap: Size, missing: Int 
 // Returns the gaps that can still be filled, with each file's together and in order.
 fn gaps_of(needs: [Need], resend_at: Moment) -> List<Gap> {
   claim are_in_order(result)
+  claim result.size == gap_count(needs, resend_at)
+  claim bytes_missing(result) == gap_bytes(needs, resend_at)
   claim every gap in result { gap.is_of(needs, resend_at) }
   claim every file, need in needs {
     need.is_overwritten(resend_at) or lists_all(result, file, need)
@@ -136,6 +162,8 @@ fn gaps_of(needs: [Need], resend_at: Moment) -> List<Gap> {
   var gaps = List<Gap>()
   for file, need in needs {
     invariant are_in_order(gaps)
+    invariant gaps.size == gap_count(needs[..file], resend_at)
+    invariant bytes_missing(gaps) == gap_bytes(needs[..file], resend_at)
     invariant every gap in gaps { gap.file < file and gap.is_of(needs, resend_at) }
     invariant every done in 0..file {
       needs[done].is_overwritten(resend_at) or lists_all(gaps, done, needs[done])
@@ -153,7 +181,7 @@ fn gaps_of(needs: [Need], resend_at: Moment) -> List<Gap> {
 // that are narrowest for the size of their gaps.
 fn choose_runs(gaps: [Gap], budget: Budget) -> List<Run> {
   proved require are_in_order(gaps)
-  claim are_runs_of(result, gaps) and fit(result, budget) and respect_urgency(result, gaps)
+  claim are_good_choice(result, gaps, budget)
 
   var bridges = bridges_of(gaps)
   bridges.sort_by_int(i => bridge_width(gaps, i))
@@ -180,7 +208,7 @@ fn total_length(runs: [Run]) -> i128 { runs.sum(run => i128(run.span.length())) 
 // Crosses as many of the bridges as the budget calls for, from the first.
 fn merge_to_fit(gaps: [Gap], bridges: [Size], budget: Budget) -> List<Run> {
   proved require are_in_order(gaps), are_bridges(bridges, gaps)
-  claim are_runs_of(result, gaps) and fit(result, budget) and respect_urgency(result, gaps)
+  claim are_good_choice(result, gaps, budget)
 
   // Once every run has a command, another merge would only waste bytes.
   most_merges = min(bridges.size, max(gaps.size - budget.commands, 0))
@@ -190,6 +218,9 @@ fn merge_to_fit(gaps: [Gap], bridges: [Size], budget: Budget) -> List<Run> {
   // so the search can't stop short of it. If not even 0 fits, the bytes run out first.
   var merges = 0, too_many = most_merges + 1
   while merges + 1 < too_many {
+    invariant 0 <= merges < too_many <= most_merges + 1
+    invariant merges == 0
+      or bytes_in(best_runs(gaps, bridges[..merges], budget.commands)) <= budget.bytes
     decreases too_many - merges
 
     middle = (merges + too_many) / 2
@@ -202,6 +233,9 @@ fn merge_to_fit(gaps: [Gap], bridges: [Size], budget: Budget) -> List<Run> {
 
   // One more merge may free a command for a large gap, of which the spare bytes can buy a part.
   other = trimmed(best_runs(gaps, bridges[..too_many], budget.commands), gaps, budget.bytes)
+
+  // If it spends neither budget, an urgent run was cut short in a bridge, and it can't be better.
+  if other.size < budget.commands and total_length(other) < budget.bytes { return chosen }
   better_of(chosen, other)
 }
 
@@ -224,6 +258,11 @@ fn bridge_width(gaps: [Gap], i: Size) -> Int { gaps[i].span.start - gaps[i - 1].
 fn best_runs(gaps: [Gap], bridges: [Size], commands: Size) -> List<Run> {
   proved require are_in_order(gaps), are_bridges(bridges, gaps)
   claim are_runs_of(result, gaps) and result.size <= commands and respect_urgency(result, gaps)
+  claim result.size == commands or have_every_gap(result, gaps)
+  claim if bridges.size == 0 { cross_no_bridge(result, gaps) }
+  claim if bridges.size == 0 and gaps.size <= commands {
+    have_every_gap(result, gaps) and bytes_in(result) == bytes_missing(gaps)
+  }
 
   var runs = merged(gaps, bridges)
   runs.sort_by(run => (run.deadline, -run.missing))
@@ -238,7 +277,12 @@ fn best_runs(gaps: [Gap], bridges: [Size], commands: Size) -> List<Run> {
 
 fn merged(gaps: [Gap], bridges: [Size]) -> List<Run> {
   proved require are_in_order(gaps), are_bridges(bridges, gaps)
-  claim are_runs_of(result, gaps) and every gap in gaps { gap.is_in(result) }
+  claim are_runs_of(result, gaps) and have_every_gap(result, gaps)
+  claim if bridges.size == 0 {
+    cross_no_bridge(result, gaps)
+      and result.size == gaps.size
+      and bytes_in(result) == bytes_missing(gaps)
+  }
 
   var is_merged = List.filled(gaps.size, false)
   for i in bridges {
@@ -268,7 +312,10 @@ fn merged(gaps: [Gap], bridges: [Size]) -> List<Run> {
     }
 
     invariant every run in runs { run.lies_on(gaps) }
-    invariant every done in gaps[..i] { done.is_in(runs) }
+    invariant have_every_gap(runs, gaps[..i])
+    invariant if bridges.size == 0 {
+      cross_no_bridge(runs, gaps) and runs.size == i and bytes_in(runs) == bytes_missing(gaps[..i])
+    }
 
     if is_merged[i] {
       runs[runs.size - 1].add(gap.span)
@@ -297,6 +344,8 @@ fn trimmed(take runs: List<Run>, gaps: [Gap], bytes: Offset) -> List<Run> {
   proved require are_in_order(gaps), are_runs_of(runs, gaps), respect_urgency(runs, gaps)
   claim respect_urgency(result, gaps)
   claim are_runs_of(result, gaps) and result.size <= runs.size and bytes_in(result) <= bytes
+  claim if bytes_in(runs) <= bytes { is_permutation(result, runs) }
+  claim if bytes_in(runs) > bytes and cross_no_bridge(runs, gaps) { bytes_in(result) == bytes }
 
   // The second sort is stable, and keeps urgency from resting on how floats compare.
   runs.sort_by(run => F64(run.span.length()) / F64(run.missing))
@@ -309,12 +358,15 @@ fn trimmed(take runs: List<Run>, gaps: [Gap], bytes: Offset) -> List<Run> {
 
   for done, run in runs {
     invariant kept.size == done and 0 <= bytes_left and bytes_in(kept) + bytes_left == bytes
+    invariant (kept == runs[..done] and last_deadline == Int.max_value())
+      or (bytes_in(runs) > bytes and if cross_no_bridge(runs, gaps) { bytes_left == 0 })
     invariant every i in 0..done { kept[i].is_start_of(runs[i]) and kept[i].lies_on(gaps) }
     invariant every i in 0..done {
       kept[i].deadline <= last_deadline
         and (kept[i] == runs[i] or kept[i].deadline == last_deadline)
     }
 
+    prove bytes_in(runs[..done]) + run.span.length() <= bytes_in(runs)
     if bytes_left == 0 or run.deadline > last_deadline { break }
 
     var part = run
@@ -335,10 +387,11 @@ fn Run.cut_at(self, end: Offset, gaps: [Gap]) -> Run {
   require @span.start < end < @span.end
   proved require are_in_order(gaps), @lies_on(gaps)
   claim result.is_start_of(self) and result.span.end <= end and result.lies_on(gaps)
+  claim if @span == gaps[@first_gap].span { result.span.end == end }
 
   var part = Run { ..self, missing: 0 }
   for done, gap in gaps[@first_gap..] {
-    invariant part.is_start_of(self)
+    invariant part.is_start_of(self) and (done == 0 or @span != gaps[@first_gap].span)
     invariant if done == 0 { part.missing == 0 } else { part.lies_on(gaps) }
     invariant if done > 0 {
       gaps[@first_gap + done - 1].file == @file

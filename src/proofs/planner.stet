@@ -71,8 +71,30 @@ spec fn respect_urgency(runs: [Run], gaps: [Gap]) -> Bool {
 
 spec fn bytes_in(runs: [Run]) -> Int { runs.sum(run => run.span.end - run.span.start) }
 
-spec fn fit(runs: [Run], budget: Budget) -> Bool {
-  runs.size <= budget.commands and bytes_in(runs) <= budget.bytes
+spec fn have_every_gap(runs: [Run], gaps: [Gap]) -> Bool {
+  every gap in gaps { gap.is_in(runs) }
+}
+
+spec fn cross_no_bridge(runs: [Run], gaps: [Gap]) -> Bool {
+  every run in runs {
+    run.first_gap < gaps.size and run.span == gaps[run.first_gap].span
+  }
+}
+
+spec fn bytes_missing(gaps: [Gap]) -> Int { gaps.sum(gap => gap.span.end - gap.span.start) }
+
+// All that `make_plan` needs of a choice.
+spec fn are_good_choice(runs: [Run], gaps: [Gap], budget: Budget) -> Bool {
+  are_runs_of(runs, gaps)
+    and respect_urgency(runs, gaps)
+    and runs.size <= budget.commands
+    and bytes_in(runs) <= budget.bytes
+    and (have_every_gap(runs, gaps)
+      or runs.size == budget.commands
+      or bytes_in(runs) == budget.bytes)
+    and if gaps.size <= budget.commands and bytes_missing(gaps) <= budget.bytes {
+      have_every_gap(runs, gaps)
+    }
 }
 
 spec fn Gap.is_of(self, needs: [Need], resend_at: Moment) -> Bool {
