@@ -1,6 +1,6 @@
 // Gives every byte of a file a state, which says why it does or doesn't count as arrived.
 import ./ranges { Offset, Ranges, Span }
-import ./survey { Layout, Piece, bytes_judged }
+import ./survey { Layout, Piece, bytes_judged, has_receipt, is_in }
 
 pub table State | has_arrived: Bool {
   received      | true
@@ -14,6 +14,30 @@ pub table State | has_arrived: Bool {
 
 pub data Region { span: Span, state: State }
 
+// Each byte of a file of this size is in exactly one region, and they're in order.
+pub spec fn tile(found: [Region], size: Int) -> Bool {
+  (every i in 0..found.size { found[i].span.start == end_of(found[..i]) }) and end_of(found) == size
+}
+
+pub spec fn end_of(found: [Region]) -> Int {
+  if found.size == 0 { 0 } else { found[found.size - 1].span.end }
+}
+
+// README.md's table of states, but for which of the allocated bytes are zeros.
+pub spec fn State.is_true_of(self, at: Int, layout: Layout, pieces: [Piece]) -> Bool {
+  is_believed =
+    is_in(pieces, :verified, at) or (is_in(pieces, :stored, at) and not is_in(pieces, :damaged, at))
+  match self {
+    :received => is_believed and layout.allocated.has(at)
+    :zeros => is_believed
+    :hole => not has_receipt(pieces, at) and not layout.allocated.has(at)
+    :unfilled | :unlogged => not has_receipt(pieces, at) and layout.allocated.has(at)
+    :disputed =>
+      not is_believed and is_in(pieces, :disputed, at) and not is_in(pieces, :damaged, at)
+    :damaged => not is_believed and is_in(pieces, :damaged, at)
+  }
+}
+
 // Returns regions that cover the file, in order. `find_zeros` is given allocated stretches of the
 // file, and returns the runs of zeros in each.
 pub fn regions<E>(
@@ -22,6 +46,24 @@ pub fn regions<E>(
   pieces: [Piece],
   find_zeros: fn(Span) -> List<Span> fails E,
 ) -> List<Region> {
+  // These hold whatever `find_zeros` returns, so zeros never decide whether a byte has arrived.
+  claim if succeeds { tile(result, size) }
+  claim if succeeds {
+    every region in result {
+      every at in region.span.start..region.span.end { region.state.is_true_of(at, layout, pieces) }
+    }
+  }
+
+  // A map calls missing just what a plan does, and nothing has arrived without a receipt.
+  claim if succeeds {
+    every region in result {
+      every at in region.span.start..region.span.end {
+        region.state.has_arrived == not survey.missing_bytes(size, pieces).has(at)
+          and if region.state.has_arrived { has_receipt(pieces, at) }
+      }
+    }
+  }
+
   missing = survey.missing_bytes(size, pieces)
   arrived = Ranges.below(size).minus(missing)
   damaged = missing.intersection(bytes_judged(pieces, :damaged))
@@ -43,10 +85,67 @@ pub fn regions<E>(
   add_regions(edit found, :unlogged, unclaimed.intersection(written))
   add_regions(edit found, :disputed, disputed)
   add_regions(edit found, :damaged, damaged)
+  prove every region in found {
+    every at in region.span.start..region.span.end {
+      0 <= at < size and region.state.is_true_of(at, layout, pieces)
+    }
+  }
+
+  prove every at in 0..size { is_mapped(found, at) }
+  prove every region in found { region.span.end <= size } by {
+    prove region.span.has(region.span.end - 1)
+  }
+
+  in_order(found, size)
+}
+
+spec fn is_mapped(found: [Region], at: Int) -> Bool {
+  any region in found { region.span.has(at) }
+}
+
+spec fn never_overlap(found: [Region]) -> Bool {
+  every i in 0..found.size {
+    every j in 0..found.size {
+      i == j or found[i].span.end <= found[j].span.start or found[j].span.end <= found[i].span.start
+    }
+  }
+}
+
+fn in_order(take found: List<Region>, size: Offset) -> List<Region> {
+  proved require never_overlap(found), every at in 0..size { is_mapped(found, at) }
+  proved require every region in found { region.span.end <= size }
+  claim is_permutation(result, found) and tile(result, size)
+
   found.sort_by_int(region => region.span.start)
+  prove every j in 0..found.size {
+    every i in 0..j { found[i].span.end <= found[j].span.start }
+  }
+
+  prove every i in 0..found.size { found[i].span.start == end_of(found[..i]) } by {
+    prove end_of(found[..i]) == size or is_mapped(found, end_of(found[..i]))
+  }
+
+  prove end_of(found) == size or is_mapped(found, end_of(found))
   found
 }
 
 fn add_regions(edit found: List<Region>, state: State, bytes: Ranges) {
+  proved require never_overlap(found),
+    every at: Int { not (is_mapped(found, at) and bytes.has(at)) }
+  claim found == old found + bytes.spans.map(span => Region { span, state })
+  claim never_overlap(found)
+  claim every at: Int {
+    is_mapped(found, at) == (is_mapped(old found, at) or bytes.has(at))
+  }
+
+  prove every region in found {
+    every span in bytes.spans {
+      region.span.end <= span.start or span.end <= region.span.start
+    }
+  } by {
+    spec first = max(region.span.start, span.start)
+    prove not (is_mapped(found, first) and bytes.has(first))
+  }
+
   for span in bytes.spans { found.push(Region { span, state }) }
 }

@@ -47,6 +47,10 @@ pub spec fn is_in(pieces: [Piece], verdict: Verdict, at: Int) -> Bool {
   any piece in pieces { piece.verdict == verdict and piece.span.has(at) }
 }
 
+pub spec fn has_receipt(pieces: [Piece], at: Int) -> Bool {
+  any piece in pieces { piece.span.has(at) }
+}
+
 // Returns the bytes of the pieces that have this verdict.
 pub fn bytes_judged(pieces: [Piece], verdict: Verdict) -> Ranges {
   claim every at: Int { result.has(at) == is_in(pieces, verdict, at) }
