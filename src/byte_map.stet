@@ -23,6 +23,18 @@ pub spec fn end_of(found: [Region]) -> Int {
   if found.size == 0 { 0 } else { found[found.size - 1].span.end }
 }
 
+pub spec fn bytes_in_state(found: [Region], state: State) -> Int {
+  found.sum(region => if region.state == state { region.span.end - region.span.start } else { 0 })
+}
+
+pub spec fn bytes_not_arrived(found: [Region]) -> Int {
+  bytes_in_state(found, :hole)
+    + bytes_in_state(found, :unfilled)
+    + bytes_in_state(found, :unlogged)
+    + bytes_in_state(found, :disputed)
+    + bytes_in_state(found, :damaged)
+}
+
 // README.md's table of states, but for which of the allocated bytes are zeros.
 pub spec fn State.is_true_of(self, at: Int, layout: Layout, pieces: [Piece]) -> Bool {
   is_believed =
@@ -64,6 +76,11 @@ pub fn regions<E>(
     }
   }
 
+  // So a survey's counts of missing bytes add up to the number that a plan has to deal with.
+  claim if succeeds {
+    bytes_not_arrived(result) == survey.missing_bytes(size, pieces).byte_count()
+  }
+
   missing = survey.missing_bytes(size, pieces)
   arrived = Ranges.below(size).minus(missing)
   damaged = missing.intersection(bytes_judged(pieces, :damaged))
@@ -96,7 +113,28 @@ pub fn regions<E>(
     prove region.span.has(region.span.end - 1)
   }
 
-  in_order(found, size)
+  sorted = in_order(found, size)
+  proof counts_agree(sorted, missing, sorted.size)
+  proof missing.all_are_below(size)
+  sorted
+}
+
+proof fn counts_agree(found: [Region], missing: Ranges, count: Int) {
+  require 0 <= count <= found.size, tile(found, end_of(found))
+  require every region in found {
+    every at in region.span.start..region.span.end {
+      region.state.has_arrived == not missing.has(at)
+    }
+  }
+
+  claim bytes_not_arrived(found[..count])
+    == ranges.count_below(missing.spans, end_of(found[..count]))
+
+  if count > 0 {
+    counts_agree(found, missing, count - 1)
+    last = found[count - 1]
+    missing.counts_alike(last.span.start, last.span.end, not last.state.has_arrived)
+  }
 }
 
 spec fn is_mapped(found: [Region], at: Int) -> Bool {

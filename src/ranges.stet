@@ -146,3 +146,38 @@ pub fn Ranges.byte_count(self) -> Offset {
 
   count
 }
+
+// How many of the spans' bytes come before `end`.
+pub spec fn count_below(spans: [Span], end: Int) -> Int {
+  spans.sum(span => max(min(span.end, end) - span.start, 0))
+}
+
+// A stretch that's wholly in the set adds its length to the count. One that's outside adds nothing.
+pub proof fn Ranges.counts_alike(self, start: Int, end: Int, is_inside: Bool) {
+  require start <= end, every at in start..end { @has(at) == is_inside }
+  claim count_below(@spans, end)
+    == count_below(@spans, start) + if is_inside { end - start } else { 0 }
+  decreases end - start
+
+  if start < end {
+    @counts_alike(start, end - 1, is_inside)
+    counts_once(@spans, end - 1)
+  }
+}
+
+proof fn counts_once(spans: [Span], at: Int) {
+  require are_apart(spans)
+  claim count_below(spans, at + 1) == count_below(spans, at) + Int(covers(spans, at))
+
+  if spans.size > 0 { counts_once(spans[..spans.size - 1], at) }
+}
+
+pub proof fn Ranges.all_are_below(self, size: Offset) {
+  require every at: Int {
+    if @has(at) { at < size }
+  }
+
+  claim count_below(@spans, size) == @spans.sum(span => span.end - span.start)
+
+  prove every span in @spans { span.end <= size } by { prove @has(span.end - 1) }
+}

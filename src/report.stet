@@ -3,7 +3,7 @@ import csv
 import printf
 import time
 import unicode
-import ./byte_map { Region, State }
+import ./byte_map { Region, State, bytes_in_state }
 import ./plan { Need, Plan }
 import ./ranges { Span }
 
@@ -23,20 +23,7 @@ pub fn map_csv(maps: [FileMap]) -> Text {
 
 // A table for people, of how many bytes of each file are in each state.
 pub fn survey_table(maps: [FileMap]) -> Text {
-  header: List<Text> = ["file", "arrived"]
-  var rows: List<List<Text>> = [header + State.all.map(state => "{state.name}")]
-  var totals = List.filled(State.all.size, 0)
-  for map in maps {
-    var counts = List.filled(State.all.size, 0)
-    for region in map.regions {
-      counts[Int(region.state)] += region.span.length()
-      totals[Int(region.state)] += region.span.length()
-    }
-
-    rows.push(survey_row(map.file, counts))
-  }
-
-  rows.push(survey_row("(all files)", totals))
+  rows = survey_rows(maps)
   alignments = List.filled_by(rows[0].size, column => {
     if column == 0 { unicode.Align.left } else { unicode.Align.right }
   })
@@ -44,12 +31,73 @@ pub fn survey_table(maps: [FileMap]) -> Text {
   unicode.format_table(rows, alignments)
 }
 
-// `counts` has the number of bytes in each state.
+// A header, a row for each file, and a row of totals.
+fn survey_rows(maps: [FileMap]) -> List<List<Text>> {
+  claim result.size == maps.size + 2
+  claim every state: State { result[0].get(2 + Int(state)) == state.name }
+  claim every i, map in maps {
+    every state: State {
+      shows(result[i + 1], state, bytes_in_state(map.regions, state))
+    }
+  }
+
+  claim every state: State {
+    shows(result[maps.size + 1], state, maps.sum(map => bytes_in_state(map.regions, state)))
+  }
+
+  header: List<Text> = ["file", "arrived"]
+  var rows: List<List<Text>> = [header + State.all.map(state => "{state.name}")]
+  var totals = List.filled(State.all.size, 0)
+  for done, map in maps {
+    invariant rows.size == done + 1 and totals.size == State.all.size
+    invariant every state: State { rows[0].get(2 + Int(state)) == state.name }
+    invariant every i in 0..done {
+      every state: State {
+        shows(rows[i + 1], state, bytes_in_state(maps[i].regions, state))
+      }
+    }
+
+    invariant every state: State {
+      totals[Int(state)] == maps[..done].sum(each => bytes_in_state(each.regions, state))
+    }
+
+    counts = byte_counts(map.regions)
+    totals = List.filled_by(totals.size, i => totals[i] + counts[i])
+    rows.push(survey_row(map.file, counts))
+  }
+
+  rows.push(survey_row("(all files)", totals))
+  rows
+}
+
+// The row has this count in the state's column.
+spec fn shows(row: [Text], state: State, count: Int) -> Bool {
+  row.get(2 + Int(state)) is some(cell) and cell == decimal_with_commas(count)
+}
+
+// Returns the number of bytes in each state.
+fn byte_counts(regions: [Region]) -> List<Int> {
+  claim result.size == State.all.size
+  claim every state: State { result[Int(state)] == bytes_in_state(regions, state) }
+
+  var counts = List.filled(State.all.size, 0)
+  for done, region in regions {
+    invariant counts.size == State.all.size
+    invariant every state: State { counts[Int(state)] == bytes_in_state(regions[..done], state) }
+
+    counts[Int(region.state)] += region.span.length()
+  }
+
+  counts
+}
+
 fn survey_row(name: Str, counts: [Int]) -> List<Text> {
+  require counts.size == State.all.size
+  claim every state: State { shows(result, state, counts[Int(state)]) }
+
   arrived = State.all.filter(state => state.has_arrived).sum(state => counts[Int(state)])
-  var row: List<Text> = [printf.replace_control_chars(name), percentage(arrived, counts.sum())]
-  for count in counts { row.push(count.with_commas()) }
-  row
+  row: List<Text> = [printf.replace_control_chars(name), percentage(arrived, counts.sum())]
+  row + counts.map(count => count.with_commas())
 }
 
 // This rounds down, so that 100.0% means that no byte is missing.
