@@ -63,6 +63,17 @@ pub spec fn Plan.bytes_used(self) -> Int {
   @files.sum(file => file.requests.spans.sum(span => span.end - span.start))
 }
 
+// Returns the files with the soonest overwrite first.
+pub fn Plan.by_urgency(self) -> List<FilePlan> {
+  claim never panics
+  claim is_permutation(result, @files)
+  claim every later in 0..result.size {
+    every earlier in 0..later { not result[later].need.is_lost_before(result[earlier].need) }
+  }
+
+  @files.sorted_by(file => file.need.deadline())
+}
+
 // `requests` has an entry for each need. Returns none if they exceed the budget.
 pub fn Plan.of(needs: [Need], requests: [Ranges], budget: Budget) -> Plan? {
   require requests.size == needs.size

@@ -1,24 +1,50 @@
 // The program's output.
-import csv
 import printf
 import time
 import unicode
 import ./byte_map { Region, State, bytes_in_state }
-import ./plan { Need, Plan }
+import ./plan { FilePlan, Need, Plan }
 import ./ranges { Span }
+import ./sheet { Sheet, reads_as }
 
 pub data FileMap { file: Text, regions: List<Region> }
 
+pub spec fn map_rows(maps: [FileMap]) -> List<List<Text>> {
+  [["file", "offset", "length", "state"]] + maps.flat_map(map => region_rows(map.file, map.regions))
+}
+
+spec fn region_rows(file: Str, regions: [Region]) -> List<List<Text>> {
+  regions.map(region => [
+    file,
+    "{region.span.start}",
+    "{region.span.end - region.span.start}",
+    region.state.name,
+  ])
+}
+
+// A row for each region of each file.
 pub fn map_csv(maps: [FileMap]) -> Text {
-  var out = csv.Writer.for_programs(',', line_ending: :lf)
-  out.write_row(["file", "offset", "length", "state"])
-  for map in maps {
-    for region in map.regions {
-      out.write_row([map.file, "{region.span.start}", "{region.span.length()}", region.state.name])
-    }
+  claim reads_as(result, map_rows(maps))
+
+  var out = Sheet.new()
+  out.add(["file", "offset", "length", "state"])
+  for done, map in maps {
+    invariant out.rows == map_rows(maps[..done])
+
+    add_regions(edit out, map)
   }
 
-  out.take_text()
+  out.finish()
+}
+
+fn add_regions(edit out: Sheet, map: FileMap) {
+  claim out.rows == old out.rows + region_rows(map.file, map.regions)
+
+  for done, region in map.regions {
+    invariant out.rows == old out.rows + region_rows(map.file, map.regions[..done])
+
+    out.add([map.file, "{region.span.start}", "{region.span.length()}", region.state.name])
+  }
 }
 
 // A table for people, of how many bytes of each file are in each state.
@@ -110,31 +136,69 @@ fn percentage(part: Int, whole: Int) -> Text {
 expect percentage(0, 0) == "100.0%" and percentage(0, 5) == "0.0%" and percentage(2, 3) == "66.6%"
 expect percentage((1 << 62) - 1, 1 << 62) == "99.9%"
 
-// The requests and then the deferred ranges, each with the most urgent first.
-pub fn plan_csv(plan: Plan, resend_at: Moment) -> Text {
-  var out = csv.Writer.for_programs(',', line_ending: :lf)
-  out.write_row(["action", "file", "offset", "length", "overwritten_at", "reason"])
-  files = plan.files.sorted_by(file => file.need.deadline())
-  for file in files {
-    for span in file.requests.spans { out.write_row(plan_row("request", file.need, span, "")) }
-  }
-
-  for file in files {
-    reason = if file.need.is_overwritten(resend_at) { "overwritten" } else { "budget" }
-    for span in file.deferred.spans { out.write_row(plan_row("defer", file.need, span, reason)) }
-  }
-
-  out.take_text()
+// The requests of these files, and then their deferred ranges.
+pub spec fn plan_rows(files: [FilePlan], resend_at: Moment) -> List<List<Text>> {
+  [["action", "file", "offset", "length", "overwritten_at", "reason"]]
+    + files.flat_map(file => span_rows("request", file.need, file.requests.spans, ""))
+    + files.flat_map(file => defer_rows(file, resend_at))
 }
 
-fn plan_row(action: Str, need: Need, span: Span, reason: Str) -> List<Text> {
-  overwritten_at: Text = if need.overwritten_at is some(moment) {
-    "{time.Timestamp.of(moment)}"
-  } else {
-    ""
+spec fn defer_rows(file: FilePlan, resend_at: Moment) -> List<List<Text>> {
+  is_lost = file.need.overwritten_at is some(moment) and moment <= resend_at
+  span_rows("defer", file.need, file.deferred.spans, if is_lost { "overwritten" } else { "budget" })
+}
+
+spec fn span_rows(action: Str, need: Need, spans: [Span], reason: Str) -> List<List<Text>> {
+  spans.map(span => [
+    action,
+    need.file,
+    "{span.start}",
+    "{span.end - span.start}",
+    time_cell(need.overwritten_at),
+    reason,
+  ])
+}
+
+// The requests and then the deferred ranges, each with the most urgent first.
+pub fn plan_csv(plan: Plan, resend_at: Moment) -> Text {
+  claim reads_as(result, plan_rows(plan.by_urgency(), resend_at))
+
+  var out = Sheet.new()
+  out.add(["action", "file", "offset", "length", "overwritten_at", "reason"])
+  files = plan.by_urgency()
+  spec header = out.rows
+  for done, file in files {
+    invariant out.rows
+      == header
+        + files[..done].flat_map(each => span_rows("request", each.need, each.requests.spans, ""))
+
+    add_spans(edit out, "request", file.need, file.requests.spans, "")
   }
 
-  [action, need.file, "{span.start}", "{span.length()}", overwritten_at, reason]
+  spec requests = out.rows
+  for done, file in files {
+    invariant out.rows == requests + files[..done].flat_map(each => defer_rows(each, resend_at))
+
+    reason = if file.need.is_overwritten(resend_at) { "overwritten" } else { "budget" }
+    add_spans(edit out, "defer", file.need, file.deferred.spans, reason)
+  }
+
+  out.finish()
+}
+
+fn add_spans(edit out: Sheet, action: Str, need: Need, spans: [Span], reason: Str) {
+  claim out.rows == old out.rows + span_rows(action, need, spans, reason)
+
+  overwritten_at = time_cell(need.overwritten_at)
+  for done, span in spans {
+    invariant out.rows == old out.rows + span_rows(action, need, spans[..done], reason)
+
+    out.add([action, need.file, "{span.start}", "{span.length()}", overwritten_at, reason])
+  }
+}
+
+fn time_cell(moment: Moment?) -> Text {
+  if moment is some(known) { "{time.Timestamp.of(known)}" } else { "" }
 }
 
 pub fn plan_summary(plan: Plan, resend_at: Moment) -> Text {
