@@ -24,9 +24,7 @@ fn read_logs(logs: [cli.File], manifest: Manifest) -> Receipts {
   for log in logs {
     // Unlike io.read, a reader doesn't mind that the log is growing.
     bytes = io.reader(log.path()).read_all()
-    left_out = receipts.add_log(manifest, bytes) catch e {
-      fail BadInput { file: log.text(), reason: "{e}" }
-    }
+    left_out = receipts.add_log(bytes) catch e { fail BadInput { file: log.text(), reason: "{e}" } }
 
     if left_out.has_unfinished_line {
       warn("{log.text()}: left out its last line, which has no line ending yet")

@@ -31,6 +31,10 @@ pub Problem is Shown {
 }
 
 pub type Manifest { pub readonly products: List<Product>, positions: Map<Text, Size> }
+  claim every position, product in @products { @positions.get(product.file) == position }
+  claim every file, position in @positions {
+    position < @products.size and @products[position].file == file
+  }
 
 pub fn Manifest.parse(text: Str) -> Manifest {
   var rows = csv.named_reader(text, ',')
@@ -54,4 +58,9 @@ pub fn Manifest.parse(text: Str) -> Manifest {
 }
 
 // Returns where the file is in `products`.
-pub fn Manifest.find(self, file: Str) -> Size? { @positions.get(file) }
+pub fn Manifest.find(self, file: Str) -> Size? {
+  claim if result is some(found) { found < @products.size }
+  claim every position, product in @products { (product.file == file) == (result == position) }
+
+  @positions.get(file)
+}

@@ -6,7 +6,8 @@ import ./ranges { Offset, Span }
 // `checksum` is the CRC-32 of the piece, if the station logged one.
 pub data Receipt { span: Span, checksum: u32? }
 
-data Row { file: Text, offset: Offset, length: Offset, crc32: Text? }
+// A line of a log, as the library decodes it.
+pub data Row { file: Text, offset: Offset, length: Offset, crc32: Text? }
 Row is csv.Csv
 
 pub type Problem =
@@ -33,14 +34,52 @@ pub data LeftOut {
   has_unfinished_line: Bool,
 }
 
-// The receipts for each product, in the manifest's order.
-pub type Receipts { pub readonly by_product: List<List<Receipt>> }
+// The receipts for each product, in the manifest's order. `rows` is all that the logs have said.
+pub type Receipts {
+  pub readonly manifest: Manifest,
+  pub readonly by_product: List<List<Receipt>>,
+  pub readonly rows: ProofOnly<List<Row>>,
+}
+  // Each file has the receipts of the rows that name it, and no others.
+  claim @by_product.size == @manifest.products.size
+    and every position, product in @manifest.products {
+      are_receipts_of(@by_product[position], rows_for(product.file, @rows))
+    }
 
-pub fn Receipts.new(manifest: Manifest) -> Receipts {
-  Receipts { by_product: List.filled(manifest.products.size, List<Receipt>()) }
+// A piece of no bytes says nothing.
+pub spec fn rows_for(file: Str, rows: [Row]) -> List<Row> {
+  rows.filter(row => row.file == file and row.length > 0)
 }
 
-pub fn Receipts.add_log(edit self, manifest: Manifest, log: [u8]) -> LeftOut {
+pub spec fn are_receipts_of(found: [Receipt], rows: [Row]) -> Bool {
+  found.size == rows.size and every i in 0..rows.size { found[i].is_from(rows[i]) }
+}
+
+pub spec fn Receipt.is_from(self, row: Row) -> Bool {
+  @span.start == row.offset
+    and @span.end == row.offset + row.length
+    and if row.crc32 is some(digits) {
+      digits.size == 8 and @checksum is some(logged) and logged == value_of_digits(digits, 16)
+    } else {
+      @checksum is none
+    }
+}
+
+pub fn Receipts.new(take manifest: Manifest) -> Receipts {
+  claim identical(result.manifest, manifest) and result.rows.size == 0
+
+  by_product = List.filled(manifest.products.size, List<Receipt>())
+  Receipts { manifest, by_product, rows: proof_only([]) }
+}
+
+pub fn Receipts.add_log(edit self, log: [u8]) -> LeftOut {
+  claim identical(@manifest, old @manifest)
+
+  // Every finished line after the header is added, once and in order.
+  claim if succeeds {
+    are_decoded(@rows[(old @rows).size..], finished_lines(log)) and (old @rows).is_prefix_of(@rows)
+  }
+
   // The station may be writing the last line right now, and half of a number is still a number.
   finished_size = if log.find_last('\n') is some(newline) { newline + 1 } else { 0 }
   text = log[..finished_size].utf8() else fail Problem.not_utf8
@@ -52,28 +91,73 @@ pub fn Receipts.add_log(edit self, manifest: Manifest, log: [u8]) -> LeftOut {
     fail Problem.no_header
   }
 
+  spec lines = finished_lines(log)
+  spec first = @rows.size
+  proof csv.table_splits_at_first_record(rows.names, csv.without_bom(text, true), ',')
   while rows.next() {
-    row = rows.decode<Row>(csv.RecordOptions { allow_missing: ["crc32"] })
-    checksum: u32? = if row.crc32 is some(digits) {
-      parse_checksum(digits) else fail Problem.bad_checksum(rows.line)
-    } else {
-      none
-    }
+    invariant identical(@manifest, old @manifest) and (old @rows).is_prefix_of(@rows)
+    invariant not rows.is_exact() and rows.separator_byte() == ','
+    invariant @rows.size - first < lines.size and csv.has_same_cells([rows.names], [lines[0]])
+    invariant csv.table_of(rows.remaining(), ',') == lines[@rows.size - first + 1..]
+    invariant every i in first..@rows.size { @rows[i].is_decoded(lines[0], lines[i - first + 1]) }
 
-    position = manifest.find(row.file) else {
-      left_out.unlisted_count += 1
-      continue
-    }
-
-    size = manifest.products[position].size
-    if row.length > size - row.offset { fail Problem.past_end(rows.line, row.file, size) }
-    if row.length > 0 {
-      span = Span { start: row.offset, end: row.offset + row.length }
-      @by_product[position].push(Receipt { span, checksum })
-    }
+    row = decode_row(rows)
+    prove row.is_decoded(lines[0], lines[@rows.size - first + 1])
+    if not @add_row(row, rows.line) { left_out.unlisted_count += 1 }
   }
 
   left_out
+}
+
+fn decode_row(reader: csv.Reader) -> Row {
+  reader.decode<Row>(csv.RecordOptions { allow_missing: ["crc32"] })
+}
+
+// The cells of each line of the log, up to its last line ending.
+pub spec fn finished_lines(log: [u8]) -> List<List<List<u8>>> {
+  last = log.find_last('\n') else return []
+  csv.table_of(csv.without_bom(log[..last + 1], true), ',')
+}
+
+pub spec fn are_decoded(rows: [Row], lines: [List<List<u8>>]) -> Bool {
+  rows.size == max(lines.size - 1, 0)
+    and every i, row in rows { row.is_decoded(lines[0], lines[i + 1]) }
+}
+
+// The library decodes these cells as this row. How it does that is only tested.
+spec fn Row.is_decoded(self, header: List<List<u8>>, cells: List<List<u8>>) -> Bool {
+  any reader: csv.Reader {
+    csv.has_same_cells([reader.names, reader.row], [header, cells])
+      and decode_row(reader) returns row
+      and row == self
+  }
+}
+
+// Returns false if the row's file isn't in the manifest.
+fn Receipts.add_row(edit self, row: Row, line: Size) -> Bool {
+  claim identical(@manifest, old @manifest)
+  claim if succeeds { @rows == old @rows + [row] }
+
+  checksum: u32? = if row.crc32 is some(digits) {
+    parse_checksum(digits) else fail Problem.bad_checksum(line)
+  } else {
+    none
+  }
+
+  position = @manifest.find(row.file) else {
+    @rows = proof_only(@rows + [row])
+    return false
+  }
+
+  size = @manifest.products[position].size
+  if row.length > size - row.offset { fail Problem.past_end(line, row.file, size) }
+  if row.length > 0 {
+    span = Span { start: row.offset, end: row.offset + row.length }
+    @by_product[position].push(Receipt { span, checksum })
+  }
+
+  @rows = proof_only(@rows + [row])
+  true
 }
 
 fn parse_checksum(digits: Str) -> u32? {

@@ -1,9 +1,10 @@
-import ./samples { span }
+import random
+import ./samples { SmallSpan, span }
 
 fn read_logs(logs: [Str]) -> (Receipts, List<LeftOut>) {
   manifest = Manifest.parse("file,size,overwritten_at\na,100,\nb,50,\n")
   var receipts = Receipts.new(manifest), left_out = List<LeftOut>()
-  for log in logs { left_out.push(receipts.add_log(manifest, log)) }
+  for log in logs { left_out.push(receipts.add_log(log)) }
   (receipts, left_out)
 }
 
@@ -25,7 +26,7 @@ test "a log that's cut off anywhere gives only its whole receipts" {
   size = each(0..log.size)
   manifest = Manifest.parse("file,size,overwritten_at\na,100,\n")
   var receipts = Receipts.new(manifest)
-  left_out = receipts.add_log(manifest, log[..size])
+  left_out = receipts.add_log(log[..size])
   expect receipts.by_product[0].all(receipt => receipt.span == span(10, 35))
   expect receipts.by_product[0].size == if size >= 34 { 1 } else { 0 }
   expect left_out.has_unfinished_line == (size > 0 and log[size - 1] != '\n')
@@ -47,4 +48,51 @@ test "a malformed log is refused" {
   expect read_logs(["file,offset,length,crc32\na,0,1,{digits}\n"]) fails Problem.bad_checksum(2)
   expect read_logs(["a,0,5\n"]) fails Problem.no_header
   expect read_logs(["file,offset,length\na,-1,5\n"]) fails csv.RecordError { line: 2, .. }
+}
+
+// Each name is nearly that of another file. `cell` is how CSV spells it.
+table Name | cell: Str | position: Size? {
+  plain    | "a"       | 0
+  quoted   | `"a"`     | 0
+  capital  | "A"       | 1
+  spaced   | "a "      | 2
+  odd      | `"a,""b"` | 3
+  unlisted | "aa"      | none
+}
+
+data Logged { name: Name, piece: SmallSpan, checksum: u32? }
+data SampleLog { lines: List<Logged>, column_seed: u8, has_crlf: Bool }
+
+fn SampleLog.spelled(self) -> Text {
+  var order: List<Size> = [0, 1, 2, 3, 4], rng = random.new(@column_seed)
+  rng.shuffle(edit order)
+  var rows: List<List<Text>> = [["file", "offset", "length", "crc32", "station"]]
+  for line in @lines {
+    digits: Text = if line.checksum is some(checksum) { checksum.hex(8) } else { "" }
+    rows.push([line.name.cell, "{line.piece.start}", "{line.piece.length}", digits, "7"])
+  }
+
+  ending = if @has_crlf { "\r\n" } else { "\n" }
+  rows.map(row => order.map(column => row[column]).join(",") + ending).join("")
+}
+
+// The proof leaves it to the library to decode a line's cells, so this starts from the text.
+test "each line becomes a receipt of its own file, in any order of columns" (
+  logs: List<SampleLog>,
+) {
+  manifest = Manifest.parse("file,size,overwritten_at\na,48,\nA,48,\na ,48,\n{Name.odd.cell},48,\n")
+  var receipts = Receipts.new(manifest), expected = List.filled(4, List<Receipt>())
+  for log in logs {
+    expect receipts.add_log(log.spelled()) == LeftOut {
+      unlisted_count: log.lines.count(line => line.name is :unlisted),
+      has_unfinished_line: false,
+    }
+
+    for line in log.lines {
+      position = line.name.position else continue
+      expected[position].push(Receipt { span: line.piece.span(), checksum: line.checksum })
+    }
+  }
+
+  expect receipts.by_product == expected
 }
