@@ -34,8 +34,42 @@ pub fn PartialFile.open(folder: io.Folder, grant: grants.Readable, name: Str) ->
   PartialFile { file, layout: Layout { size, allocated } }
 }
 
+// Returns a piece for each receipt, and no others.
+pub fn PartialFile.check_all(self, receipts: [Receipt]) -> List<Piece> {
+  claim if succeeds {
+    (every receipt in receipts {
+      any piece in result { piece.is_judged_from(receipt, @layout) }
+    })
+      and every piece in result {
+        any receipt in receipts { piece.is_judged_from(receipt, @layout) }
+      }
+  }
+
+  // Pieces arrive in any order, but the kernel only reads ahead if they're read in the file's.
+  in_order = receipts.sorted_by(receipt => receipt.span.start)
+  var pieces = List<Piece>()
+  pieces.reserve(in_order.size)
+  for done, receipt in in_order {
+    invariant pieces.size == done
+      and every i in 0..done { pieces[i].is_judged_from(in_order[i], @layout) }
+
+    pieces.push(@check(receipt))
+  }
+
+  pieces
+}
+
 // Compares a receipt with the file. Its piece is only read if it has a checksum.
 pub fn PartialFile.check(self, receipt: Receipt) -> Piece {
+  claim if succeeds { result.is_judged_from(receipt, @layout) }
+
+  // A checksum is only said to match, or not to, after one was taken of just this piece.
+  claim if succeeds and result.verdict is :verified | :damaged {
+    any PartialFile.checksum(_, span) returned found {
+      span == receipt.span and (found == receipt.checksum) == (result.verdict is :verified)
+    }
+  }
+
   is_checkable = receipt.checksum is not none and receipt.span.end <= @layout.size
   survey.judge(receipt, @layout, if is_checkable { @checksum(receipt.span) } else { none })
 }

@@ -6,7 +6,7 @@ import system
 import ./disk { PartialFile }
 import ./manifest { Manifest, Product }
 import ./receipts { Receipts }
-import ./survey { Piece }
+import ./survey { Piece, has_receipt }
 
 pub data BadInput { file: Text, reason: Text }
 
@@ -19,7 +19,12 @@ pub fn read_manifest(file: cli.File) -> Manifest {
   Manifest.parse(text) catch e { fail BadInput { file: file.text(), reason: "{e}" } }
 }
 
-fn read_logs(logs: [cli.File], manifest: Manifest) -> Receipts {
+pub fn read_logs(logs: [cli.File], manifest: Manifest) -> Receipts {
+  claim if succeeds { identical(result.manifest, manifest) }
+  claim if succeeds {
+    Receipts.add_log.calls.size == logs.size and Receipts.add_log never failed
+  }
+
   var receipts = Receipts.new(manifest)
   for log in logs {
     // Unlike io.read, a reader doesn't mind that the log is growing.
@@ -43,24 +48,33 @@ fn read_logs(logs: [cli.File], manifest: Manifest) -> Receipts {
 fn warn(message: LogLine) { Log.line("downlink: warning: {message}") }
 
 // Calls `visit` for each product in the manifest, with its file and its judged pieces.
+//
+// The logs have been read by now. A piece that arrives after that lacks a receipt, and is at worst
+// requested again. The other way around, its receipt would seem to be false.
 pub fn examine_each<E>(
   path: Path,
-  manifest: Manifest,
-  logs: [cli.File],
+  receipts: Receipts,
   visit: fn(Product, PartialFile, [Piece]) fails E,
 ) {
-  // The logs come first. A piece that arrives in between then lacks a receipt, and is at worst
-  // requested again. The other way around, its receipt would seem to be false.
-  receipts = read_logs(logs, manifest)
   folder = io.Folder.open_to_read(path)
-  for position, product in manifest.products {
+  for position, product in receipts.manifest.products {
     file = PartialFile.open(folder, grants.readable(path), product.file)
     if file.layout.size > product.size {
       warn("{product.file}: only the {product.size} bytes that the manifest gives it are surveyed")
     }
 
-    // Pieces arrive in any order, but the kernel only reads ahead if they're read in the file's.
-    in_order = receipts.by_product[position].sorted_by(receipt => receipt.span.start)
-    visit(product, file, in_order.map(receipt => file.check(receipt)))
+    visit(product, file, judged_pieces(file, receipts, position))
   }
+}
+
+// The pieces of the file at this position in the manifest cover just what the logs say arrived.
+fn judged_pieces(file: PartialFile, receipts: Receipts, position: Size) -> List<Piece> {
+  require position < receipts.by_product.size
+  claim if succeeds {
+    every at: Int {
+      has_receipt(result, at) == receipts.covers(receipts.manifest.products[position].file, at)
+    }
+  }
+
+  file.check_all(receipts.by_product[position])
 }

@@ -7,6 +7,7 @@ import ./inputs
 import ./plan { Budget, Need }
 import ./planner
 import ./ranges { Offset }
+import ./receipts { Receipts }
 import ./report { FileMap }
 import ./survey
 
@@ -56,10 +57,15 @@ ByteCount is FromText {
   }
 }
 
-fn map_files(options: Options) -> List<FileMap> {
-  manifest = inputs.read_manifest(options.manifest)
+fn map_files(folder: Path, receipts: Receipts) -> List<FileMap> {
+  claim if succeeds {
+    are_maps_of(result, receipts) and result.size == receipts.manifest.products.size
+  }
+
   var maps = List<FileMap>()
-  inputs.examine_each(options.folder.path(), manifest, options.logs, (product, file, pieces) => {
+  inputs.examine_each(folder, receipts, (product, file, pieces) => {
+    invariant are_maps_of(maps, receipts)
+
     regions = byte_map.regions(product.size, file.layout, pieces, span => file.zero_runs(span))
     maps.push(FileMap { file: product.file, regions })
   })
@@ -67,10 +73,29 @@ fn map_files(options: Options) -> List<FileMap> {
   maps
 }
 
-fn find_needs(options: Options) -> List<Need> {
-  manifest = inputs.read_manifest(options.manifest)
+// Each map covers its file, and shows a byte as having a receipt just if a log has one for it.
+spec fn are_maps_of(maps: [FileMap], receipts: Receipts) -> Bool {
+  every i, map in maps {
+    receipts.manifest.products.get(i) is some(product)
+      and map.file == product.file
+      and byte_map.tile(map.regions, product.size)
+      and every region in map.regions {
+        every at in region.span.start..region.span.end {
+          receipts.covers(map.file, at) == (region.state is not :hole | :unfilled | :unlogged)
+        }
+      }
+  }
+}
+
+fn find_needs(folder: Path, receipts: Receipts) -> List<Need> {
+  claim if succeeds {
+    are_needs_of(result, receipts) and result.size == receipts.manifest.products.size
+  }
+
   var needs = List<Need>()
-  inputs.examine_each(options.folder.path(), manifest, options.logs, (product, _, pieces) => {
+  inputs.examine_each(folder, receipts, (product, _, pieces) => {
+    invariant are_needs_of(needs, receipts)
+
     missing = survey.missing_bytes(product.size, pieces)
     needs.push(Need {
       file: product.file,
@@ -81,6 +106,17 @@ fn find_needs(options: Options) -> List<Need> {
   })
 
   needs
+}
+
+// Each need is for its file in the manifest, and has every byte that no log has a receipt for.
+spec fn are_needs_of(needs: [Need], receipts: Receipts) -> Bool {
+  every i, need in needs {
+    receipts.manifest.products.get(i) is some(product)
+      and need.file == product.file
+      and need.size == product.size
+      and need.overwritten_at == product.overwritten_at
+      and every at in 0..need.size { need.missing.has(at) or receipts.covers(need.file, at) }
+  }
 }
 
 // The summary goes to standard error, so that it can't end up in a request list.
@@ -97,10 +133,12 @@ fn plan_resend(needs: [Need], options: PlanOptions) -> Output {
 }
 
 fn run(options: Options) -> Output {
+  receipts = inputs.read_logs(options.logs, inputs.read_manifest(options.manifest))
+  folder = options.folder.path()
   match options.command {
-    :survey => Output { report: report.survey_table(map_files(options)) }
-    :map => Output { report: report.map_csv(map_files(options)) }
-    :plan(plan_options) => plan_resend(find_needs(options), plan_options)
+    :survey => Output { report: report.survey_table(map_files(folder, receipts)) }
+    :map => Output { report: report.map_csv(map_files(folder, receipts)) }
+    :plan(plan_options) => plan_resend(find_needs(folder, receipts), plan_options)
   }
 }
 

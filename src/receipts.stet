@@ -46,6 +46,13 @@ pub type Receipts {
       are_receipts_of(@by_product[position], rows_for(product.file, @rows))
     }
 
+// Some line of a log says that this byte of the file arrived.
+pub spec fn Receipts.covers(self, file: Str, at: Int) -> Bool {
+  any row in @rows {
+    row.file == file and row.offset <= at < row.offset + row.length
+  }
+}
+
 // A piece of no bytes says nothing.
 pub spec fn rows_for(file: Str, rows: [Row]) -> List<Row> {
   rows.filter(row => row.file == file and row.length > 0)

@@ -43,6 +43,11 @@ pub fn judge(receipt: Receipt, layout: Layout, found: u32?) -> Piece {
   Piece { span: receipt.span, verdict }
 }
 
+// The piece is what `judge` makes of the receipt, for some bytes on disk.
+pub spec fn Piece.is_judged_from(self, receipt: Receipt, layout: Layout) -> Bool {
+  any found: u32? { self == judge(receipt, layout, found) }
+}
+
 pub spec fn is_in(pieces: [Piece], verdict: Verdict, at: Int) -> Bool {
   any piece in pieces { piece.verdict == verdict and piece.span.has(at) }
 }
