@@ -9,7 +9,11 @@ import ./planner
 import ./ranges { Offset }
 import ./receipts { Receipts }
 import ./report { FileMap }
+import ./sheet
 import ./survey
+
+// A survey never changes our files. The code in C is only granted the right to read.
+claim never uses files except [files.read]
 
 // Surveys partly received spacecraft files, and plans which bytes to request again.
 data Options {
@@ -123,6 +127,15 @@ spec fn are_needs_of(needs: [Need], receipts: Receipts) -> Bool {
 data Output { report: Text, summary: Text? = none }
 
 fn plan_resend(needs: [Need], options: PlanOptions) -> Output {
+  // The list is that of a plan for these needs, with the budgets and the time that were asked for.
+  claim any planner.make_plan(planned, budget, resend_at) returned chosen {
+    planned == needs
+      and budget == Budget { commands: options.commands, bytes: options.bytes.count }
+      and (options.at == resend_at
+        or (options.at is none and any Clock.now() returned now { now == resend_at }))
+      and sheet.reads_as(result.report, report.plan_rows(chosen.by_urgency(), resend_at))
+  }
+
   resend_at = options.at else Clock.now()
   budget = Budget { commands: options.commands, bytes: options.bytes.count }
   chosen = planner.make_plan(needs, budget, resend_at)
@@ -133,6 +146,20 @@ fn plan_resend(needs: [Need], options: PlanOptions) -> Output {
 }
 
 fn run(options: Options) -> Output {
+  claim if succeeds {
+    match options.command {
+      :survey => any map_files returned maps {
+        any report.survey_table(shown) returned text { shown == maps and text == result.report }
+      }
+      :map => any map_files returned maps { sheet.reads_as(result.report, report.map_rows(maps)) }
+      :plan(asked) => any find_needs returned needs {
+        any plan_resend(planned, given) returned output {
+          planned == needs and given == asked and output == result
+        }
+      }
+    }
+  }
+
   receipts = inputs.read_logs(options.logs, inputs.read_manifest(options.manifest))
   folder = options.folder.path()
   match options.command {
@@ -144,6 +171,16 @@ fn run(options: Options) -> Output {
 
 // Nothing is printed until every input has been read, so a failed run leaves no partial report.
 fn main() -> u8 {
+  claim before io.write_stdout(text) {
+    any run returned output { text == output.report }
+  }
+
+  claim if result == 0 {
+    run never failed and after run returned _ { io.write_stdout returned _ }
+  }
+
+  claim io.write_stdout.calls.size <= 1
+
   options = cli.read<Options>("downlink") catch e { return cli.report(e) }
   output = run(options) catch e { return io.report(1, "downlink: {e}") }
   io.write_stdout(output.report) catch e {
