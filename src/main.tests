@@ -1,8 +1,10 @@
 // These tests run the real main on a simulated machine. test/sparse.py uses real sparse files.
+import csv
 import grants
 import tasks
 import server/scenarios { CommandResult, run_command, start_command, write_file }
 import ./extents { Extent, Extents, OpenedFile }
+import ./model { ModelFile, Overwrite, expected_counts, expected_map, names }
 
 // In every file, bytes 8 to 16 are a hole.
 shared type FakeExtents {}
@@ -160,5 +162,38 @@ test "lost output isn't reported as success" with scenarios {
     process = start_command("map {arguments}")
     process.close_output()
     expect process.wait_for_exit(1m) == 3
+  })
+}
+
+test "the largest sizes are counted exactly" with scenarios {
+  with_downlink(() => {
+    half = ranges.max_offset / 2
+    write_file("manifest.csv", "file,size,overwritten_at\nimage,{half},\nradar,{half},\n")
+    expect run_command("survey {arguments}").stdout.contains(" {(2 * half - 16).with_commas()} ")
+    expect run_command("plan {arguments} -c 3 -b {2 * half}").stderr
+      .contains("{(2 * half - 8).with_commas()} requested, 0 over budget")
+  })
+}
+
+// This covers what the proofs leave out, from the text of the inputs to that of the output.
+test "map, survey and plan agree with a model of each byte" (
+  files: [ModelFile; 3],
+  commands: model.Commands,
+  bytes: model.Bytes,
+) with scenarios {
+  set_time_limit(120s)
+  states = files.map(file => file.states())
+  inputs = "{arguments} --log b.csv"
+  scenarios.run(main, autostart: false, () => {
+    model.write_inputs(files)
+    expect csv.rows(run_command("map {inputs}").stdout, ',') == expected_map(states)
+
+    table = run_command("survey {inputs}").stdout.lines().map(line => line.words().list().join(" "))
+    expect table[1..]
+      == List.filled_by(files.size, n => expected_counts(names[n], states[n]))
+        + [expected_counts("(all files)", states.flat_map(of_file => of_file))]
+
+    printed = run_command("plan {inputs} -c {commands} -b {bytes} --at {Overwrite.past.time}")
+    model.check_plan(printed, files, states, commands, bytes)
   })
 }
