@@ -10,6 +10,7 @@ import ./zeros { ZeroFinder }
 
 // `file` is none if nothing has created it yet.
 pub type PartialFile { file: io.File?, pub readonly layout: Layout }
+  claim @file is not none or @layout.size == 0
 
 pub data Unmappable { file: Text, reason: Text }
 

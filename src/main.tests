@@ -157,6 +157,23 @@ test "a bad input ends the run with no report" with scenarios {
   })
 }
 
+test "a log or a manifest that can't be parsed is named, with what's wrong" with scenarios {
+  with_downlink(() => {
+    write_file("a.csv", concat(["file,offset,length\nimage", [0xff], ",0,4\n"]))
+    expect run_command("map {arguments}") == refusal(`"a.csv": the log isn't UTF-8`)
+    write_file("a.csv", "image,0,4\n")
+    expect run_command("survey {arguments}")
+      == refusal(`"a.csv": the first line must name the columns file, offset and length`)
+    write_file("a.csv", "file,offset,length,crc32\nimage,0,4,\nimage,4,4,bad\n")
+    expect run_command("plan {arguments} -c 1 -b 1")
+      == refusal(`"a.csv": line 3: crc32 must be 8 hex digits, or blank`)
+    write_file("manifest.csv", "image,30,\n")
+    expect run_command("map {arguments}") == refusal(
+      `"manifest.csv": the first line must name the columns file, size and overwritten_at`
+    )
+  })
+}
+
 test "lost output isn't reported as success" with scenarios {
   with_downlink(() => {
     process = start_command("map {arguments}")
