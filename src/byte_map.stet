@@ -108,11 +108,6 @@ pub fn regions<E>(
     }
   }
 
-  prove every at in 0..size { is_mapped(found, at) }
-  prove every region in found { region.span.end <= size } by {
-    prove region.span.has(region.span.end - 1)
-  }
-
   sorted = in_order(found, size)
   proof counts_agree(sorted, missing, sorted.size)
   proof missing.all_are_below(size)
@@ -155,15 +150,12 @@ fn in_order(take found: List<Region>, size: Offset) -> List<Region> {
   claim is_permutation(result, found) and tile(result, size)
 
   found.sort_by_int(region => region.span.start)
-  prove every j in 0..found.size {
-    every i in 0..j { found[i].span.end <= found[j].span.start }
-  }
 
+  // The byte after a region is in some region, which can only be the next one.
   prove every i in 0..found.size { found[i].span.start == end_of(found[..i]) } by {
     prove end_of(found[..i]) == size or is_mapped(found, end_of(found[..i]))
   }
 
-  prove end_of(found) == size or is_mapped(found, end_of(found))
   found
 }
 

@@ -68,8 +68,6 @@ fn map_files(folder: Path, receipts: Receipts) -> List<FileMap> {
 
   var maps = List<FileMap>()
   inputs.examine_each(folder, receipts, (product, file, pieces) => {
-    invariant are_maps_of(maps, receipts)
-
     regions = byte_map.regions(product.size, file.layout, pieces, span => file.zero_runs(span))
     maps.push(FileMap { file: product.file, regions })
   })
@@ -98,8 +96,6 @@ fn find_needs(folder: Path, receipts: Receipts) -> List<Need> {
 
   var needs = List<Need>()
   inputs.examine_each(folder, receipts, (product, _, pieces) => {
-    invariant are_needs_of(needs, receipts)
-
     missing = survey.missing_bytes(product.size, pieces)
     needs.push(Need {
       file: product.file,

@@ -161,13 +161,9 @@ fn gaps_of(needs: [Need], resend_at: Moment) -> List<Gap> {
 
   var gaps = List<Gap>()
   for file, need in needs {
-    invariant are_in_order(gaps)
     invariant gaps.size == gap_count(needs[..file], resend_at)
     invariant bytes_missing(gaps) == gap_bytes(needs[..file], resend_at)
     invariant every gap in gaps { gap.file < file and gap.is_of(needs, resend_at) }
-    invariant every done in 0..file {
-      needs[done].is_overwritten(resend_at) or lists_all(gaps, done, needs[done])
-    }
 
     if need.is_overwritten(resend_at) { continue }
     gaps.append(need.missing.spans.map(span => Gap { file, deadline: need.deadline(), span }))
@@ -267,9 +263,6 @@ fn best_runs(gaps: [Gap], bridges: [Size], commands: Size) -> List<Run> {
   var runs = merged(gaps, bridges)
   runs.sort_by(run => (run.deadline, -run.missing))
   prove every gap in gaps { gap.is_in(runs) }
-  prove every j in 0..runs.size {
-    every i in 0..j { runs[i].deadline <= runs[j].deadline }
-  }
 
   runs.truncate(commands)
   runs
@@ -286,7 +279,6 @@ fn merged(gaps: [Gap], bridges: [Size]) -> List<Run> {
 
   var is_merged = List.filled(gaps.size, false)
   for i in bridges {
-    invariant is_merged.size == gaps.size
     invariant every k in 0..gaps.size {
       if is_merged[k] { bridges.has(k) }
     }
@@ -391,8 +383,9 @@ fn Run.cut_at(self, end: Offset, gaps: [Gap]) -> Run {
 
   var part = Run { ..self, missing: 0 }
   for done, gap in gaps[@first_gap..] {
-    invariant part.is_start_of(self) and (done == 0 or @span != gaps[@first_gap].span)
     invariant if done == 0 { part.missing == 0 } else { part.lies_on(gaps) }
+
+    // The run's last gap reaches past `end`, so the loop stops before it gets to another file.
     invariant if done > 0 {
       gaps[@first_gap + done - 1].file == @file
         and part.span.end == gaps[@first_gap + done - 1].span.end

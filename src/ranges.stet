@@ -88,6 +88,8 @@ fn Ranges.complement(self) -> Ranges {
   var between = List<Span>(), start: Offset = 0
   for done, span in @spans {
     invariant start == if done == 0 { 0 } else { @spans[done - 1].end }
+
+    // The answer is complete up to `start`.
     invariant every at: Int { covers(between, at) == (0 <= at < start and not @has(at)) }
 
     if start < span.start { between.push(Span { start, end: span.start }) }
@@ -138,7 +140,6 @@ pub fn Ranges.byte_count(self) -> Offset {
 
   var count: Offset = 0
   for done, span in @spans {
-    invariant count == @spans[..done].sum(each => each.end - each.start)
     invariant count <= if done == 0 { 0 } else { @spans[done - 1].end }
 
     count += span.length()

@@ -40,9 +40,7 @@ pub fn map_csv(maps: [FileMap]) -> Text {
 fn add_regions(edit out: Sheet, map: FileMap) {
   claim out.rows == old out.rows + region_rows(map.file, map.regions)
 
-  for done, region in map.regions {
-    invariant out.rows == old out.rows + region_rows(map.file, map.regions[..done])
-
+  for region in map.regions {
     out.add([map.file, "{region.span.start}", "{region.span.length()}", region.state.name])
   }
 }
@@ -76,7 +74,6 @@ fn survey_rows(maps: [FileMap]) -> List<List<Text>> {
   var totals = List.filled(State.all.size, 0)
   for done, map in maps {
     invariant rows.size == done + 1 and totals.size == State.all.size
-    invariant every state: State { rows[0].get(2 + Int(state)) == state.name }
     invariant every i in 0..done {
       every state: State {
         shows(rows[i + 1], state, bytes_in_state(maps[i].regions, state))
@@ -107,12 +104,7 @@ fn byte_counts(regions: [Region]) -> List<Int> {
   claim every state: State { result[Int(state)] == bytes_in_state(regions, state) }
 
   var counts = List.filled(State.all.size, 0)
-  for done, region in regions {
-    invariant counts.size == State.all.size
-    invariant every state: State { counts[Int(state)] == bytes_in_state(regions[..done], state) }
-
-    counts[Int(region.state)] += region.span.length()
-  }
+  for region in regions { counts[Int(region.state)] += region.span.length() }
 
   counts
 }
