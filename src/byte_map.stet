@@ -37,8 +37,7 @@ pub spec fn bytes_not_arrived(found: [Region]) -> Int {
 
 // README.md's table of states, but for which of the allocated bytes are zeros.
 pub spec fn State.is_true_of(self, at: Int, layout: Layout, pieces: [Piece]) -> Bool {
-  is_believed =
-    is_in(pieces, :verified, at) or (is_in(pieces, :stored, at) and not is_in(pieces, :damaged, at))
+  is_believed = survey.is_believed(pieces, at)
   match self {
     :received => is_believed and layout.allocated.has(at)
     :zeros => is_believed

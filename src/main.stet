@@ -66,6 +66,18 @@ fn map_files(folder: Path, receipts: Receipts) -> List<FileMap> {
     are_maps_of(result, receipts) and result.size == receipts.manifest.products.size
   }
 
+  claim if succeeds {
+    every i, map in result {
+      any inputs.judged_pieces(_, _, position) returned pieces {
+        position == i and every region in map.regions {
+          every at in region.span.start..region.span.end {
+            region.state.has_arrived == survey.is_believed(pieces, at)
+          }
+        }
+      }
+    }
+  }
+
   var maps = List<FileMap>()
   inputs.examine_each(folder, receipts, (product, file, pieces) => {
     regions = byte_map.regions(product.size, file.layout, pieces, span => file.zero_runs(span))
@@ -92,6 +104,17 @@ spec fn are_maps_of(maps: [FileMap], receipts: Receipts) -> Bool {
 fn find_needs(folder: Path, receipts: Receipts) -> List<Need> {
   claim if succeeds {
     are_needs_of(result, receipts) and result.size == receipts.manifest.products.size
+  }
+
+  // As in a map, a byte is missing exactly when none of the file's own pieces is believed for it.
+  claim if succeeds {
+    every i, need in result {
+      any inputs.judged_pieces(_, _, position) returned pieces {
+        position == i and every at in 0..need.size {
+          need.missing.has(at) == not survey.is_believed(pieces, at)
+        }
+      }
+    }
   }
 
   var needs = List<Need>()

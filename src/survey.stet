@@ -52,6 +52,10 @@ pub spec fn is_in(pieces: [Piece], verdict: Verdict, at: Int) -> Bool {
   any piece in pieces { piece.verdict == verdict and piece.span.has(at) }
 }
 
+pub spec fn is_believed(pieces: [Piece], at: Int) -> Bool {
+  is_in(pieces, :verified, at) or (is_in(pieces, :stored, at) and not is_in(pieces, :damaged, at))
+}
+
 pub spec fn has_receipt(pieces: [Piece], at: Int) -> Bool {
   any piece in pieces { piece.span.has(at) }
 }
