@@ -19,12 +19,17 @@ SPEC.md is a brief, so these are decided here. Each takes the side that can't lo
 5. Every missing byte is either requested or listed as deferred, and never both.
 6. Nothing is requested while data that will be overwritten sooner waits for budget.
 7. A survey never changes our files.
+8. Nothing is requested that lies past a file's end, or is overwritten by the time of the resend.
+9. Data only waits for budget if all of the commands or all of the bytes are spent.
+10. `survey`, `map` and `plan` call the same bytes missing.
 
 ## Other rules
 - "Nearby" has no fixed distance. Gaps in a file are merged only when commands are short, and the
   bytes between them count against the budget.
 - A request may cover part of a gap, and needn't line up with pieces or blocks.
 - A file whose overwrite time equals the time of the resend counts as overwritten.
+- Times are kept to the microsecond. One whose offset takes it outside the years 0 to 9999 is printed
+  as the nearest time within them.
 - Where receipts overlap, a matching checksum outweighs one that doesn't match, which outweighs a
   believed receipt with no checksum, which outweighs a disputed one.
 - A run of zeros is shown as `zeros` or `unfilled` if it's 512 bytes or more, or fills a whole
