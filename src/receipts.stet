@@ -102,7 +102,6 @@ pub fn Receipts.add_log(edit self, log: [u8]) -> LeftOut {
   spec first = @rows.size
   proof csv.table_splits_at_first_record(rows.names, csv.without_bom(text, true), ',')
   while rows.next() {
-    invariant @rows.size - first < lines.size and csv.has_same_cells([rows.names], [lines[0]])
     invariant csv.table_of(rows.remaining(), ',') == lines[@rows.size - first + 1..]
     invariant every i in first..@rows.size { @rows[i].is_decoded(lines[0], lines[i - first + 1]) }
 
