@@ -174,6 +174,14 @@ test "a log or a manifest that can't be parsed is named, with what's wrong" with
   })
 }
 
+test "a damaged piece doesn't pass because its checksum's column is misspelled" with scenarios {
+  with_downlink(() => {
+    write_file("a.csv", "file,offset,length,CRC32\nimage,0,4,00000000\n")
+    expect run_command("map {arguments}")
+      == refusal(`"a.csv": the column CRC32 must be spelled crc32`)
+  })
+}
+
 test "lost output isn't reported as success" with scenarios {
   with_downlink(() => {
     process = start_command("map {arguments}")
