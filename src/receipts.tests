@@ -96,3 +96,39 @@ test "each line becomes a receipt of its own file, in any order of columns" (
 
   expect receipts.by_product == expected
 }
+
+table Filler | text: Str {
+  nothing    | ""
+  space      | " "
+  tab        | "\t"
+  hard_space | "\u{a0}"
+  dash       | "-"
+  underscore | "_"
+}
+
+// A way that someone might write the heading crc32.
+data Heading { capitals: [Bool; 3], before: Filler, between: Filler, after: Filler }
+
+fn Heading.spelled(self) -> Text {
+  letters = List.filled_by(3, i => if @capitals[i] { "CRC"[i..i + 1] } else { "crc"[i..i + 1] })
+  "{@before.text}{letters.join("")}{@between.text}32{@after.text}"
+}
+
+test "a log is only accepted with its checksums, however their column is spelled" (
+  heading: Heading,
+  checksum: u32,
+) {
+  log = "file,{heading.spelled()},offset,length\na,{checksum.hex(8)},0,9\n"
+  (receipts, _) = read_logs([log]) catch _ {
+    expect heading.spelled() != "crc32"
+    return
+  }
+
+  expect receipts.by_product[0] == [Receipt { span: span(0, 9), checksum }]
+}
+
+test "a column with another name is ignored, even one that resembles crc32" {
+  other = each("crc", "crc32c", "crc32_ok", "frame crc32")
+  (receipts, _) = read_logs(["file,offset,length,{other}\na,0,9,cbf43926\n"])
+  expect receipts.by_product[0] == [Receipt { span: span(0, 9), checksum: none }]
+}
