@@ -42,6 +42,8 @@ SPEC.md is a brief, so these are decided here. Each takes the side that can't lo
 - These end the run with no report: a malformed row, a file that's listed twice, a receipt that ends
   past the manifest's size, sizes that add up to more than 2^62 bytes, a missing folder, and a listed
   file that can't be read, isn't a regular file or is reached through a symbolic link in the folder.
+- So does a log whose checksums are under a near miss for `crc32`, such as `CRC32` or `crc-32`. Under
+  any other name, such as `checksum`, they're ignored.
 - Each surveyed file is dropped from the kernel's page cache, or reserved blocks that something has
   read would pass for data.
 - On a file system that doesn't report holes, all of a file counts as allocated.

@@ -13,6 +13,7 @@ Row is csv.Csv
 pub type Problem =
   | not_utf8
   | no_header
+  | misspelled_crc32(column: Text)
   | bad_checksum(line: Size)
   | past_end(line: Size, file: Text, size: Offset)
 
@@ -21,6 +22,7 @@ pub Problem is Shown {
     match self {
       :not_utf8 => "the log isn't UTF-8"
       :no_header => "the first line must name the columns file, offset and length"
+      :misspelled_crc32(column) => "the column {column} must be spelled crc32"
       :bad_checksum(line) => "line {line}: crc32 must be 8 hex digits, or blank"
       :past_end(line, file, size) =>
         "line {line}: the piece ends past the {size} bytes that the manifest gives {file}"
@@ -98,6 +100,12 @@ pub fn Receipts.add_log(edit self, log: [u8]) -> LeftOut {
     fail Problem.no_header
   }
 
+  // Ignoring it like any other column would let damaged pieces pass for received.
+  if not rows.names.has("crc32")
+      and rows.names.first_where(name => means_crc32(name)) is some(name) {
+    fail Problem.misspelled_crc32(name)
+  }
+
   spec lines = finished_lines(log)
   spec first = @rows.size
   proof csv.table_splits_at_first_record(rows.names, csv.without_bom(text, true), ',')
@@ -110,6 +118,11 @@ pub fn Receipts.add_log(edit self, log: [u8]) -> LeftOut {
   }
 
   left_out
+}
+
+// Whether this is crc32, but for its case, spaces and punctuation.
+fn means_crc32(column: Str) -> Bool {
+  column.bytes.filter(byte => byte.is_letter() or byte.is_digit()).equals_no_case_ascii("crc32")
 }
 
 fn decode_row(reader: csv.Reader) -> Row {
