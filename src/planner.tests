@@ -87,6 +87,14 @@ test "urgent gaps are merged to free a command for part of a later file" {
   expect requests(needs, 2, 10) == "0-4 6-10 | "
 }
 
+test "a command that urgent gaps free isn't wasted on a merge in a later file" {
+  urgent = need(1, [(0, 1), (1000, 1001)])
+  expect requests([urgent, need(2, [(0, 1), (900, 9900)])], 2, 1501) == "0-1001 | 900-1400"
+
+  trail = need(2, List.filled_by(1000, i => (10 * i, 10 * i + 1)))
+  expect requests([urgent, trail, need(2, [(0, 900)])], 2, 1501) == "0-1001 |  | 0-500"
+}
+
 test "urgent data isn't given up to free a command" {
   expect requests([need(1, [(0, 1), (500, 501)]), need(2, [(0, 99)])], 2, 200) == "0-1 500-501 | "
 }
