@@ -187,3 +187,53 @@ test "if any plan could save all that's due by a deadline, this one does" (
     if is_saved and deadline is :unscheduled { expect cheapest == bytes }
   }
 }
+
+// Lengths are powers of two, so that one gap or bridge can dwarf the others.
+type Power = Int where 0 <= it <= 7
+data Stride { bridge: Power, gap: Power }
+data UnevenFile { deadline: Deadline, strides: [Stride?; 3] }
+type UnevenBytes = Int where 0 <= it <= 600
+
+fn UnevenFile.need(self) -> Need {
+  var gaps = List<(Offset, Offset)>(), end = 0
+  for stride in @strides.filter_map(each => each) {
+    start = end + (1 << stride.bridge)
+    end = start + (1 << stride.gap)
+    gaps.push((start, end))
+  }
+
+  need(@deadline.hour, gaps)
+}
+
+// The most that a plan can fetch of the `due` gaps, with a command for each, after all the
+// `sooner`.
+fn most_without_merging(due: [Span], sooner: [(Int, Span)], budget: Budget) -> Int {
+  lengths = due.map(gap => gap.length()).sorted().reversed()
+  var most = 0
+  for spare in 0..=budget.commands {
+    cost = cheapest_cover(sooner, budget.commands - spare) else continue
+    most = max(most, min(lengths.first_items(spare).sum(), budget.bytes - cost))
+  }
+
+  most
+}
+
+test "merging a deadline's gaps never fetches less of its data than leaving them apart would" (
+  files: [UnevenFile; 4],
+  commands: SmallCount,
+  bytes: UnevenBytes,
+) {
+  plan = make_plan(files.map(file => file.need()), Budget { commands, bytes }, at_hour(0))
+  var sooner = List<(Int, Span)>()
+  for deadline in [Deadline.soon, Deadline.later, Deadline.unscheduled] {
+    var due = List<(Int, Span)>(), fetched = 0
+    for i, file in plan.files {
+      if files[i].deadline != deadline { continue }
+      for gap in file.need.missing.spans { due.push((i, gap)) }
+      fetched += file.need.missing.byte_count() - file.deferred.byte_count()
+    }
+
+    expect fetched >= most_without_merging(due.map(((_, gap)) => gap), sooner, plan.budget)
+    sooner.append(due)
+  }
+}
