@@ -172,9 +172,8 @@ fn gaps_of(needs: [Need], resend_at: Moment) -> List<Gap> {
   gaps
 }
 
-// Crossing the narrowest bridges first is the cheapest way to request everything. But if something
-// has to wait, it can spend all the bytes on a trail of tiny gaps. So this also tries the bridges
-// that are narrowest for the size of their gaps.
+// Crossing the narrowest bridges first is the cheapest way to request everything. If something has
+// to wait, other orders can bring back more, so this tries two of them.
 fn choose_runs(gaps: [Gap], budget: Budget) -> List<Run> {
   proved require are_in_order(gaps)
   claim are_good_choice(result, gaps, budget)
@@ -182,11 +181,30 @@ fn choose_runs(gaps: [Gap], budget: Budget) -> List<Run> {
   var bridges = bridges_of(gaps)
   bridges.sort_by_int(i => bridge_width(gaps, i))
   by_width = merge_to_fit(gaps, bridges, budget)
+  unmet = first_unmet_deadline(gaps, by_width) else return by_width
 
+  // Merging only the data that's due sooner frees commands for this deadline's largest gaps, which
+  // their own bridges could put out of reach. The sort is stable, so each part stays by width.
+  sooner_first = merge_to_fit(gaps, bridges.sorted_by(i => gaps[i].deadline >= unmet), budget)
+
+  // The narrowest bridges can spend all the bytes on a trail of tiny gaps. These are the narrowest
+  // for the size of their gaps.
   bridges.sort_by(
     i => F64(bridge_width(gaps, i)) / F64(gaps[i - 1].span.length() + gaps[i].span.length())
   )
-  better_of(by_width, merge_to_fit(gaps, bridges, budget))
+  by_waste = merge_to_fit(gaps, bridges, budget)
+  better_of(better_of(by_width, by_waste), sooner_first)
+}
+
+// Returns the soonest deadline whose gaps aren't all in these runs, which serve the urgent first.
+fn first_unmet_deadline(gaps: [Gap], runs: [Run]) -> Int? {
+  var fetched = total_missing(runs)
+  for gap in gaps.sorted_by(gap => gap.deadline) {
+    if fetched < gap.span.length() { return gap.deadline }
+    fetched -= gap.span.length()
+  }
+
+  none
 }
 
 // Every choice serves the files in order of urgency, so the one with more missing bytes is better.
