@@ -46,6 +46,15 @@ pub fn PartialFile.check_all(self, receipts: [Receipt]) -> List<Piece> {
       }
   }
 
+  // Each verdict comes from `check`, so no checksum is believed or doubted without being taken.
+  claim if succeeds {
+    every piece in result {
+      any PartialFile.check(_, receipt) returned checked {
+        receipts.has(receipt) and checked == piece
+      }
+    }
+  }
+
   // Pieces arrive in any order, but the kernel only reads ahead if they're read in the file's.
   in_order = receipts.sorted_by(receipt => receipt.span.start)
   var pieces = List<Piece>()
@@ -53,6 +62,9 @@ pub fn PartialFile.check_all(self, receipts: [Receipt]) -> List<Piece> {
   for done, receipt in in_order {
     invariant pieces.size == done
       and every i in 0..done { pieces[i].is_judged_from(in_order[i], @layout) }
+    invariant every piece in pieces {
+      any PartialFile.check(_, given) returned checked { receipts.has(given) and checked == piece }
+    }
 
     pieces.push(@check(receipt))
   }

@@ -76,5 +76,12 @@ fn judged_pieces(file: PartialFile, receipts: Receipts, position: Size) -> List<
     }
   }
 
+  // Their verdicts are those of the file's own receipts, checksums and all.
+  claim if succeeds {
+    any PartialFile.check_all(checked, given) returned pieces {
+      checked.layout == file.layout and given == receipts.by_product[position] and pieces == result
+    }
+  }
+
   file.check_all(receipts.by_product[position])
 }

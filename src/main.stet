@@ -68,10 +68,11 @@ fn map_files(folder: Path, receipts: Receipts) -> List<FileMap> {
 
   claim if succeeds {
     every i, map in result {
-      any inputs.judged_pieces(_, _, position) returned pieces {
+      any inputs.judged_pieces(file, _, position) returned pieces {
         position == i and every region in map.regions {
           every at in region.span.start..region.span.end {
             region.state.has_arrived == survey.is_believed(pieces, at)
+              and region.state.is_true_of(at, file.layout, pieces)
           }
         }
       }
@@ -165,6 +166,15 @@ fn plan_resend(needs: [Need], options: PlanOptions) -> Output {
 }
 
 fn run(options: Options) -> Output {
+  // Every command goes by all the receipts that were read.
+  claim before map_files(_, given) {
+    any inputs.read_logs returned logged { identical(logged, given) }
+  }
+
+  claim before find_needs(_, given) {
+    any inputs.read_logs returned logged { identical(logged, given) }
+  }
+
   claim if succeeds {
     match options.command {
       :survey => any map_files returned maps {
