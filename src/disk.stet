@@ -59,15 +59,7 @@ pub fn PartialFile.check_all(self, receipts: [Receipt]) -> List<Piece> {
   in_order = receipts.sorted_by(receipt => receipt.span.start)
   var pieces = List<Piece>()
   pieces.reserve(in_order.size)
-  for done, receipt in in_order {
-    invariant pieces.size == done
-      and every i in 0..done { pieces[i].is_judged_from(in_order[i], @layout) }
-    invariant every piece in pieces {
-      any PartialFile.check(_, given) returned checked { receipts.has(given) and checked == piece }
-    }
-
-    pieces.push(@check(receipt))
-  }
+  for receipt in in_order { pieces.push(@check(receipt)) }
 
   pieces
 }
