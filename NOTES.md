@@ -1,42 +1,51 @@
 # Notes
 
 ## Open questions
-SPEC.md is a brief, so these are decided here. The first three can lose data, and need the owner.
-
-- **Can the station log a piece, with no checksum, that it never wrote?** Such a receipt is believed
-  once all of its blocks are allocated, and the lost bytes are shown as `zeros` and never requested.
-  A resend can bring that about: if 8,192 logged bytes are lost and the first 5,000 come again, the
-  rest are believed. We could require checksums, or request such zeros again, which would break
-  rule 1.
-- **Are files reserved with `fallocate`, and mapped by another program during a survey?** Reserved
-  blocks whose pages are mapped count as allocated, so they too bear out such a receipt. The FIEMAP
-  ioctl tells them apart, but the C code's sandbox doesn't allow it. Running that code unsandboxed
-  would give up the runtime's guarantee that it can't write.
-- **Must a plan fetch the most that it can of a deadline that it can't meet?** It's a heuristic. On
-  10,000 small random cases it was the best 98% of the time, and never below 69% of it, but a
-  contrived case gets 4%. An exact search would take far more time on large inputs.
-- **What do the inputs look like?** It names no formats. The manifest and the receipt logs are CSV.
-- **Is data that no receipt covers missing?** It's requested again, even if its bytes look like
-  data, since nothing says where the piece ended or that it was whole.
-- **Is a receipt believed if its piece lies partly in a hole?** Only if its checksum matches. A hole
-  may be real zeros that the disk didn't store, or a write that was lost. So on a disk that stores
-  zeros as holes, zeros with no checksum are requested in every plan, ahead of later data.
-- **How strongly is urgent data favored?** Absolutely: one byte that's overwritten sooner comes
-  before any amount that's overwritten later.
+None.
 
 ## Rules that must always hold
 1. Data that arrived is never called missing just because it's zeros.
 2. No byte counts as arrived without a receipt, whatever the disk has allocated.
-3. No two requests overlap.
-4. A plan never uses more commands or more bytes than we have.
-5. Every missing byte is either requested or listed as deferred, and never both.
-6. Nothing is requested while data that will be overwritten sooner waits for budget.
+3. No byte is asked for twice, within a pass or across passes, sent requests included.
+4. No plan, and no pass of a schedule, uses more commands or more bytes than it has.
+5. Every missing byte is exactly one of sent, requested and deferred.
+6. A plan requests nothing while data that will be overwritten sooner waits for budget. A pass
+   requests nothing of a file while it reaches a more urgent one with bytes deferred. There, files
+   that the final pass doesn't reach come first, and are equal if the same passes reach them.
 7. A survey never changes our files.
-8. Nothing is requested that lies past a file's end, or is overwritten by the time of the resend.
-9. Data only waits for budget if all of the commands or all of the bytes are spent.
-10. `survey`, `map` and `plan` call the same bytes missing.
+8. Nothing is requested that lies past a file's end, or is overwritten by the time of its resend.
+9. Data only waits, and gaps are only merged, if every resend that reaches their file has spent all
+   of its commands or all of its bytes.
+10. `survey`, `map`, `plan` and `schedule` call the same bytes missing.
+11. A sent request for a listed pass stands unchanged, and counts against that pass's budgets.
+12. With one pass and nothing sent, `schedule` chooses exactly as `plan` does.
 
 ## Other rules
+The owner has accepted these limits:
+- Pieces are assumed to be written before they're logged. A receipt with no checksum is believed
+  once all of its blocks are allocated, so if its piece was never written, the lost bytes are shown
+  as `zeros` and never requested. A resend of part of the piece can allocate them.
+- Blocks reserved with `fallocate` count as allocated while another program has their pages mapped,
+  so they too bear out such a receipt. The FIEMAP ioctl tells them apart, but the C code's sandbox
+  doesn't allow it, and the sandbox stays.
+- What a plan fetches of a deadline that it can't meet is chosen by a heuristic. On 10,000 small
+  random cases it was the best 98% of the time, and never below 69% of it, but a contrived case gets
+  4%.
+- Data that no receipt covers is requested again, even if its bytes look like data.
+- A receipt whose piece lies partly in a hole is only believed if its checksum matches. So on a disk
+  that stores zeros as holes, zeros with no checksum are requested every time, ahead of later data.
+- Urgency is absolute: one more urgent byte comes before any amount of less urgent data.
+
+For `schedule`:
+- A gap that's cut is fetched from its start, and its parts go to their passes in time order. What a
+  sent request leaves on each side of it is a gap of its own, and is never merged across it.
+- A pass name of only spaces is blank. Other names are compared exactly.
+- The cells of a sent row whose pass is blank or unlisted aren't checked. Each unlisted pass gets
+  one warning. A sent file needs its header, even with no rows.
+- In the totals, `sent` and `requested` count only missing bytes. A pass's line counts all the bytes
+  that it asks for.
+
+For every command:
 - "Nearby" has no fixed distance. Gaps in a file are merged only when commands are short, and the
   bytes between them count against the budget.
 - A request may cover part of a gap, and needn't line up with pieces or blocks.
