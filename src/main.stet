@@ -1,12 +1,10 @@
 // The command line. README.md describes the commands and the formats.
 import cli
 import io
-import settings
 import ./byte_map
 import ./inputs
-import ./plan { Budget, Need }
+import ./plan { Budget, ByteCount, Need }
 import ./planner
-import ./ranges { Offset }
 import ./receipts { Receipts }
 import ./report { FileMap }
 import ./sheet
@@ -45,20 +43,6 @@ data PlanOptions {
 
 PlanOptions is cli.Cli {
   commands as "-c --commands N", bytes as "-b --bytes SIZE", at as "--at TIME"
-}
-
-data ByteCount { count: Offset }
-
-ByteCount is Shown {
-  fn text(self) -> Text { "{@count}" }
-}
-
-ByteCount is FromText {
-  misfit = "must be a size from 0 to 2^62 bytes, such as 500000, 500K or 2MiB"
-
-  fn read(text: Str) -> ByteCount? {
-    ByteCount { count: try Offset.of(try settings.SizeBase.decimal.parse_size(text)) }
-  }
 }
 
 fn map_files(folder: Path, receipts: Receipts) -> List<FileMap> {

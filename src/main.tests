@@ -5,6 +5,7 @@ import tasks
 import server/scenarios { CommandResult, run_command, start_command, write_file }
 import ./extents { Extent, Extents, OpenedFile }
 import ./model { ModelFile, Overwrite, expected_counts, expected_map, names }
+import ./ranges
 
 // In every file, bytes 8 to 16 are a hole.
 shared type FakeExtents {}

@@ -1,8 +1,24 @@
 // A request list that has passed the rules. Whatever chooses the requests, only a Plan is printed.
+import settings
 import ./ranges { Offset, Ranges }
 
 // Each request takes one command. All of its bytes count, even those that we already have.
 pub data Budget { commands: Size, bytes: Offset }
+
+// A budget of bytes, as a person writes it.
+pub data ByteCount { count: Offset }
+
+pub ByteCount is Shown {
+  fn text(self) -> Text { "{@count}" }
+}
+
+pub ByteCount is FromText {
+  misfit = "must be a size from 0 to 2^62 bytes, such as 500000, 500K or 2MiB"
+
+  fn read(text: Str) -> ByteCount? {
+    ByteCount { count: try Offset.of(try settings.SizeBase.decimal.parse_size(text)) }
+  }
+}
 
 // What one file lacks.
 pub data Need { file: Text, size: Offset, missing: Ranges, overwritten_at: Moment? }

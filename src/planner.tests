@@ -1,19 +1,6 @@
-import ./samples { SmallSpan, is_covered, ranges_of, span, world_size }
+import ./samples { SmallSpan, at_hour, is_covered, need, span, world_size }
 
-// The resend is always at hour 0.
-fn at_hour(hour: Int) -> Moment { Moment.epoch() + 1h * hour }
-
-fn need(hour: Int?, gaps: [(Offset, Offset)]) -> Need {
-  size = gaps.map(((_, end)) => end).max() else 0
-  Need {
-    file: "f",
-    size,
-    missing: ranges_of(gaps),
-    overwritten_at: hour.map(each => at_hour(each)),
-  }
-}
-
-// Returns each file's requests, as in "0-4 6-9 | 2-3".
+// Returns each file's requests, as in "0-4 6-9 | 2-3". The resend is always at hour 0.
 fn requests(needs: [Need], commands: Size, bytes: Offset) -> Text {
   plan = make_plan(needs, Budget { commands, bytes }, at_hour(0))
   plan.files

@@ -1,4 +1,5 @@
 // Small values for generated tests, and the plain forms that tests compare them in.
+import ./plan { Need }
 import ./ranges { Offset, Ranges, Span }
 
 // Generated spans all end below this, so that they often touch and overlap.
@@ -17,3 +18,15 @@ pub fn ranges_of(pairs: [(Offset, Offset)]) -> Ranges {
 }
 
 pub fn is_covered(spans: [Span], at: Int) -> Bool { spans.any(each => each.start <= at < each.end) }
+
+pub fn at_hour(hour: Int) -> Moment { Moment.epoch() + 1h * hour }
+
+pub fn need(hour: Int?, gaps: [(Offset, Offset)]) -> Need {
+  size = gaps.map(((_, end)) => end).max() else 0
+  Need {
+    file: "f",
+    size,
+    missing: ranges_of(gaps),
+    overwritten_at: hour.map(each => at_hour(each)),
+  }
+}
