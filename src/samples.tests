@@ -1,5 +1,6 @@
 // Small values for generated tests, and the plain forms that tests compare them in.
-import ./plan { Need }
+import ./passes { Pass }
+import ./plan { Budget, Need }
 import ./ranges { Offset, Ranges, Span }
 
 // Generated spans all end below this, so that they often touch and overlap.
@@ -29,4 +30,8 @@ pub fn need(hour: Int?, gaps: [(Offset, Offset)]) -> Need {
     missing: ranges_of(gaps),
     overwritten_at: hour.map(each => at_hour(each)),
   }
+}
+
+pub fn pass(hour: Int, commands: Size, bytes: Offset) -> Pass {
+  Pass { name: "p{hour}", at: at_hour(hour), budget: Budget { commands, bytes } }
 }
