@@ -108,6 +108,12 @@ pub fn Schedule.of(needs: [Need], passes: [Pass], requests: [Request]) -> Schedu
   }
 }
 
+// Returns the positions of the needs, by overwrite time and then in the manifest's order.
+pub fn Schedule.files_by_overwrite(self) -> List<Size> {
+  files: List<Size> = List.filled_by(@needs.size, file => file)
+  files.sorted_by(file => @needs[file].deadline())
+}
+
 // Returns a request that begins inside another.
 fn find_overlap(requests: [Request]) -> Request? {
   sorted = requests.sorted_by(request => (request.file, request.span.start))

@@ -1,0 +1,82 @@
+// What's left for a schedule to fetch, in order of urgency.
+//
+// As in the planner, a bridge is the data that we already have between two gaps of a file, and is
+// named by the gap that follows it. Crossing it merges the gaps into one run.
+import ./ranges { Offset, Ranges, Span }
+import ./schedule { Schedule, bytes_by_file }
+
+// A missing range that hasn't been sent for.
+pub data Gap {
+  file: Size,
+  span: Span,
+  reach: Size,      // how many passes reach the file, from the first
+  urgency: Int,     // lower is more urgent
+  bridge: Offset?,  // its width, or none if this gap can't be merged with the one before
+}
+
+// Returns the gaps that some pass reaches, by overwrite time, then by file and then by offset.
+pub fn gaps_of(sent: Schedule) -> List<Gap> {
+  asked = bytes_by_file(sent.requests, sent.needs.size)
+  var gaps = List<Gap>()
+  for file in sent.files_by_overwrite() {
+    need = sent.needs[file]
+    reach = sent.passes.count(pass => pass.reaches(need.overwritten_at))
+    if reach == 0 { continue }
+
+    // Files are equal if they're first missed by the same pass.
+    urgency = if sent.passes.get(reach) is some(missed) {
+      missed.at.micros()
+    } else {
+      need.deadline()
+    }
+
+    unasked = Ranges.below(need.size).minus(asked[file])
+    spans = sent.deferred[file].spans
+    for i, span in spans {
+      can_merge = i > 0 and unasked.contains(Span { start: spans[i - 1].end, end: span.start })
+      bridge: Offset? = if can_merge { span.start - spans[i - 1].end } else { none }
+      gaps.push(Gap { file, span, reach, urgency, bridge })
+    }
+  }
+
+  gaps
+}
+
+pub fn Gap.bridge_width(self) -> Offset { @bridge else panic("only a bridge is crossed") }
+
+// The gaps from `first` up to `end`, which one command could request. `length` counts the bridges
+// between them, and `missing` doesn't.
+pub data Run { first: Size, end: Size, reach: Size, urgency: Int, length: Offset, missing: Offset }
+
+// `crossed` says whether each gap is merged with the one before.
+pub fn runs_of(gaps: [Gap], crossed: [Bool]) -> List<Run> {
+  var runs = List<Run>()
+  for i, gap in gaps {
+    length = gap.span.length()
+    if crossed[i] {
+      edit run = runs[runs.size - 1]
+      run.end += 1
+      run.length += gap.bridge_width() + length
+      run.missing += length
+    } else {
+      runs.push(Run {
+        first: i,
+        end: i + 1,
+        reach: gap.reach,
+        urgency: gap.urgency,
+        length,
+        missing: length,
+      })
+    }
+  }
+
+  runs
+}
+
+// Returns the runs' positions, with the most urgent first, and between equals the most missing.
+pub fn by_priority(runs: [Run]) -> List<Size> {
+  var order: List<Size> = List.filled_by(runs.size, i => i)
+  order.sort_by_int(i => -runs[i].missing)
+  order.sort_by_int(i => runs[i].urgency)
+  order
+}
