@@ -5,6 +5,8 @@ import ./ranges { Offset, Ranges }
 // Each request takes one command. All of its bytes count, even those that we already have.
 pub data Budget { commands: Size, bytes: Offset }
 
+pub fn Budget.is_spent(self) -> Bool { @commands == 0 or @bytes == 0 }
+
 // A budget of bytes, as a person writes it.
 pub data ByteCount { count: Offset }
 

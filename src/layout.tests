@@ -1,0 +1,38 @@
+import ./runs { gaps_of, runs_of }
+import ./samples { need, pass }
+import ./schedule { Schedule }
+
+// Lays out one file's gaps as a single run, of which each pass is offered a share of some length.
+// Returns the requests, as in "0:0-4 1:6-9", with their passes.
+fn laid_out(spans: [(Offset, Offset)], budgets: [(Size, Offset)], lengths: [Offset]) -> Text {
+  passes = List.filled_by(budgets.size, hour => pass(hour, budgets[hour].0, budgets[hour].1))
+  nothing_sent = Schedule.of([need(none, spans)], passes, [])
+  gaps = gaps_of(nothing_sent)
+  runs = runs_of(gaps, gaps.map(gap => gap.bridge is not none))
+  shares: List<List<Share>> = lengths.map(length => [Share { run: 0, length }])
+  Layout.of(gaps, runs, nothing_sent.spare, shares)
+    .requests(gaps)
+    .map(request => "{request.pass}:{request.span.start}-{request.span.end}")
+    .join(" ")
+}
+
+test "a run is fetched from its start, and a request never begins or ends in a bridge" {
+  expect laid_out([(0, 4), (6, 10), (20, 30)], [(1, 15), (1, 3), (1, 3)], [15, 3, 3])
+    == "0:0-10 1:20-23 2:23-26"
+}
+
+test "a pass with a command and bytes to spare takes more than its share" {
+  expect laid_out([(0, 30)], [(2, 20), (1, 5)], [3, 0]) == "0:0-20 1:20-25"
+}
+
+test "a spare command undoes the widest merge" {
+  expect laid_out([(0, 4), (9, 10), (11, 12)], [(2, 99)], [12]) == "0:0-4 0:9-12"
+}
+
+test "gaps don't stay merged while a later pass is idle" {
+  spans: List<(Offset, Offset)> = [(0, 4), (6, 10), (12, 16)]
+  expect laid_out(spans, [(1, 99), (9, 99)], [16, 0]) == "0:0-4 1:6-10 1:12-16"
+  expect laid_out(spans, [(1, 99), (1, 99)], [16, 0]) == "0:0-10 1:12-16"
+  expect laid_out(spans, [(1, 99), (9, 1), (9, 2)], [16, 0, 0]) == "0:0-13 1:13-14 2:14-16"
+  expect laid_out(spans, [(1, 14), (2, 99)], [14, 2]) == "0:0-4 1:6-10 1:12-16"
+}
