@@ -1,0 +1,148 @@
+import ./passes { Pass }
+import ./plan { Need }
+import ./ranges { Offset }
+import ./samples { SmallSpan, is_covered, need, pass, world_size }
+
+// The passes are ten hours apart, from hour 0.
+fn nothing_sent(needs: [Need], budgets: [(Size, Offset)]) -> Schedule {
+  passes = List.filled_by(budgets.size, i => pass(10 * i, budgets[i].0, budgets[i].1))
+  Schedule.of(needs, passes, [])
+}
+
+// Returns each pass's requests, as in "a0-4 b6-9 | a5-8", where a is the first file.
+fn requests(needs: [Need], budgets: [(Size, Offset)]) -> Text {
+  chosen = make_schedule(nothing_sent(needs, budgets)).requests
+  List
+    .filled_by(budgets.size, pass => {
+      chosen
+        .filter(request => request.pass == pass)
+        .map(each => "{Char(u8('a' + each.file))}{each.span.start}-{each.span.end}")
+        .join(" ")
+    })
+    .join(" | ")
+}
+
+test "with enough of both budgets, each gap is a request in the first pass" {
+  expect requests([need(1, [(0, 4), (5, 9)]), need(none, [(2, 3)])], [(3, 9), (3, 9)])
+    == "a0-4 a5-9 b2-3 | "
+  expect requests([], [(3, 9), (3, 9)]) == " | "
+}
+
+test "a pass that leaves urgent data behind takes nothing less urgent" {
+  needs = [need(none, [(0, 50)]), need(1, [(0, 1), (90, 91)]), need(0, [(0, 9)])]
+  expect requests(needs, [(1, 60), (1, 40)]) == "b0-1 | a0-40"
+}
+
+test "the largest file and budgets" {
+  most = ranges.max_offset
+  expect requests([need(none, [(0, most)])], [(1 << 56, most - 1), (1 << 56, most), (1, most)])
+    == "a0-{most - 1} | a{most - 1}-{most} | "
+}
+
+// A file is overwritten at five times this hour, which is a pass's own time or between two.
+type HalfTurn = Int where 0 <= it <= 9
+type SmallCount = Int where 0 <= it <= 4
+type SmallBytes = Int where 0 <= it <= 40
+type Position = Int where 0 <= it <= 3
+data SmallFile { overwrite: HalfTurn?, gaps: [SmallSpan?; 6] }
+data SmallPass { commands: SmallCount, bytes: SmallBytes }
+data SmallSent { pass: Position, file: Position, span: SmallSpan }
+
+data World {
+  files: [SmallFile; 4],
+  first: SmallPass,
+  later: [SmallPass?; 3],
+  sent: [SmallSent?; 3],
+}
+
+fn SmallFile.need(self) -> Need {
+  gaps = @gaps.filter_map(each => each).map(gap => (Offset(gap.start), gap.span().end))
+  Need { ..need(@overwrite.map(turn => 5 * turn), gaps), size: world_size }
+}
+
+// Of the sent requests, this keeps those that would be accepted.
+fn World.sent_schedule(self) -> Schedule {
+  passes = [@first] + @later.filter_map(each => each)
+  var sent = nothing_sent(
+    @files.map(file => file.need()),
+    passes.map(each => (Size(each.commands), Offset(each.bytes))),
+  )
+  for row in @sent.filter_map(each => each).filter(each => each.pass < passes.size) {
+    request = Request { pass: row.pass, file: row.file, span: row.span.span(), is_sent: true }
+    sent = Schedule.of(sent.needs, sent.passes, sent.requests + [request]) catch _ { continue }
+  }
+
+  sent
+}
+
+fn is_reached(need: Need, pass: Pass) -> Bool {
+  not (need.overwritten_at is some(moment) and moment <= pass.at)
+}
+
+fn is_more_urgent(one: Need, other: Need, passes: [Pass]) -> Bool {
+  ours = passes.count(pass => is_reached(one, pass))
+  theirs = passes.count(pass => is_reached(other, pass))
+  if ours < passes.size or theirs < passes.size { return ours < theirs }
+  one.overwritten_at is some(moment) and (other.overwritten_at else moment + 1h) > moment
+}
+
+// Checks each rule in the ticket's own terms, a byte at a time.
+fn check_rules(sent: Schedule, chosen: Schedule) {
+  needs = sent.needs
+  passes = sent.passes
+  expect chosen.requests.filter(request => request.is_sent) == sent.requests
+
+  var idle = List<Pass>()
+  for i, pass in passes {
+    lengths = chosen.requests.filter(each => each.pass == i).map(each => each.span.length())
+    expect lengths.size <= pass.budget.commands and lengths.sum() <= pass.budget.bytes
+    if lengths.size < pass.budget.commands and lengths.sum() < pass.budget.bytes { idle.push(pass) }
+  }
+
+  for file, need in needs {
+    own = chosen.requests.filter(request => request.file == file)
+    is_missing = List.filled_by(world_size, at => is_covered(need.missing.spans, at))
+    var latest_pass = 0
+    for at in 0..world_size {
+      asking = own.filter(request => is_covered([request.span], at))
+      expect asking.size <= 1
+      expect is_covered(chosen.deferred[file].spans, at) == (is_missing[at] and asking.is_empty())
+
+      // A gap is fetched from its start. What's deferred counts as coming after every pass.
+      if not is_missing[at] or asking.any(request => request.is_sent) {
+        latest_pass = 0
+      } else {
+        fetched_in = asking.first()?.pass else passes.size
+        expect fetched_in >= latest_pass
+        latest_pass = fetched_in
+      }
+    }
+
+    var is_short = not chosen.deferred[file].spans.is_empty()
+    for request in own.filter(each => not each.is_sent) {
+      expect is_reached(need, passes[request.pass])
+      expect is_missing[request.span.start] and is_missing[request.span.end - 1]
+      is_short = is_short or is_missing[request.span.start..request.span.end].has(false)
+      for other, urgent in needs {
+        if is_more_urgent(urgent, need, passes) and is_reached(urgent, passes[request.pass]) {
+          expect chosen.deferred[other].spans.is_empty()
+        }
+      }
+    }
+
+    expect not (is_short and idle.any(pass => is_reached(need, pass)))
+  }
+}
+
+test "a schedule keeps every rule, counted byte by byte" (world: World) {
+  sent = world.sent_schedule()
+  check_rules(sent, make_schedule(sent))
+}
+
+test "one pass with nothing sent chooses as a plan does" (files: [SmallFile; 4], only: SmallPass) {
+  sent = nothing_sent(files.map(file => file.need()), [(only.commands, only.bytes)])
+  chosen = make_schedule(sent).requests
+  for i, file in planner.make_plan(sent.needs, sent.passes[0].budget, sent.passes[0].at).files {
+    expect chosen.filter(each => each.file == i).map(each => each.span) == file.requests.spans
+  }
+}
