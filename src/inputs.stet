@@ -1,11 +1,15 @@
-// Reads the manifest, the logs and the files, and says which of them a failure is about.
+// Reads the inputs and the surveyed files, and says which of them a failure is about.
 import cli
 import grants
 import io
 import system
 import ./disk { PartialFile }
 import ./manifest { Manifest, Product }
+import ./passes { Pass }
+import ./plan { Need }
 import ./receipts { Receipts }
+import ./schedule { Schedule }
+import ./sent
 import ./survey { Piece, has_receipt }
 
 pub data BadInput { file: Text, reason: Text }
@@ -43,6 +47,27 @@ pub fn read_logs(logs: [cli.File], manifest: Manifest) -> Receipts {
   }
 
   receipts
+}
+
+pub fn read_passes(file: cli.File) -> List<Pass> {
+  text = io.read_text(file.path())
+  passes.parse(text) catch e { fail BadInput { file: file.text(), reason: "{e}" } }
+}
+
+// Returns a schedule of just the sent requests. There's a need for each product in the manifest.
+pub fn read_sent(given: cli.File?, listed: [Pass], manifest: Manifest, needs: [Need]) -> Schedule {
+  file = given else return Schedule.of(needs, listed, [])
+  text = io.read_text(file.path())
+  {
+    rows = sent.parse(text, listed, manifest)
+    for name in rows.unlisted_passes {
+      warn("{file.text()}: left out the requests for {name}, which isn't one of the passes")
+    }
+
+    Schedule.of(needs, listed, rows.requests)
+  } catch e {
+    fail BadInput { file: file.text(), reason: "{e}" }
+  }
 }
 
 fn warn(message: LogLine) { Log.line("downlink: warning: {message}") }

@@ -3,10 +3,12 @@ import cli
 import io
 import ./byte_map
 import ./inputs
+import ./manifest { Manifest }
 import ./plan { Budget, ByteCount, Need }
 import ./planner
 import ./receipts { Receipts }
 import ./report { FileMap }
+import ./scheduler
 import ./sheet
 import ./survey
 
@@ -31,9 +33,10 @@ Options is cli.Cli {
 type Logs = List<cli.File> where it.size > 0, "is required"
 
 type Command =
-  | survey             // count each file's bytes in each state
-  | map                // list every range of every file with its state, as CSV
-  | plan(PlanOptions)  // list the ranges to request and those that are deferred, as CSV
+  | survey                     // count each file's bytes in each state
+  | map                        // list every range of every file with its state, as CSV
+  | plan(PlanOptions)          // list the ranges to request and those that are deferred, as CSV
+  | schedule(ScheduleOptions)  // list what to request in each of several passes, as CSV
 
 data PlanOptions {
   commands: Size,    // the most resend commands to use
@@ -44,6 +47,13 @@ data PlanOptions {
 PlanOptions is cli.Cli {
   commands as "-c --commands N", bytes as "-b --bytes SIZE", at as "--at TIME"
 }
+
+data ScheduleOptions {
+  passes: cli.File,  // CSV of pass, at, commands, bytes
+  sent: cli.File?,   // CSV of pass, file, offset, length, such as an earlier schedule
+}
+
+ScheduleOptions is cli.Cli { passes as "--passes FILE", sent as "--sent FILE" }
 
 fn map_files(folder: Path, receipts: Receipts) -> List<FileMap> {
   claim if succeeds {
@@ -149,6 +159,12 @@ fn plan_resend(needs: [Need], options: PlanOptions) -> Output {
   }
 }
 
+fn schedule_resends(needs: [Need], manifest: Manifest, options: ScheduleOptions) -> Output {
+  sent = inputs.read_sent(options.sent, inputs.read_passes(options.passes), manifest, needs)
+  chosen = scheduler.make_schedule(sent)
+  Output { report: report.schedule_csv(chosen), summary: report.schedule_summary(chosen) }
+}
+
 fn run(options: Options) -> Output {
   // Every command goes by all the receipts that were read.
   claim before map_files(_, given) {
@@ -170,6 +186,11 @@ fn run(options: Options) -> Output {
           planned == needs and given == asked and output == result
         }
       }
+      :schedule(asked) => any find_needs returned needs {
+        any schedule_resends(scheduled, _, given) returned output {
+          scheduled == needs and given == asked and output == result
+        }
+      }
     }
   }
 
@@ -179,6 +200,7 @@ fn run(options: Options) -> Output {
     :survey => Output { report: report.survey_table(map_files(folder, receipts)) }
     :map => Output { report: report.map_csv(map_files(folder, receipts)) }
     :plan(plan_options) => plan_resend(find_needs(folder, receipts), plan_options)
+    :schedule(files) => schedule_resends(find_needs(folder, receipts), receipts.manifest, files)
   }
 }
 

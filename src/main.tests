@@ -1,4 +1,5 @@
 // These tests run the real main on a simulated machine. test/sparse.py uses real sparse files.
+import crc
 import csv
 import grants
 import tasks
@@ -221,5 +222,164 @@ test "map, survey and plan agree with a model of each byte" (
 
     printed = run_command("plan {inputs} -c {commands} -b {bytes} --at {Overwrite.past.time}")
     model.check_plan(printed, files, states, commands, bytes)
+  })
+}
+
+// In these tests, a dot in a file's contents is a byte that hasn't arrived. The pieces between the
+// dots are logged with their checksums, since the fake's hole would otherwise dispute them.
+fn schedule(manifest: Str, contents: Str, passes: Str, sent: Str? = none) -> CommandResult {
+  write_file("manifest.csv", "file,size,overwritten_at\n{manifest}\n")
+  write_file("data/a", contents)
+  var log = "file,offset,length,crc32\n", at = 0
+  for piece in contents.split('.') {
+    log.add("a,{at},{piece.size},{crc.crc32(0, piece).hex(8)}\n")
+    at += piece.size + 1
+  }
+
+  write_file("a.csv", log)
+  write_file("passes.csv", "pass,at,commands,bytes\n{passes}\n")
+  rows = sent else return run_command("schedule {arguments} --passes passes.csv")
+  write_file("sent.csv", rows)
+  run_command("schedule {arguments} --passes passes.csv --sent sent.csv")
+}
+
+const schedule_header = "action,pass,file,offset,length,overwritten_at,reason"
+const mon = "mon,2027-03-01T00:00:00Z"
+const tue = "tue,2027-03-02T00:00:00Z"
+
+test "files that the same passes reach are equal, so a large gap beats a merge" with scenarios {
+  with_downlink(() => {
+    manifest = """
+      c,30,2027-03-05T00:00:00Z
+      b,60,2027-03-01T18:00:00Z
+      a,92,2027-03-01T06:00:00Z
+      old,7,2027-03-01T00:00:00Z
+      """
+    expect schedule(manifest, "...{"x".repeat(87)}", "{mon},2,100\n{tue},2,1K") == CommandResult {
+      stdout: """
+        {schedule_header}
+        request,mon,a,0,3,2027-03-01T06:00:00Z,
+        request,mon,b,0,60,2027-03-01T18:00:00Z,
+        request,tue,c,0,30,2027-03-05T00:00:00Z,
+        defer,,old,0,7,2027-03-01T00:00:00Z,overwritten
+        defer,,a,90,2,2027-03-01T06:00:00Z,lost
+
+        """,
+      stderr: """
+        mon: Commands: 2 of 2. Bytes: 63 of 100.
+        tue: Commands: 1 of 2. Bytes: 30 of 1,000.
+        Missing bytes: 0 sent, 93 requested, 0 over budget, 2 lost, 7 overwritten aboard.
+
+        """,
+    }
+  })
+}
+
+test "the larger gap comes back first, and isn't merged while a pass is free" with scenarios {
+  with_downlink(() => {
+    contents = "....{"x".repeat(40)}..........xxxxxx"
+    result = schedule("a,60,", contents, "{tue},1,1KiB\nmon,2027-03-01T02:00:00+02:00,1,1K")
+    expect result.stdout == "{schedule_header}\nrequest,mon,a,44,10,,\nrequest,tue,a,0,4,,\n"
+    expect result.stderr.lines() == [
+      "mon: Commands: 1 of 1. Bytes: 10 of 1,000.",
+      "tue: Commands: 1 of 1. Bytes: 4 of 1,024.",
+      "Missing bytes: 0 sent, 14 requested, 0 over budget, 0 lost, 0 overwritten aboard.",
+    ]
+  })
+}
+
+test "a schedule of one pass is the plan" with scenarios {
+  with_downlink(() => {
+    manifest = "b,60,2027-03-01T18:00:00Z\na,92,2027-03-01T06:00:00Z"
+    result = schedule(manifest, "...{"x".repeat(87)}", "{mon},2,100")
+    expect result.stdout.lines() == [
+      schedule_header,
+      "request,mon,a,0,92,2027-03-01T06:00:00Z,",
+      "request,mon,b,0,8,2027-03-01T18:00:00Z,",
+      "defer,,b,8,52,2027-03-01T18:00:00Z,budget",
+    ]
+    expect result.stderr.ends_with("13 requested, 52 over budget, 0 lost, 0 overwritten aboard.\n")
+  })
+}
+
+test "a past pass's request is wanted again, and a coming one's isn't merged over" with scenarios {
+  with_downlink(() => {
+    contents = "..........xxxxxxxxxx..........xxxxxxxxxx.....xxxxx"
+    sent = """
+      {schedule_header}
+      request,sun,a,0,10,,
+      request,tue,a,20,10,,
+      defer,,a,40,5,,budget
+      """
+    result = schedule("a,50,", contents, "{mon},1,1K\n{tue},1,1K", sent)
+    expect result.stdout.lines()
+      == [schedule_header, "request,mon,a,0,10,,", "sent,tue,a,20,10,,", "defer,,a,40,5,,budget"]
+    expect result.stderr.lines() == [
+      `downlink: warning: "sent.csv": left out the requests for sun, which isn't one of the passes`,
+      "mon: Commands: 1 of 1. Bytes: 10 of 1,000.",
+      "tue: Commands: 1 of 1. Bytes: 10 of 1,000.",
+      "Missing bytes: 10 sent, 10 requested, 5 over budget, 0 lost, 0 overwritten aboard.",
+    ]
+  })
+}
+
+test "a sent request counts against its pass even if its bytes have arrived" with scenarios {
+  with_downlink(() => {
+    sent = "pass,file,offset,length\nmon,a,30,20\nmon,a,0,5\n"
+    result = schedule("a,100,", "x".repeat(40), "{mon},3,55", sent)
+    expect result.stdout.lines()[1..] == [
+      "sent,mon,a,0,5,,", "sent,mon,a,30,20,,", "request,mon,a,50,30,,", "defer,,a,80,20,,budget",
+    ]
+    expect result.stderr.lines() == [
+      "mon: Commands: 3 of 3. Bytes: 55 of 55.",
+      "Missing bytes: 10 sent, 30 requested, 20 over budget, 0 lost, 0 overwritten aboard.",
+    ]
+  })
+}
+
+fn schedule_after(sent_rows: Str) -> CommandResult {
+  manifest = "a,100,\nb,9,2027-03-02T00:00:00Z"
+  schedule(
+    manifest,
+    "x".repeat(40),
+    "{mon},2,50\n{tue},3,1K",
+    "pass,file,offset,length\n{sent_rows}",
+  )
+}
+
+test "sent requests that break a rule end the run with no report" with scenarios {
+  with_downlink(() => {
+    expect schedule_after("mon,a,40,20\ntue,a,59,10")
+      == refusal(`"sent.csv": two requests for a overlap at offset 59`)
+    expect schedule_after("mon,a,0,1\nmon,a,1,1\nmon,b,0,1")
+      == refusal(`"sent.csv": the requests for mon take more commands than it has`)
+    expect schedule_after("mon,a,0,51")
+      == refusal(`"sent.csv": the requests for mon take more bytes than it has`)
+    expect schedule_after("tue,b,0,1")
+      == refusal(`"sent.csv": "b" is overwritten by the time of tue`)
+    expect schedule_after("tue,b,0,0") == refusal(`"sent.csv": line 2: the request is empty`)
+  })
+}
+
+test "the passes are required, and a bad or missing file is named" with scenarios {
+  with_downlink(() => {
+    expect run_command("schedule {arguments}").exit_code == 2
+    expect run_command("schedule {arguments} --passes passes.csv")
+      == refusal(`"passes.csv": no such file or folder`)
+    expect schedule("a,100,", "x", "{mon},3,1K\nagain,2027-03-01T01:00:00+01:00,3,1K")
+      == refusal(`"passes.csv": line 3: again is at the same time as another pass`)
+    expect schedule("a,100,", "x", "{mon},3,1K").exit_code == 0
+    expect run_command("schedule {arguments} --passes passes.csv --sent sent.csv")
+      == refusal(`"sent.csv": no such file or folder`)
+  })
+}
+
+test "a schedule that's given back is all sent, and nothing is added" with scenarios {
+  with_downlink(() => {
+    passes = "\"a,\"\"b\",2027-03-01T00:00:00Z,1,3\n{tue},2,9"
+    first = schedule("a,30,", "..x....xx...x", passes)
+    expect first.stdout.count("request,") == 2
+    expect schedule("a,30,", "..x....xx...x", passes, first.stdout).stdout
+      == first.stdout.replace("request,", "sent,")
   })
 }

@@ -3,8 +3,9 @@ import printf
 import time
 import unicode
 import ./byte_map { Region, State, bytes_in_state }
-import ./plan { FilePlan, Need, Plan }
+import ./plan { Budget, FilePlan, Need, Plan }
 import ./ranges { Span }
+import ./schedule { Schedule, bytes_by_file }
 import ./sheet { Sheet, reads_as }
 
 pub data FileMap { file: Text, regions: List<Region> }
@@ -204,9 +205,66 @@ pub fn plan_summary(plan: Plan, resend_at: Moment) -> Text {
   }
 
   requested = missing - waiting - overwritten
-  budget = plan.budget
-  "Commands: {commands.with_commas()} of {budget.commands.with_commas()}. "
-    + "Bytes: {bytes.with_commas()} of {budget.bytes.with_commas()}.\n"
+  "{usage(commands, bytes, plan.budget)}\n"
     + "Missing bytes: {requested.with_commas()} requested, {waiting.with_commas()} over budget, "
     + "{overwritten.with_commas()} overwritten aboard."
+}
+
+// The requests, pass by pass, and then the deferred ranges.
+pub fn schedule_csv(schedule: Schedule) -> Text {
+  var out = Sheet.new()
+  out.add(["action", "pass", "file", "offset", "length", "overwritten_at", "reason"])
+  for request in schedule.requests_by_pass() {
+    action = if request.is_sent { "sent" } else { "request" }
+    pass = schedule.passes[request.pass].name
+    out.add(schedule_row(action, pass, schedule.needs[request.file], request.span, ""))
+  }
+
+  for file in schedule.files_by_overwrite() {
+    reason = schedule.reason_for(file).name
+    for span in schedule.deferred[file].spans {
+      out.add(schedule_row("defer", "", schedule.needs[file], span, reason))
+    }
+  }
+
+  out.finish()
+}
+
+fn schedule_row(action: Str, pass: Str, need: Need, span: Span, reason: Str) -> List<Text> {
+  overwritten_at = time_cell(need.overwritten_at)
+  [action, pass, need.file, "{span.start}", "{span.length()}", overwritten_at, reason]
+}
+
+pub fn schedule_summary(schedule: Schedule) -> Text {
+  var summary = ""
+  for i, pass in schedule.passes {
+    spare = schedule.spare[i]
+    used =
+      usage(pass.budget.commands - spare.commands, pass.budget.bytes - spare.bytes, pass.budget)
+    summary.add("{printf.replace_control_chars(pass.name)}: {used}\n")
+  }
+
+  sent_for = bytes_by_file(schedule.requests.filter(each => each.is_sent), schedule.needs.size)
+  var missing = 0, sent = 0, waiting = 0, lost = 0, overwritten = 0
+  for file, need in schedule.needs {
+    missing += need.missing.byte_count()
+    sent += need.missing.intersection(sent_for[file]).byte_count()
+    deferred = schedule.deferred[file].byte_count()
+    match schedule.reason_for(file) {
+      :budget => waiting += deferred
+      :lost => lost += deferred
+      :overwritten => overwritten += deferred
+    }
+  }
+
+  requested = missing - sent - waiting - lost - overwritten
+  summary
+    + "Missing bytes: {sent.with_commas()} sent, {requested.with_commas()} requested, "
+    + "{waiting.with_commas()} over budget, {lost.with_commas()} lost, "
+    + "{overwritten.with_commas()} overwritten aboard."
+}
+
+fn usage(commands: Int, bytes: Int, budget: Budget) -> Text {
+  "Commands: {commands.with_commas()} of {budget.commands.with_commas()}. "
+    + "Bytes: {bytes.with_commas()} of {budget.bytes.with_commas()}."
 }

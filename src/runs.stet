@@ -20,7 +20,7 @@ pub fn gaps_of(sent: Schedule) -> List<Gap> {
   var gaps = List<Gap>()
   for file in sent.files_by_overwrite() {
     need = sent.needs[file]
-    reach = sent.passes.count(pass => pass.reaches(need.overwritten_at))
+    reach = sent.reach(file)
     if reach == 0 { continue }
 
     // Files are equal if they're first missed by the same pass.

@@ -114,6 +114,27 @@ pub fn Schedule.files_by_overwrite(self) -> List<Size> {
   files.sorted_by(file => @needs[file].deadline())
 }
 
+// Within a pass, they're by overwrite time, then in the manifest's order, and then by offset.
+pub fn Schedule.requests_by_pass(self) -> List<Request> {
+  @requests.sorted_by(each => (each.pass, @needs[each.file].deadline(), each.file, each.span.start))
+}
+
+pub type Reason =
+  | budget       // a pass after the final one might still fetch it
+  | lost         // it will be gone by the time of the final pass
+  | overwritten  // no pass reaches it
+
+// Why any of this file's bytes would be deferred.
+pub fn Schedule.reason_for(self, file: Size) -> Reason {
+  reach = @reach(file)
+  if reach == 0 { :overwritten } else if reach == @passes.size { :budget } else { :lost }
+}
+
+// How many of the passes reach this file. They're in time order, so those are the first ones.
+pub fn Schedule.reach(self, file: Size) -> Size {
+  @passes.count(pass => pass.reaches(@needs[file].overwritten_at))
+}
+
 // Returns a request that begins inside another.
 fn find_overlap(requests: [Request]) -> Request? {
   sorted = requests.sorted_by(request => (request.file, request.span.start))
