@@ -17,8 +17,8 @@ data Part { gap: Size, pass: Size, length: Offset, is_merged: Bool }
 data Progress { gap: Size, part: Size? }
 
 pub type Layout {
-  pub readonly left: List<Offset>,  // how much of each gap's end is deferred
-  spare: List<Budget>,              // for each pass
+  left: List<Offset>,   // how much of each gap's end is deferred
+  spare: List<Budget>,  // for each pass
   parts: List<Part>,
   progress: List<Progress>,  // for each run
 }
@@ -96,6 +96,32 @@ fn Layout.fetch(
     }
 
     if @left[gap] == 0 { progress = Progress { gap: gap + 1, part: none } }
+  }
+}
+
+// Lower is better. The fields are compared in order.
+pub data Cost {
+  sooner_deferred: Int,  // the bytes deferred of all but the least urgent gaps
+  deferred: Int,
+  merged: Int,         // the bytes of bridges, which are sent though we have them
+  waiting: List<Int>,  // for each pass, the bytes that only come after it
+}
+
+pub Cost is Ordered
+
+pub fn Layout.cost(self, gaps: [Gap]) -> Cost {
+  var fetched = List.filled(@spare.size, 0), merged = 0
+  for part in @parts {
+    fetched[part.pass] += part.length
+    if part.is_merged { merged += gaps[part.gap].bridge_width() }
+  }
+
+  sooner_count = gaps.partition_point(gap => gap.urgency < gaps[gaps.size - 1].urgency)
+  Cost {
+    sooner_deferred: @left[..sooner_count].sum(),
+    deferred: @left.sum(),
+    merged,
+    waiting: List.filled_by(fetched.size, pass => fetched[pass + 1..].sum()),
   }
 }
 

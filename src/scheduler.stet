@@ -1,8 +1,13 @@
 // Chooses which ranges to request in each pass. Schedule checks the choice.
-import ./layout { Layout, Share }
+//
+// Once some gaps don't all fit, the passes that reach them can't take anything less urgent. So the
+// work comes in stages. Each takes gaps in order of urgency until some don't fit, and then the next
+// starts afresh with the later passes.
+import ./plan { Budget }
 import ./planner
-import ./runs { Gap, gaps_of, runs_of }
+import ./runs { Gap, gaps_of }
 import ./schedule { Request, Schedule }
+import ./stage { Proposal, Stage }
 
 // Returns the sent requests, and new ones for what they leave.
 pub fn make_schedule(sent: Schedule) -> Schedule {
@@ -33,6 +38,54 @@ fn as_planned(sent: Schedule) -> List<Request> {
 
 fn choose_requests(sent: Schedule) -> List<Request> {
   gaps = gaps_of(sent)
-  runs = runs_of(gaps, List.filled(gaps.size, false))
-  Layout.of(gaps, runs, sent.spare, List.filled(sent.spare.size, List<Share>())).requests(gaps)
+  var requests = List<Request>(), budgets = copy sent.spare, start = 0
+  while start < gaps.size {
+    chosen = next_stage(gaps[start..], budgets)
+    end = start + chosen.gap_count()
+    requests.append(Stage.of(gaps[start..end], budgets).requests(chosen))
+
+    reach = gaps[end - 1].reach
+    for edit budget in budgets[..reach] { budget = Budget { commands: 0, bytes: 0 } }
+    start = gaps.partition_point(gap => gap.reach <= reach)
+  }
+
+  requests
+}
+
+// Returns a proposal for the first of these gaps. It defers nothing but some of its least urgent
+// gaps, and only if it has all of the gaps may it defer none.
+fn next_stage(gaps: [Gap], budgets: [Budget]) -> Proposal {
+  var fitted = Proposal.empty(budgets.size)
+  loop {
+    fitted = with_more_files(fitted, gaps, budgets)
+    urgency = gaps[fitted.gap_count()].urgency
+    end = gaps.partition_point(gap => gap.urgency <= urgency)
+    fitted = Stage.of(gaps[..end], budgets).best_proposal(fitted)
+    if end == gaps.size or not fitted.fetches_all() { return fitted }
+  }
+}
+
+// The final pass may reach thousands of files, each with an urgency of its own. This bisects for
+// how many more of them fit in full, short of the least urgent.
+fn with_more_files(take fitted: Proposal, gaps: [Gap], budgets: [Budget]) -> Proposal {
+  if gaps[fitted.gap_count()].reach < budgets.size { return fitted }
+
+  var ends = List<Size>()
+  for i in fitted.gap_count() + 1..gaps.size {
+    if gaps[i - 1].urgency < gaps[i].urgency { ends.push(i) }
+  }
+
+  var low = 0, high = ends.size
+  while low < high {
+    middle = (low + high) / 2
+    proposal = Stage.of(gaps[..ends[middle]], budgets).best_proposal(fitted)
+    if proposal.fetches_all() {
+      fitted = proposal
+      low = middle + 1
+    } else {
+      high = middle
+    }
+  }
+
+  fitted
 }

@@ -33,6 +33,21 @@ test "a pass that leaves urgent data behind takes nothing less urgent" {
   expect requests(needs, [(1, 60), (1, 40)]) == "b0-1 | a0-40"
 }
 
+test "small urgent gaps are spread out, so that a large one can use every pass's bytes" {
+  needs = [need(30, [(0, 1), (900, 902)]), need(none, [(0, 500)])]
+  expect requests(needs, [(2, 100), (2, 100)]) == "a0-1 b0-99 | a900-902 b99-197"
+}
+
+test "large gaps go where the bytes are, and small ones where the commands are" {
+  needs = [need(none, [(0, 90)]), need(none, [(0, 4)]), need(none, [(0, 5)])]
+  expect requests(needs, [(2, 9), (1, 90)]) == "b0-4 c0-5 | a0-90"
+}
+
+test "of the files that the final pass reaches, those that fit are the most urgent" {
+  needs = List.filled_by(9, i => need(30 - i, [(0, 2)]))
+  expect requests(needs, [(9, 6), (9, 5)]) == "i0-2 h0-2 g0-2 | f0-2 e0-2 d0-1"
+}
+
 test "the largest file and budgets" {
   most = ranges.max_offset
   expect requests([need(none, [(0, most)])], [(1 << 56, most - 1), (1 << 56, most), (1, most)])

@@ -1,0 +1,127 @@
+// Proposes how to share the runs among the passes, so that few commands or bytes go unused.
+import ./layout { Share }
+import ./plan { Budget }
+import ./runs { Run, by_priority }
+
+// How a pass picks from the runs, if it can't take them all. Cutting a run uses the last of the
+// pass's bytes, but its rest takes another command. No style is always the best.
+pub type Style =
+  | cut      // the shortest runs that use all of its commands and bytes
+  | whole    // much the same, but leaving a few bytes if that avoids a cut
+  | longest  // the longest runs
+
+// Returns each pass's shares. The runs are in order of urgency. The least urgent get what the
+// others leave, and the others may not all fit.
+pub fn pack(runs: [Run], budgets: [Budget], style: Style) -> List<List<Share>> {
+  sooner_count = runs.partition_point(run => run.urgency < runs[runs.size - 1].urgency)
+  all = by_priority(runs).map(run => Share { run, length: runs[run].length })
+  last = all[sooner_count..]
+
+  // The sooner runs are first packed among the others, so that they leave the kind of room that
+  // those need. Then they get to finish, before the others are packed again.
+  var shares = List.filled(budgets.size, List<Share>())
+  if sooner_count > 0 {
+    count = max(usable_commands(budgets, all.size), sooner_count)
+    unplaced = place(all[..count], runs, budgets, style, edit shares)
+    for edit of_pass in shares { of_pass.retain(share => share.run < sooner_count) }
+    _ = place(unplaced.filter(share => share.run < sooner_count), runs, budgets, style, edit shares)
+  }
+
+  spare = List.filled_by(budgets.size, pass => left_after(budgets[pass], shares[pass]))
+  _ = place(last[..usable_commands(spare, last.size)], runs, budgets, style, edit shares)
+  shares
+}
+
+// How many of the `wanted` commands these budgets can provide, with at least a byte for each.
+pub fn usable_commands(budgets: [Budget], wanted: Size) -> Size {
+  Size(min(budgets.sum(budget => i128(min(budget.commands, budget.bytes))), i128(wanted)))
+}
+
+fn left_after(budget: Budget, shares: [Share]) -> Budget {
+  Budget { commands: budget.commands - shares.size, bytes: budget.bytes - total_length(shares) }
+}
+
+fn total_length(shares: [Share]) -> Int { shares.sum(share => share.length) }
+
+// Adds to `shares`, and returns what didn't fit. It fills the last pass first, since whatever a
+// pass leaves can go in any earlier one.
+fn place(
+  wanted: [Share],
+  runs: [Run],
+  budgets: [Budget],
+  style: Style,
+  edit shares: List<List<Share>>,
+) -> List<Share> {
+  var by_reach = List.filled(budgets.size, List<Share>()), pool = List<Share>()
+  for share in reverse wanted { by_reach[runs[share.run].reach - 1].push(share) }
+  for pass, budget in reverse budgets {
+    if not by_reach[pass].is_empty() {
+      pool.extend(by_reach[pass])
+      pool.sort_by_int(share => share.length)
+    }
+
+    taken = fill(edit pool, left_after(budget, shares[pass]), style)
+    shares[pass] = joined(shares[pass], taken)
+  }
+
+  pool
+}
+
+// Returns both lists, with one share for each run.
+fn joined(first: [Share], second: [Share]) -> List<Share> {
+  var sorted = first + second, shares = List<Share>()
+  sorted.sort_by_int(share => share.run)
+  for share in sorted {
+    if shares.last() is some(last) and last.run == share.run {
+      shares[shares.size - 1].length += share.length
+    } else {
+      shares.push(share)
+    }
+  }
+
+  shares
+}
+
+// Takes one pass's shares out of the pool, which is kept in order of length.
+fn fill(edit pool: List<Share>, room: Budget, style: Style) -> List<Share> {
+  var taken = List<Share>(), bytes = room.bytes, rest: Share? = none
+  if room.is_spent() { return taken }
+
+  for i in picks(pool, room, style) {
+    if bytes == 0 { break }
+    share = pool[i]
+    length = min(share.length, bytes)
+    taken.push(Share { ..share, length })
+    if length < share.length { rest = Share { ..share, length: share.length - length } }
+    bytes -= length
+    pool[i].length = 0
+  }
+
+  pool.retain(share => share.length > 0)
+  if rest is some(share) {
+    pool.insert(pool.partition_point(other => other.length < share.length), share)
+  }
+
+  taken
+}
+
+// Returns a position in the pool for each command, in the order in which they get the bytes.
+fn picks(pool: [Share], room: Budget, style: Style) -> List<Int> {
+  count = min(room.commands, pool.size)
+  if style is :longest { return List.filled_by(count, i => pool.size - 1 - i) }
+
+  var start = 0, length = total_length(pool[..count])
+  while length < room.bytes and start + count < pool.size {
+    length += pool[start + count].length - pool[start].length
+    start += 1
+  }
+
+  if style is :cut or start == 0 or length <= room.bytes {
+    return List.filled_by(count, i => start + i)
+  }
+
+  // Add the run before these, and leave out the shortest one that makes the rest fit.
+  excess = length + pool[start - 1].length - room.bytes
+  left_out = start + pool[start..].partition_point(share => share.length < excess)
+  List.filled_by(count + 1, i => start - 1 + i).filter(i => i != left_out)
+}
