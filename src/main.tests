@@ -288,6 +288,20 @@ test "the larger gap comes back first, and isn't merged while a pass is free" wi
   })
 }
 
+test "urgent gaps are merged to free a command, and a large gap spans two passes" with scenarios {
+  with_downlink(() => {
+    manifest = "b,120,\na,30,2027-03-02T00:00:00Z"
+    result = schedule(manifest, "....xxxxxxxxxx..........xxxxxx", "{mon},2,50\n{tue},1,40")
+    expect result.stdout.lines()[1..] == [
+      "request,mon,a,0,24,2027-03-02T00:00:00Z,",
+      "request,mon,b,0,26,,",
+      "request,tue,b,26,40,,",
+      "defer,,b,66,54,,budget",
+    ]
+    expect result.stderr.ends_with("80 requested, 54 over budget, 0 lost, 0 overwritten aboard.\n")
+  })
+}
+
 test "a schedule of one pass is the plan" with scenarios {
   with_downlink(() => {
     manifest = "b,60,2027-03-01T18:00:00Z\na,92,2027-03-01T06:00:00Z"

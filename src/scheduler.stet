@@ -78,9 +78,10 @@ fn with_more_files(take fitted: Proposal, gaps: [Gap], budgets: [Budget]) -> Pro
   var low = 0, high = ends.size
   while low < high {
     middle = (low + high) / 2
-    proposal = Stage.of(gaps[..ends[middle]], budgets).best_proposal(fitted)
-    if proposal.fetches_all() {
-      fitted = proposal
+    stage = Stage.of(gaps[..ends[middle]], budgets)
+    proposal: Proposal? = if stage.might_fit() { stage.best_proposal(copy fitted) } else { none }
+    if proposal is some(found) and found.fetches_all() {
+      fitted = found
       low = middle + 1
     } else {
       high = middle

@@ -48,6 +48,21 @@ test "of the files that the final pass reaches, those that fit are the most urge
   expect requests(needs, [(9, 6), (9, 5)]) == "i0-2 h0-2 g0-2 | f0-2 e0-2 d0-1"
 }
 
+test "the nearest gaps are merged, and only as many as the commands call for" {
+  needs = [need(none, [(0, 2), (5, 7), (8, 10), (30, 33)])]
+  expect requests(needs, [(1, 99), (1, 3)]) == "a0-10 | a30-33"
+}
+
+test "an urgent file is merged if only its own passes are short of commands" {
+  needs = [need(1, [(0, 1), (50, 51)]), need(none, [(0, 1), (2, 3)])]
+  expect requests(needs, [(1, 99), (9, 99)]) == "a0-51 | b0-1 b2-3"
+}
+
+test "an urgent file isn't merged past the bytes of its own passes" {
+  needs = [need(1, [(0, 4), (5, 9)]), need(none, [(0, 1), (30, 31), (60, 61)])]
+  expect requests(needs, [(2, 8), (1, 99)]) == "a0-4 a5-9 | b0-61"
+}
+
 test "the largest file and budgets" {
   most = ranges.max_offset
   expect requests([need(none, [(0, most)])], [(1 << 56, most - 1), (1 << 56, most), (1, most)])

@@ -54,9 +54,92 @@ pub fn Stage.best_proposal(self, take fitted: Proposal) -> Proposal {
   var best = @judged(crossed, _ => fitted.shares)
   if best.fetches_all() { return best }
 
-  for style in Style.all { best.keep_better(@packed(crossed, style)) }
+  // These are the planner's three orders, for the same reasons.
+  by_width = @bridges_by_width().filter(i => not crossed[i])
+  by_waste = by_width.sorted_by(i => {
+    F64(@gaps[i].bridge_width()) / F64(@gaps[i - 1].span.length() + @gaps[i].span.length())
+  })
+
+  sooner_first = by_width.sorted_by(i => i >= fitted.gap_count())
+  for bridges in [by_width, by_waste, sooner_first] {
+    best.keep_better(@merged_to_fit(crossed, @affordable(crossed, bridges)))
+    if best.fetches_all() { break }
+  }
+
+  for style in Style.all { best.keep_better(@packed(copy best.crossed, style)) }
 
   best
+}
+
+fn Stage.bridges_by_width(self) -> List<Int> {
+  var bridges = List.filled_by(@gaps.size, i => i).filter(i => @gaps[i].bridge is not none)
+  bridges.sort_by_int(i => @gaps[i].bridge_width())
+  bridges
+}
+
+// Whether all the gaps would fit if the passes could pool their budgets. If not, they can't fit.
+pub fn Stage.might_fit(self) -> Bool {
+  bridges = @bridges_by_width()
+  merges = @gaps.size - packing.usable_commands(@budgets, @gaps.size)
+  merges <= bridges.size
+    and @gaps.sum(gap => gap.span.length()) + bridges[..merges].sum(i => @gaps[i].bridge_width())
+      <= @budgets.sum(budget => usable_bytes(budget))
+}
+
+fn usable_bytes(budget: Budget) -> i128 {
+  if budget.commands == 0 { 0 } else { budget.bytes }
+}
+
+// Leaves out the bridges that would take a file past the bytes of the passes that reach it. The
+// least urgent gaps needn't all be fetched, so they keep theirs.
+fn Stage.affordable(self, crossed: [Bool], bridges: [Int]) -> List<Int> {
+  // For each pass, what the passes so far have left after the runs that no later one reaches.
+  var spare = @budgets.map(budget => usable_bytes(budget))
+  for run in runs_of(@gaps, crossed) { spare[run.reach - 1] -= run.length }
+  for pass in 1..spare.size { spare[pass] += spare[pass - 1] }
+
+  var kept = List<Int>()
+  last_pass = @gaps[@gaps.size - 1].reach - 1
+  for i in bridges {
+    width = @gaps[i].bridge_width()
+    edit affected = spare[@gaps[i].reach - 1..last_pass]
+    if affected.any(bytes => bytes < width) { continue }
+    for edit bytes in affected { bytes -= width }
+    kept.push(i)
+  }
+
+  kept
+}
+
+// Searches for how many of these bridges to cross, from the first. It starts where each run would
+// have a command. If everything might fit, the answer is likely to be near, so it first takes
+// longer and longer steps until everything does. Then it takes shorter and shorter ones.
+fn Stage.merged_to_fit(self, crossed: [Bool], bridges: [Int]) -> Proposal {
+  run_count = crossed.count(is_crossed => not is_crossed)
+  var count = min(run_count - packing.usable_commands(@budgets, run_count), bridges.size)
+  var best = @packed(crossing(crossed, bridges[..count]), :cut)
+  var is_widening = @might_fit(), step = if is_widening { 1 } else { bridges.size }
+  while step > 0 {
+    for other in [count + step, count - step] {
+      if 0 <= other <= bridges.size
+          and best.keep_better(@packed(crossing(crossed, bridges[..other]), :cut)) {
+        count = other
+        break
+      }
+    }
+
+    is_widening = is_widening and step < bridges.size and not best.fetches_all()
+    step = if is_widening { step * 4 } else if step == 1 { 0 } else { step.ceil_div(2) }
+  }
+
+  best
+}
+
+fn crossing(crossed: [Bool], bridges: [Int]) -> List<Bool> {
+  var more = copy crossed
+  for i in bridges { more[i] = true }
+
+  more
 }
 
 fn Stage.packed(self, crossed: [Bool], style: Style) -> Proposal {
