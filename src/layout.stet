@@ -4,7 +4,7 @@
 // proposed, a pass only has both commands and bytes to spare if nothing that it reaches is left.
 import ./plan { Budget }
 import ./ranges { Offset, Span }
-import ./runs { Gap, Run, by_priority }
+import ./runs { Gap, Run }
 import ./schedule { Request }
 
 // Some bytes of a run, bridges included, that one command is to fetch.
@@ -23,7 +23,7 @@ pub type Layout {
   progress: List<Progress>,  // for each run
 }
 
-// `shares` has a list for each pass, which has to be within its budget.
+// The most urgent runs come first. `shares` has a list for each pass, within its budget.
 pub fn Layout.of(gaps: [Gap], runs: [Run], budgets: [Budget], shares: [List<Share>]) -> Layout {
   var layout = Layout {
     left: gaps.map(gap => gap.span.length()),
@@ -32,7 +32,6 @@ pub fn Layout.of(gaps: [Gap], runs: [Run], budgets: [Budget], shares: [List<Shar
     progress: runs.map(run => Progress { gap: run.first, part: none }),
   }
 
-  order = by_priority(runs)
   var next = 0
   for pass in 0..budgets.size {
     // The width of each bridge that this pass crosses, and the part that follows it.
@@ -41,14 +40,14 @@ pub fn Layout.of(gaps: [Gap], runs: [Run], budgets: [Budget], shares: [List<Shar
 
     // A spare command fetches the most urgent run that's left, or else undoes the widest merge.
     while layout.spare[pass].commands > 0 {
-      while order.get(next) is some(run)
-          and (runs[run].reach <= pass or layout.progress[run].gap == runs[run].end) {
+      while runs.get(next) is some(run)
+          and (run.reach <= pass or layout.progress[next].gap == run.end) {
         next += 1
       }
 
       bytes = layout.spare[pass].bytes
-      if bytes > 0 and order.get(next) is some(run) {
-        layout.fetch(gaps, runs, Share { run, length: bytes }, pass, edit merges)
+      if bytes > 0 and next < runs.size {
+        layout.fetch(gaps, runs, Share { run: next, length: bytes }, pass, edit merges)
       } else {
         (width, part) = merges.pop((a, b) => a > b) else break
         layout.parts[part].is_merged = false

@@ -1,7 +1,7 @@
 // Proposes how to share the runs among the passes, so that few commands or bytes go unused.
 import ./layout { Share }
 import ./plan { Budget }
-import ./runs { Run, by_priority }
+import ./runs { Run }
 
 // How a pass picks from the runs, if it can't take them all. Cutting a run uses the last of the
 // pass's bytes, but its rest takes another command. No style is always the best.
@@ -14,7 +14,7 @@ pub type Style =
 // others leave, and the others may not all fit.
 pub fn pack(runs: [Run], budgets: [Budget], style: Style) -> List<List<Share>> {
   sooner_count = runs.partition_point(run => run.urgency < runs[runs.size - 1].urgency)
-  all = by_priority(runs).map(run => Share { run, length: runs[run].length })
+  all = List.filled_by(runs.size, run => Share { run, length: runs[run].length })
   last = all[sooner_count..]
 
   // The sooner runs are first packed among the others, so that they leave the kind of room that

@@ -48,7 +48,8 @@ pub fn Gap.bridge_width(self) -> Offset { @bridge else panic("only a bridge is c
 // between them, and `missing` doesn't.
 pub data Run { first: Size, end: Size, reach: Size, urgency: Int, length: Offset, missing: Offset }
 
-// `crossed` says whether each gap is merged with the one before.
+// Returns the most urgent runs first, and between equals those with the most missing. `crossed`
+// says whether each gap is merged with the one before.
 pub fn runs_of(gaps: [Gap], crossed: [Bool]) -> List<Run> {
   var runs = List<Run>()
   for i, gap in gaps {
@@ -70,13 +71,7 @@ pub fn runs_of(gaps: [Gap], crossed: [Bool]) -> List<Run> {
     }
   }
 
+  runs.sort_by_int(run => -run.missing)
+  runs.sort_by_int(run => run.urgency)
   runs
-}
-
-// Returns the runs' positions, with the most urgent first, and between equals the most missing.
-pub fn by_priority(runs: [Run]) -> List<Size> {
-  var order: List<Size> = List.filled_by(runs.size, i => i)
-  order.sort_by_int(i => -runs[i].missing)
-  order.sort_by_int(i => runs[i].urgency)
-  order
 }

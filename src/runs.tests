@@ -22,10 +22,9 @@ test "there's no bridge across a sent request, even if its bytes have arrived" {
   expect gaps.map(gap => gap.bridge) == [none, none, 3, none]
 }
 
-test "a run counts its bridges in its length, but not as missing" {
+test "a run counts its bridges in its length, but is ranked by what it has missing" {
   gaps = gaps_for([need(none, [(0, 4), (6, 7), (9, 15)]), need(1, [(0, 1)])], [])
   runs = runs_of(gaps, [false, false, true, false])
   expect runs.map(run => (run.first, run.end, run.length, run.missing))
-    == [(0, 1, 1, 1), (1, 3, 7, 5), (3, 4, 6, 6)]
-  expect by_priority(runs) == [0, 2, 1]
+    == [(0, 1, 1, 1), (3, 4, 6, 6), (1, 3, 7, 5)]
 }

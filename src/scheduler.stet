@@ -77,7 +77,7 @@ fn with_more_files(take fitted: Proposal, gaps: [Gap], budgets: [Budget]) -> Pro
 
   var low = 0, high = ends.size
   while low < high {
-    middle = (low + high) / 2
+    middle = min(2 * low, (low + high) / 2)  // It takes longer to find that too many don't fit.
     stage = Stage.of(gaps[..ends[middle]], budgets)
     proposal: Proposal? = if stage.might_fit() { stage.best_proposal(copy fitted) } else { none }
     if proposal is some(found) and found.fetches_all() {

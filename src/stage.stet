@@ -54,14 +54,16 @@ pub fn Stage.best_proposal(self, take fitted: Proposal) -> Proposal {
   var best = @judged(crossed, _ => fitted.shares)
   if best.fetches_all() { return best }
 
-  // These are the planner's three orders, for the same reasons.
+  // These are the planner's three orders, for the same reasons. The third is only for getting more
+  // of one urgency's gaps, and not for fitting several in full.
   by_width = @bridges_by_width().filter(i => not crossed[i])
   by_waste = by_width.sorted_by(i => {
     F64(@gaps[i].bridge_width()) / F64(@gaps[i - 1].span.length() + @gaps[i].span.length())
   })
 
   sooner_first = by_width.sorted_by(i => i >= fitted.gap_count())
-  for bridges in [by_width, by_waste, sooner_first] {
+  adds_several = @gaps[fitted.gap_count()].urgency < @gaps[@gaps.size - 1].urgency
+  for bridges in [by_width, by_waste, sooner_first][..if adds_several { 2 } else { 3 }] {
     best.keep_better(@merged_to_fit(crossed, @affordable(crossed, bridges)))
     if best.fetches_all() { break }
   }
@@ -112,24 +114,33 @@ fn Stage.affordable(self, crossed: [Bool], bridges: [Int]) -> List<Int> {
 }
 
 // Searches for how many of these bridges to cross, from the first. It starts where each run would
-// have a command. If everything might fit, the answer is likely to be near, so it first takes
-// longer and longer steps until everything does. Then it takes shorter and shorter ones.
+// have a command, and takes shorter and shorter steps to whichever side is better.
 fn Stage.merged_to_fit(self, crossed: [Bool], bridges: [Int]) -> Proposal {
   run_count = crossed.count(is_crossed => not is_crossed)
   var count = min(run_count - packing.usable_commands(@budgets, run_count), bridges.size)
   var best = @packed(crossing(crossed, bridges[..count]), :cut)
-  var is_widening = @might_fit(), step = if is_widening { 1 } else { bridges.size }
-  while step > 0 {
-    for other in [count + step, count - step] {
+
+  // If everything can fit, a few more merges usually make up for the runs that are cut.
+  var step = if @might_fit() { 1 } else { bridges.size }
+  while step < bridges.size - count and not best.fetches_all() {
+    if best.keep_better(@packed(crossing(crossed, bridges[..count + step]), :cut)) { count += step }
+    step *= 4
+  }
+
+  // Among thousands of gaps, the shortest steps would take half the time and gain very little.
+  if not best.fetches_all() { step = bridges.size }
+  while step > @gaps.size / 512 {
+    for other in [count - step, count + step] {
       if 0 <= other <= bridges.size
           and best.keep_better(@packed(crossing(crossed, bridges[..other]), :cut)) {
         count = other
         break
       }
+
+      if best.fetches_all() { break }
     }
 
-    is_widening = is_widening and step < bridges.size and not best.fetches_all()
-    step = if is_widening { step * 4 } else if step == 1 { 0 } else { step.ceil_div(2) }
+    step = if step == 1 { 0 } else { step.ceil_div(2) }
   }
 
   best
