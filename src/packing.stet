@@ -32,6 +32,33 @@ pub fn pack(runs: [Run], budgets: [Budget], style: Style) -> List<List<Share>> {
   shares
 }
 
+// Brings data back sooner, by sharing out each two passes' runs again in the earlier one's favor.
+pub fn hasten(edit shares: List<List<Share>>, runs: [Run], budgets: [Budget]) {
+  for early in 0..budgets.size {
+    // An urgent run that gives way to one pass can free its place for a run from another, so each
+    // pass gets a second turn.
+    later = List.filled_by(budgets.size - early - 1, i => early + 1 + i)
+    for late in later.reversed() + later {
+      if left_after(budgets[early], shares[early]).bytes == 0 { break }
+      if shares[late].is_empty() { continue }
+
+      fixed = shares[early].filter(share => runs[share.run].reach <= late)
+      movable = shares[early].filter(share => runs[share.run].reach > late)
+      var pool = joined(movable, shares[late]).reversed()
+      pool.sort_by_int(share => share.length)
+      for style in [Style.longest, Style.whole, Style.cut] {
+        var rest = copy pool
+        taken = fixed + fill(edit rest, left_after(budgets[early], fixed), style)
+        if total_length(taken) > total_length(shares[early])
+            and rest.size <= budgets[late].commands {
+          shares[early] = taken
+          shares[late] = rest
+        }
+      }
+    }
+  }
+}
+
 // How many of the `wanted` commands these budgets can provide, with at least a byte for each.
 pub fn usable_commands(budgets: [Budget], wanted: Size) -> Size {
   Size(min(budgets.sum(budget => i128(min(budget.commands, budget.bytes))), i128(wanted)))

@@ -60,7 +60,12 @@ fn next_stage(gaps: [Gap], budgets: [Budget]) -> Proposal {
     fitted = with_more_files(fitted, gaps, budgets)
     urgency = gaps[fitted.gap_count()].urgency
     end = gaps.partition_point(gap => gap.urgency <= urgency)
-    fitted = Stage.of(gaps[..end], budgets).best_proposal(fitted)
+    stage = Stage.of(gaps[..end], budgets)
+    fitted = stage.best_proposal(fitted)
+    if end < gaps.size and fitted.fetches_all() { continue }
+
+    // Polishing may find room for what was deferred, and then the stage goes on.
+    fitted = stage.polished(fitted)
     if end == gaps.size or not fitted.fetches_all() { return fitted }
   }
 }

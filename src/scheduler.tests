@@ -1,3 +1,4 @@
+import random
 import ./passes { Pass }
 import ./plan { Need }
 import ./ranges { Offset }
@@ -50,6 +51,7 @@ test "of the files that the final pass reaches, those that fit are the most urge
 
 test "the nearest gaps are merged, and only as many as the commands call for" {
   needs = [need(none, [(0, 2), (5, 7), (8, 10), (30, 33)])]
+  expect requests(needs, [(2, 99), (1, 99)]) == "a5-10 a30-33 | a0-2"
   expect requests(needs, [(1, 99), (1, 3)]) == "a0-10 | a30-33"
 }
 
@@ -61,6 +63,75 @@ test "an urgent file is merged if only its own passes are short of commands" {
 test "an urgent file isn't merged past the bytes of its own passes" {
   needs = [need(1, [(0, 4), (5, 9)]), need(none, [(0, 1), (30, 31), (60, 61)])]
   expect requests(needs, [(2, 8), (1, 99)]) == "a0-4 a5-9 | b0-61"
+}
+
+test "if everything fits, the most bytes come first, though urgent ones still come in time" {
+  needs = [need(11, [(0, 1)]), need(none, [(0, 5)]), need(none, [(0, 9)])]
+  expect requests(needs, [(1, 99), (1, 99), (1, 99)]) == "c0-9 | a0-1 | b0-5"
+}
+
+test "among a few gaps, a wide merge is found if it suits the passes better than a narrow one" {
+  needs = [need(none, [(3, 6), (14, 17)]), need(none, [(1, 2), (7, 16)])]
+  expect requests(needs, [(1, 40), (1, 10)]) == "a3-17 | b7-16"
+}
+
+// Most gaps are small, and one in 32 is 60 times as large. The gaps are 2,000 bytes apart on
+// average.
+fn scattered_needs(hour: fn(Int) -> Int) -> List<Need> {
+  var rng = random.new(1)
+  List.filled_by(60, file => {
+    var gaps = List<(Offset, Offset)>(), end = 0
+    for _ in 0..25 {
+      start = end + 1 + rng.below(1 + rng.below(8000))
+      end = start + 1 + rng.below(if rng.below(32) == 0 { 12_000 } else { 200 })
+      gaps.push((start, end))
+    }
+
+    need(hour(file), gaps)
+  })
+}
+
+fn bytes_saved(needs: [Need], budgets: [(Size, Offset)]) -> Int {
+  deferred = make_schedule(nothing_sent(needs, budgets)).deferred
+  needs.sum(need => need.missing.byte_count()) - deferred.sum(ranges => ranges.byte_count())
+}
+
+test "merging doesn't fetch less than a command for each of the largest gaps would" {
+  needs = scattered_needs(_ => 100)
+  lengths = needs.flat_map(need => need.missing.spans.map(span => span.length())).sorted()
+  largest = lengths.last_items(900).sum()
+  expect bytes_saved(needs, List.filled(6, (Size(150), Offset(largest / 5)))) >= largest
+}
+
+fn bytes_saved_by_plans(needs: [Need], budgets: [(Size, Offset)]) -> Int {
+  var left = copy needs
+  for pass in nothing_sent(needs, budgets).passes {
+    plan = planner.make_plan(left, pass.budget, pass.at)
+    left = plan.files.map(file => Need { ..file.need, missing: file.deferred })
+  }
+
+  needs.sum(need => need.missing.byte_count()) - left.sum(need => need.missing.byte_count())
+}
+
+test "a schedule loses far less than planning before each pass does" {
+  needs = scattered_needs(file => 1 + file * 5 / 6)
+  missing = needs.sum(need => need.missing.byte_count())
+  budgets = List.filled(6, (Size(50), Offset(missing / 3)))
+  expect 3 * (missing - bytes_saved(needs, budgets))
+    < missing - bytes_saved_by_plans(needs, budgets)
+}
+
+test "with very uneven passes, it saves within 1% of what planning before each pass does" {
+  needs = scattered_needs(_ => 100)
+  budgets: List<(Size, Offset)> = [
+    (40, 700_000),
+    (2, 900_000),
+    (40, 700_000),
+    (2, 900_000),
+    (40, 40_000),
+    (2, 900_000),
+  ]
+  expect 100 * bytes_saved(needs, budgets) >= 99 * bytes_saved_by_plans(needs, budgets)
 }
 
 test "the largest file and budgets" {

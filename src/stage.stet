@@ -2,6 +2,7 @@
 import ./layout { Cost, Layout, Share }
 import ./packing { Style }
 import ./plan { Budget }
+import ./pricing
 import ./runs { Gap, Run, runs_of }
 import ./schedule { Request }
 
@@ -26,6 +27,13 @@ fn Proposal.keep_better(edit self, take other: Proposal) -> ignorable Bool {
   self = other
   true
 }
+
+// Which bridges to cross first. The last two are only for fetching more of the least urgent gaps.
+type Order =
+  | narrowest    // the cheapest way to fetch everything
+  | least_waste  // the narrowest for the size of their gaps
+  | sooner       // those of the more urgent gaps, which frees commands for the others
+  | paying       // those that bring in the most for what they cost
 
 // The gaps are in order of urgency.
 pub type Stage { gaps: [Gap], budgets: List<Budget> }
@@ -54,16 +62,10 @@ pub fn Stage.best_proposal(self, take fitted: Proposal) -> Proposal {
   var best = @judged(crossed, _ => fitted.shares)
   if best.fetches_all() { return best }
 
-  // These are the planner's three orders, for the same reasons. The third is only for getting more
-  // of one urgency's gaps, and not for fitting several in full.
   by_width = @bridges_by_width().filter(i => not crossed[i])
-  by_waste = by_width.sorted_by(i => {
-    F64(@gaps[i].bridge_width()) / F64(@gaps[i - 1].span.length() + @gaps[i].span.length())
-  })
-
-  sooner_first = by_width.sorted_by(i => i >= fitted.gap_count())
   adds_several = @gaps[fitted.gap_count()].urgency < @gaps[@gaps.size - 1].urgency
-  for bridges in [by_width, by_waste, sooner_first][..if adds_several { 2 } else { 3 }] {
+  for order in if adds_several { [Order.narrowest, Order.least_waste][..] } else { Order.all[..] } {
+    bridges = @reordered(by_width, order, fitted.gap_count(), best.cost)
     best.keep_better(@merged_to_fit(crossed, @affordable(crossed, bridges)))
     if best.fetches_all() { break }
   }
@@ -73,10 +75,66 @@ pub fn Stage.best_proposal(self, take fitted: Proposal) -> Proposal {
   best
 }
 
+// Does the work that's only worth it for a stage's last proposal.
+pub fn Stage.polished(self, take best: Proposal) -> Proposal {
+  best.keep_better(@hastened(best.crossed))
+
+  // With few gaps, one merge can matter a lot, and there's time to try each the other way.
+  var is_improving = @gaps.size <= 64
+  while is_improving {
+    is_improving = false
+    for i in @bridges_by_width() {
+      var crossed = copy best.crossed
+      crossed[i] = not crossed[i]
+      if best.keep_better(@hastened(crossed)) { is_improving = true }
+    }
+  }
+
+  best
+}
+
+// Returns the best of every way to share out these runs, including leaving it all to the layout.
+fn Stage.hastened(self, crossed: [Bool]) -> Proposal {
+  var best = @judged(crossed, _ => List.filled(@budgets.size, List<Share>()))
+  for style in Style.all {
+    best.keep_better(@judged(crossed, runs => {
+      var shares = packing.pack(runs, @budgets, style)
+      packing.hasten(edit shares, runs, @budgets)
+      shares
+    }))
+  }
+
+  best
+}
+
 fn Stage.bridges_by_width(self) -> List<Int> {
   var bridges = List.filled_by(@gaps.size, i => i).filter(i => @gaps[i].bridge is not none)
   bridges.sort_by_int(i => @gaps[i].bridge_width())
   bridges
+}
+
+// The sorts are stable, so equals stay in order of width.
+fn Stage.reordered(
+  self,
+  by_width: [Int],
+  order: Order,
+  sooner_count: Size,
+  so_far: Cost,
+) -> List<Int> {
+  match order {
+    :narrowest => by_width
+    :least_waste => by_width.sorted_by(i => {
+      F64(@gaps[i].bridge_width()) / F64(@gaps[i - 1].span.length() + @gaps[i].span.length())
+    })
+    :sooner => by_width.sorted_by(i => i >= sooner_count)
+    :paying => {
+      // A pass with few commands can't use all its bytes, so this goes by those used so far.
+      commands = packing.usable_commands(@budgets, @gaps.size)
+      bytes = @gaps.sum(gap => gap.span.length()) - so_far.deferred + so_far.merged
+      pays = pricing.paying_merges(@gaps, sooner_count, commands, bytes)
+      by_width.sorted_by(i => not pays[i])
+    }
+  }
 }
 
 // Whether all the gaps would fit if the passes could pool their budgets. If not, they can't fit.
@@ -113,11 +171,26 @@ fn Stage.affordable(self, crossed: [Bool], bridges: [Int]) -> List<Int> {
   kept
 }
 
-// Searches for how many of these bridges to cross, from the first. It starts where each run would
-// have a command, and takes shorter and shorter steps to whichever side is better.
-fn Stage.merged_to_fit(self, crossed: [Bool], bridges: [Int]) -> Proposal {
+// Returns how many of these bridges to cross, if the passes could pool their budgets: as many as
+// the commands call for, so long as the runs that get the commands fit the bytes.
+fn Stage.pooled_merges(self, crossed: [Bool], bridges: [Int]) -> Int {
   run_count = crossed.count(is_crossed => not is_crossed)
-  var count = min(run_count - packing.usable_commands(@budgets, run_count), bridges.size)
+  commands = packing.usable_commands(@budgets, run_count)
+  bytes = @budgets.sum(budget => usable_bytes(budget))
+  var low = 0, high = min(run_count - commands, bridges.size), middle = high
+  while low < high {
+    runs = runs_of(@gaps, crossing(crossed, bridges[..middle]))
+    if runs[..commands].sum(run => run.length) <= bytes { low = middle } else { high = middle - 1 }
+    middle = (low + high + 1) / 2
+  }
+
+  low
+}
+
+// Searches for how many of these bridges to cross, from the first. It starts from the estimate, and
+// takes shorter and shorter steps to whichever side is better.
+fn Stage.merged_to_fit(self, crossed: [Bool], bridges: [Int]) -> Proposal {
+  var count = @pooled_merges(crossed, bridges)
   var best = @packed(crossing(crossed, bridges[..count]), :cut)
 
   // If everything can fit, a few more merges usually make up for the runs that are cut.
