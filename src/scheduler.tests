@@ -134,6 +134,16 @@ test "with very uneven passes, it saves within 1% of what planning before each p
   expect 100 * bytes_saved(needs, budgets) >= 99 * bytes_saved_by_plans(needs, budgets)
 }
 
+test "with two commands a pass, none is spent on the rest of a needless cut" {
+  needs = scattered_needs(file => 100 + file)[..12]
+  missing = needs.sum(need => need.missing.byte_count())
+
+  // Each pass has the bytes for two whole files, if the largest goes with the smallest.
+  sizes = needs.map(need => need.size).sorted()
+  bytes = List.filled_by(6, i => sizes[i] + sizes[11 - i]).max() else 0
+  expect bytes_saved(needs, List.filled(6, (Size(2), Offset(bytes)))) == missing
+}
+
 test "the largest file and budgets" {
   most = ranges.max_offset
   expect requests([need(none, [(0, most)])], [(1 << 56, most - 1), (1 << 56, most), (1, most)])

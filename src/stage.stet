@@ -52,6 +52,8 @@ pub fn Stage.of(gaps: [Gap], budgets: [Budget]) -> Stage {
 }
 
 pub fn Stage.requests(self, proposal: Proposal) -> List<Request> {
+  require proposal.cost.sooner_deferred == 0
+
   Layout.of(@gaps, runs_of(@gaps, proposal.crossed), @budgets, proposal.shares).requests(@gaps)
 }
 
@@ -69,8 +71,6 @@ pub fn Stage.best_proposal(self, take fitted: Proposal) -> Proposal {
     best.keep_better(@merged_to_fit(crossed, @affordable(crossed, bridges)))
     if best.fetches_all() { break }
   }
-
-  for style in Style.all { best.keep_better(@packed(copy best.crossed, style)) }
 
   best
 }
@@ -191,12 +191,12 @@ fn Stage.pooled_merges(self, crossed: [Bool], bridges: [Int]) -> Int {
 // takes shorter and shorter steps to whichever side is better.
 fn Stage.merged_to_fit(self, crossed: [Bool], bridges: [Int]) -> Proposal {
   var count = @pooled_merges(crossed, bridges)
-  var best = @packed(crossing(crossed, bridges[..count]), :cut)
+  var best = @packed(crossing(crossed, bridges[..count]))
 
   // If everything can fit, a few more merges usually make up for the runs that are cut.
   var step = if @might_fit() { 1 } else { bridges.size }
   while step < bridges.size - count and not best.fetches_all() {
-    if best.keep_better(@packed(crossing(crossed, bridges[..count + step]), :cut)) { count += step }
+    if best.keep_better(@packed(crossing(crossed, bridges[..count + step]))) { count += step }
     step *= 4
   }
 
@@ -205,7 +205,7 @@ fn Stage.merged_to_fit(self, crossed: [Bool], bridges: [Int]) -> Proposal {
   while step > @gaps.size / 512 {
     for other in [count - step, count + step] {
       if 0 <= other <= bridges.size
-          and best.keep_better(@packed(crossing(crossed, bridges[..other]), :cut)) {
+          and best.keep_better(@packed(crossing(crossed, bridges[..other]))) {
         count = other
         break
       }
@@ -226,8 +226,14 @@ fn crossing(crossed: [Bool], bridges: [Int]) -> List<Bool> {
   more
 }
 
-fn Stage.packed(self, crossed: [Bool], style: Style) -> Proposal {
-  @judged(crossed, runs => packing.pack(runs, @budgets, style))
+// A cut costs a command, which matters if a pass has few. Trying it both ways doubles the time.
+fn Stage.packed(self, crossed: [Bool]) -> Proposal {
+  var best = @judged(crossed, runs => packing.pack(runs, @budgets, :cut))
+  if packing.usable_commands(@budgets, @gaps.size) < 64 * @budgets.size {
+    best.keep_better(@judged(crossed, runs => packing.pack(runs, @budgets, :whole)))
+  }
+
+  best
 }
 
 fn Stage.judged(self, crossed: [Bool], share_out: fn([Run]) -> List<List<Share>>) -> Proposal {
