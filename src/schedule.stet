@@ -67,10 +67,7 @@ pub type Schedule {
   }
 
   // No pass exceeds either of its budgets, since what's spare is never negative.
-  claim @spare.size == @passes.size and every i, pass in @passes {
-    commands_in(@requests, i) + @spare[i].commands == pass.budget.commands
-      and bytes_in(@requests, i) + @spare[i].bytes == pass.budget.bytes
-  }
+  claim are_left_by(@spare, @passes, @requests)
 
   // Every missing byte is either asked for or deferred, and nothing else is deferred.
   claim @deferred.size == @needs.size and every file, need in @needs {
@@ -135,10 +132,29 @@ pub fn Schedule.reach(self, file: Size) -> Size {
   @passes.count(pass => pass.reaches(@needs[file].overwritten_at))
 }
 
+spec fn never_overlap(requests: [Request]) -> Bool {
+  every i, one in requests {
+    every j, other in requests {
+      i == j
+        or one.file != other.file
+        or one.span.end <= other.span.start
+        or other.span.end <= one.span.start
+    }
+  }
+}
+
 // Returns a request that begins inside another.
 fn find_overlap(requests: [Request]) -> Request? {
+  claim (result is none) == never_overlap(requests)
+
   sorted = requests.sorted_by(request => (request.file, request.span.start))
   for i in 1..sorted.size {
+    invariant every b in 0..min(i, sorted.size) {
+      every a in 0..b {
+        sorted[a].file < sorted[b].file or sorted[a].span.end <= sorted[b].span.start
+      }
+    }
+
     if sorted[i].file == sorted[i - 1].file and sorted[i].span.start < sorted[i - 1].span.end {
       return sorted[i]
     }
@@ -147,9 +163,20 @@ fn find_overlap(requests: [Request]) -> Request? {
   none
 }
 
+spec fn are_left_by(spare: [Budget], passes: [Pass], requests: [Request]) -> Bool {
+  spare.size == passes.size and every i, pass in passes {
+    commands_in(requests, i) + spare[i].commands == pass.budget.commands
+      and bytes_in(requests, i) + spare[i].bytes == pass.budget.bytes
+  }
+}
+
 fn spare_budgets(passes: [Pass], requests: [Request]) -> List<Budget> {
+  claim if succeeds { are_left_by(result, passes, requests) }
+
   var spare = passes.map(pass => pass.budget)
-  for request in requests {
+  for done, request in requests {
+    invariant are_left_by(spare, passes, requests[..done])
+
     edit left = spare[request.pass]
     name = passes[request.pass].name
     if left.commands == 0 { fail Problem.too_many_commands(name) }
@@ -163,8 +190,28 @@ fn spare_budgets(passes: [Pass], requests: [Request]) -> List<Budget> {
 
 // Returns the bytes that these requests ask of each file.
 pub fn bytes_by_file(requests: [Request], file_count: Size) -> List<Ranges> {
+  claim result.size == file_count
+  claim every file, asked in result {
+    every at: Int {
+      asked.has(at) == any request in requests { request.asks_for(file, at) }
+    }
+  }
+
   var spans = List.filled(file_count, List<Span>())
-  for request in requests { spans[request.file].push(request.span) }
+  for done, request in requests {
+    invariant spans.size == file_count
+    invariant every earlier in requests[..done] {
+      earlier.file < file_count and spans[earlier.file].has(earlier.span)
+    }
+
+    invariant every file, of_file in spans {
+      every span in of_file {
+        any earlier in requests[..done] { earlier.file == file and earlier.span == span }
+      }
+    }
+
+    spans[request.file].push(request.span)
+  }
 
   spans.map(of_file => Ranges.of(of_file))
 }
