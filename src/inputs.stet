@@ -56,6 +56,8 @@ pub fn read_passes(file: cli.File) -> List<Pass> {
 
 // Returns a schedule of just the sent requests. There's a need for each product in the manifest.
 pub fn read_sent(given: cli.File?, listed: [Pass], manifest: Manifest, needs: [Need]) -> Schedule {
+  claim if succeeds { result.needs == needs and result.passes == listed }
+
   file = given else return Schedule.of(needs, listed, [])
   text = io.read_text(file.path())
   {

@@ -160,6 +160,23 @@ fn plan_resend(needs: [Need], options: PlanOptions) -> Output {
 }
 
 fn schedule_resends(needs: [Need], manifest: Manifest, options: ScheduleOptions) -> Output {
+  // The list is that of a schedule for these needs, and for the passes and requests that were read.
+  claim if succeeds {
+    any scheduler.make_schedule(sent) returned chosen {
+      chosen.needs == needs
+        and (any inputs.read_passes(file) returned passes {
+          file == options.passes and chosen.passes == passes
+        })
+        and (any inputs.read_sent(file, _, _, _) returned found {
+          file == options.sent and found.requests == sent.requests
+        })
+        and sheet.reads_as(
+          result.report,
+          report.schedule_rows(chosen, chosen.requests_by_pass(), chosen.files_by_overwrite()),
+        )
+    }
+  }
+
   sent = inputs.read_sent(options.sent, inputs.read_passes(options.passes), manifest, needs)
   chosen = scheduler.make_schedule(sent)
   Output { report: report.schedule_csv(chosen), summary: report.schedule_summary(chosen) }

@@ -5,7 +5,7 @@ import unicode
 import ./byte_map { Region, State, bytes_in_state }
 import ./plan { Budget, FilePlan, Need, Plan }
 import ./ranges { Span }
-import ./schedule { Schedule, bytes_by_file }
+import ./schedule { Request, Schedule, bytes_by_file }
 import ./sheet { Sheet, reads_as }
 
 pub data FileMap { file: Text, regions: List<Region> }
@@ -210,29 +210,85 @@ pub fn plan_summary(plan: Plan, resend_at: Moment) -> Text {
     + "{overwritten.with_commas()} overwritten aboard."
 }
 
+// These requests, and then the deferred ranges of these files.
+pub spec fn schedule_rows(
+  schedule: Schedule,
+  requests: [Request],
+  files: [Size],
+) -> List<List<Text>> {
+  [["action", "pass", "file", "offset", "length", "overwritten_at", "reason"]]
+    + requests.flat_map(request => request_rows(schedule, request))
+    + files.flat_map(file => deferred_rows(schedule, file))
+}
+
+spec fn request_rows(schedule: Schedule, request: Request) -> List<List<Text>> {
+  pass = schedule.passes.get(request.pass) else return []
+  need = schedule.needs.get(request.file) else return []
+  [pass_row(if request.is_sent { "sent" } else { "request" }, pass.name, need, request.span, "")]
+}
+
+spec fn deferred_rows(schedule: Schedule, file: Size) -> List<List<Text>> {
+  need = schedule.needs.get(file) else return []
+  reason = schedule.reason_for(file).name
+  schedule.deferred[file].spans.map(span => pass_row("defer", "", need, span, reason))
+}
+
+spec fn pass_row(action: Str, pass: Str, need: Need, span: Span, reason: Str) -> List<Text> {
+  [
+    action,
+    pass,
+    need.file,
+    "{span.start}",
+    "{span.end - span.start}",
+    time_cell(need.overwritten_at),
+    reason,
+  ]
+}
+
 // The requests, pass by pass, and then the deferred ranges.
 pub fn schedule_csv(schedule: Schedule) -> Text {
+  claim reads_as(
+    result,
+    schedule_rows(schedule, schedule.requests_by_pass(), schedule.files_by_overwrite()),
+  )
+
   var out = Sheet.new()
   out.add(["action", "pass", "file", "offset", "length", "overwritten_at", "reason"])
-  for request in schedule.requests_by_pass() {
+  requests = schedule.requests_by_pass()
+  spec header = out.rows
+  for done, request in requests {
+    invariant out.rows == header + requests[..done].flat_map(each => request_rows(schedule, each))
+
     action = if request.is_sent { "sent" } else { "request" }
     pass = schedule.passes[request.pass].name
-    out.add(schedule_row(action, pass, schedule.needs[request.file], request.span, ""))
+    add_row(edit out, action, pass, schedule.needs[request.file], request.span, "")
   }
 
-  for file in schedule.files_by_overwrite() {
-    reason = schedule.reason_for(file).name
-    for span in schedule.deferred[file].spans {
-      out.add(schedule_row("defer", "", schedule.needs[file], span, reason))
-    }
+  files = schedule.files_by_overwrite()
+  spec asked = out.rows
+  for done, file in files {
+    invariant out.rows == asked + files[..done].flat_map(each => deferred_rows(schedule, each))
+
+    add_deferred(edit out, schedule, file)
   }
 
   out.finish()
 }
 
-fn schedule_row(action: Str, pass: Str, need: Need, span: Span, reason: Str) -> List<Text> {
+fn add_deferred(edit out: Sheet, schedule: Schedule, file: Size) {
+  claim out.rows == old out.rows + deferred_rows(schedule, file)
+
+  reason = schedule.reason_for(file).name
+  for span in schedule.deferred[file].spans {
+    add_row(edit out, "defer", "", schedule.needs[file], span, reason)
+  }
+}
+
+fn add_row(edit out: Sheet, action: Str, pass: Str, need: Need, span: Span, reason: Str) {
+  claim out.rows == old out.rows + [pass_row(action, pass, need, span, reason)]
+
   overwritten_at = time_cell(need.overwritten_at)
-  [action, pass, need.file, "{span.start}", "{span.length()}", overwritten_at, reason]
+  out.add([action, pass, need.file, "{span.start}", "{span.length()}", overwritten_at, reason])
 }
 
 pub fn schedule_summary(schedule: Schedule) -> Text {

@@ -107,12 +107,25 @@ pub fn Schedule.of(needs: [Need], passes: [Pass], requests: [Request]) -> Schedu
 
 // Returns the positions of the needs, by overwrite time and then in the manifest's order.
 pub fn Schedule.files_by_overwrite(self) -> List<Size> {
+  claim result.size == @needs.size and every file in result { file < @needs.size }
+  claim every file in 0..@needs.size { result.has(file) }
+  claim every later in 0..result.size {
+    every earlier in 0..later {
+      not @needs[result[later]].is_lost_before(@needs[result[earlier]])
+    }
+  }
+
   files: List<Size> = List.filled_by(@needs.size, file => file)
   files.sorted_by(file => @needs[file].deadline())
 }
 
 // Within a pass, they're by overwrite time, then in the manifest's order, and then by offset.
 pub fn Schedule.requests_by_pass(self) -> List<Request> {
+  claim is_permutation(result, @requests)
+  claim every later in 0..result.size {
+    every earlier in 0..later { result[earlier].pass <= result[later].pass }
+  }
+
   @requests.sorted_by(each => (each.pass, @needs[each.file].deadline(), each.file, each.span.start))
 }
 
