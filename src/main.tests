@@ -203,7 +203,7 @@ test "the largest sizes are counted exactly" with scenarios {
 }
 
 // This covers what the proofs leave out, from the text of the inputs to that of the output.
-test "map, survey and plan agree with a model of each byte" (
+test "map, survey, plan and schedule agree with a model of each byte" (
   files: [ModelFile; 3],
   commands: model.Commands,
   bytes: model.Bytes,
@@ -222,6 +222,11 @@ test "map, survey and plan agree with a model of each byte" (
 
     printed = run_command("plan {inputs} -c {commands} -b {bytes} --at {Overwrite.past.time}")
     model.check_plan(printed, files, states, commands, bytes)
+
+    // But for its column of passes, a schedule of that one resend is the same list.
+    write_file("p.csv", "pass,at,commands,bytes\nmon,{Overwrite.past.time},{commands},{bytes}\n")
+    scheduled = csv.rows(run_command("schedule {inputs} --passes p.csv").stdout, ',')
+    expect scheduled.map(row => row[..1] + row[2..]) == csv.rows(printed.stdout, ',')
   })
 }
 
