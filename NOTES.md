@@ -40,6 +40,10 @@ For `schedule`:
 - A gap that's cut is fetched from its start, and its parts go to their passes in time order. What a
   sent request leaves on each side of it is a gap of its own, and is never merged across it.
 - A pass name of only spaces is blank. Other names are compared exactly.
+- A pass's `at` and `commands` are read as the manifest's times and numbers are, so they may also be
+  written in a few ways that `plan` refuses, such as `2.0` or a time with no seconds.
+- Where everything fits, the most bytes come first. So a small urgent gap may be left for the last
+  pass that reaches it, behind larger and less urgent ones.
 - The cells of a sent row whose pass is blank or unlisted aren't checked. Each unlisted pass gets
   one warning. A sent file needs its header, even with no rows.
 - In the totals, `sent` and `requested` count only missing bytes. A pass's line counts all the bytes
