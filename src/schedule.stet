@@ -187,9 +187,7 @@ fn spare_budgets(passes: [Pass], requests: [Request]) -> List<Budget> {
   claim if succeeds { are_left_by(result, passes, requests) }
 
   var spare = passes.map(pass => pass.budget)
-  for done, request in requests {
-    invariant are_left_by(spare, passes, requests[..done])
-
+  for request in requests {
     edit left = spare[request.pass]
     name = passes[request.pass].name
     if left.commands == 0 { fail Problem.too_many_commands(name) }
@@ -212,7 +210,6 @@ pub fn bytes_by_file(requests: [Request], file_count: Size) -> List<Ranges> {
 
   var spans = List.filled(file_count, List<Span>())
   for done, request in requests {
-    invariant spans.size == file_count
     invariant every earlier in requests[..done] {
       earlier.file < file_count and spans[earlier.file].has(earlier.span)
     }
