@@ -54,8 +54,8 @@ For every command:
   bytes between them count against the budget.
 - A request may cover part of a gap, and needn't line up with pieces or blocks.
 - A file whose overwrite time equals the time of the resend counts as overwritten.
-- Times are kept to the microsecond. One whose offset takes it outside the years 0 to 9999 is printed
-  as the nearest time within them.
+- Times are kept to the microsecond. One whose offset takes it outside the years 0 to 9999 is
+  printed as the nearest time within them.
 - Where receipts overlap, a matching checksum outweighs one that doesn't match, which outweighs a
   believed receipt with no checksum, which outweighs a disputed one.
 - A run of zeros is shown as `zeros` or `unfilled` if it's 512 bytes or more, or fills a whole
@@ -67,10 +67,11 @@ For every command:
   files that aren't in the manifest, and bytes on disk past the manifest's size.
 - Files in the folder that the manifest doesn't list are ignored. An empty log has no receipts.
 - These end the run with no report: a malformed row, a file that's listed twice, a receipt that ends
-  past the manifest's size, sizes that add up to more than 2^62 bytes, a missing folder, and a listed
-  file that can't be read, isn't a regular file or is reached through a symbolic link in the folder.
-- So does a log whose checksums are under a near miss for `crc32`, such as `CRC32` or `crc-32`. Under
-  any other name, such as `checksum`, they're ignored.
+  past the manifest's size, sizes that add up to more than 2^62 bytes, a missing folder, and a
+  listed file that can't be read, isn't a regular file or is reached through a symbolic link in the
+  folder.
+- So does a log whose checksums are under a near miss for `crc32`, such as `CRC32` or `crc-32`.
+  Under any other name, such as `checksum`, they're ignored.
 - The C code's sandbox can't be given a `--folder` in /dev (such as /dev/shm), /proc or /sys, or one
   whose path has a line break or isn't UTF-8. Those end the run with no report too.
 - `--bytes` is always in bytes, so `1Mb` is a million bytes and not a million bits.
