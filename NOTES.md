@@ -19,6 +19,7 @@ None.
 10. `survey`, `map`, `plan` and `schedule` call the same bytes missing.
 11. A sent request for a listed pass stands unchanged, and counts against that pass's budgets.
 12. With one pass and nothing sent, `schedule` chooses exactly as `plan` does.
+13. With `--longest`, no new request is longer than SIZE. Without it, the limit plays no part.
 
 ## Other rules
 The owner has accepted these limits:
@@ -48,6 +49,16 @@ For `schedule`:
   one warning. A sent file needs its header, even with no rows.
 - In the totals, `sent` and `requested` count only missing bytes. A pass's line counts all the bytes
   that it asks for.
+
+For `--longest`, in `plan` and `schedule`:
+- A longer range is asked for as consecutive requests of exactly SIZE from its start, and a last one
+  for what remains. Each pass's part of a gap is divided from its own start. `defer` and `sent` rows
+  aren't divided, and a sent row is one command whatever its length.
+- Each of those requests takes a command, so the limit changes what's chosen when commands are
+  short. A gap's short last request may then wait while a fuller one of equal urgency is made.
+- Each still begins and ends with a missing byte. So two gaps are only merged if one request holds
+  all the bytes between them, and a missing byte on each side.
+- SIZE is from 1 to 2^62 bytes.
 
 For every command:
 - "Nearby" has no fixed distance. Gaps in a file are merged only when commands are short, and the
