@@ -1,6 +1,7 @@
 // A request list that has passed the rules. Whatever chooses the requests, only a Plan is printed.
 import settings
-import ./ranges { Offset, Ranges }
+import ./division { Longest, divide }
+import ./ranges { Offset, Ranges, Span }
 
 // Each request takes one command. All of its bytes count, even those that we already have.
 pub data Budget { commands: Size, bytes: Offset }
@@ -39,24 +40,25 @@ pub fn Need.deadline(self) -> Int {
   if @overwritten_at is some(moment) { moment.micros() } else { Int.max_value() }
 }
 
-// Each span of `requests` is one command.
+// `requests` divides the `requested` ranges, and each of them is one command.
 pub type FilePlan {
   pub readonly need: Need,
-  pub readonly requests: Ranges,
+  pub readonly requested: Ranges,
+  pub readonly requests: List<Span>,
   pub readonly deferred: Ranges,
 }
-  // No two requests overlap. This follows from the claim on Ranges.
-  claim every i in 0..@requests.spans.size {
-    every j in 0..@requests.spans.size {
+  // No two requests overlap.
+  claim every i in 0..@requests.size {
+    every j in 0..@requests.size {
       every at: Int {
-        if @requests.spans[i].has(at) and @requests.spans[j].has(at) { i == j }
+        if @requests[i].has(at) and @requests[j].has(at) { i == j }
       }
     }
   }
 
   // Every missing byte is either requested or deferred, and nothing else is deferred.
   claim every at: Int {
-    @deferred.has(at) == (@need.missing.has(at) and not @requests.has(at))
+    @deferred.has(at) == (@need.missing.has(at) and not ranges.covers(@requests, at))
   }
 
 // Some of the file is deferred, though it could still be fetched.
@@ -64,21 +66,22 @@ pub spec fn FilePlan.waits(self, resend_at: Moment) -> Bool {
   @deferred.spans.size > 0 and not @need.is_overwritten(resend_at)
 }
 
-fn FilePlan.new(need: Need, requests: Ranges) -> FilePlan {
-  claim result.need == need and result.requests == requests
+fn FilePlan.new(need: Need, requested: Ranges, longest: Longest) -> FilePlan {
+  claim result.need == need and result.requested == requested
 
-  FilePlan { need, requests, deferred: need.missing.minus(requests) }
+  requests = requested.spans.flat_map(range => divide(range, longest))
+  FilePlan { need, requested, requests, deferred: need.missing.minus(requested) }
 }
 
 pub type Plan { pub readonly files: List<FilePlan>, pub readonly budget: Budget }
   // It never uses more commands or more bytes than we have.
-  claim @files.sum(file => file.requests.spans.size) <= @budget.commands
-  claim @files.sum(file => file.requests.spans.sum(span => span.end - span.start)) <= @budget.bytes
+  claim @files.sum(file => file.requests.size) <= @budget.commands
+  claim @files.sum(file => file.requests.sum(span => span.end - span.start)) <= @budget.bytes
 
-pub spec fn Plan.commands_used(self) -> Int { @files.sum(file => file.requests.spans.size) }
+pub spec fn Plan.commands_used(self) -> Int { @files.sum(file => file.requests.size) }
 
 pub spec fn Plan.bytes_used(self) -> Int {
-  @files.sum(file => file.requests.spans.sum(span => span.end - span.start))
+  @files.sum(file => file.requests.sum(span => span.end - span.start))
 }
 
 // Returns the files with the soonest overwrite first.
@@ -92,21 +95,22 @@ pub fn Plan.by_urgency(self) -> List<FilePlan> {
   @files.sorted_by(file => file.need.deadline())
 }
 
-// `requests` has an entry for each need. Returns none if they exceed the budget.
-pub fn Plan.of(needs: [Need], requests: [Ranges], budget: Budget) -> Plan? {
-  require requests.size == needs.size
+// `requested` has an entry for each need. Returns none if their requests exceed the budget.
+pub fn Plan.of(needs: [Need], requested: [Ranges], budget: Budget, longest: Longest) -> Plan? {
+  require requested.size == needs.size
   claim (result is not none)
-    == (requests.sum(of_file => of_file.spans.size) <= budget.commands
-      and requests.sum(of_file => of_file.spans.sum(span => span.end - span.start)) <= budget.bytes)
+    == (requested.sum(of_file => division.commands_in(of_file.spans, longest)) <= budget.commands
+      and requested.sum(of_file => of_file.spans.sum(span => span.end - span.start))
+        <= budget.bytes)
   claim if result is some(plan) {
     plan.budget == budget and plan.files.size == needs.size and every i in 0..needs.size {
-      plan.files[i].need == needs[i] and plan.files[i].requests == requests[i]
+      plan.files[i].need == needs[i] and plan.files[i].requested == requested[i]
     }
   }
 
-  files = List.filled_by(needs.size, i => FilePlan.new(needs[i], requests[i]))
-  commands = files.sum(file => i128(file.requests.spans.size))
-  bytes = files.sum(file => i128(file.requests.byte_count()))
+  files = List.filled_by(needs.size, i => FilePlan.new(needs[i], requested[i], longest))
+  commands = files.sum(file => i128(file.requests.size))
+  bytes = files.sum(file => i128(file.requested.byte_count()))
   if commands > budget.commands or bytes > budget.bytes { return none }
   Plan { files, budget }
 }

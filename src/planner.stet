@@ -5,6 +5,7 @@
 // first, for as long as commands are short and the bytes last.
 part proofs/planner
 
+import ./division
 import ./plan { Budget, Need, Plan }
 import ./ranges { Offset, Ranges, Span }
 
@@ -18,14 +19,14 @@ pub fn make_plan(needs: [Need], budget: Budget, resend_at: Moment) -> Plan {
 
   // A request begins and ends with a missing byte.
   claim every file in result.files {
-    every request in file.requests.spans {
+    every request in file.requests {
       file.need.missing.has(request.start) and file.need.missing.has(request.end - 1)
     }
   }
 
   // The spacecraft is never asked for bytes that it doesn't have.
   claim every file in result.files {
-    every request in file.requests.spans {
+    every request in file.requests {
       request.end <= file.need.size
         and if file.need.overwritten_at is some(moment) { resend_at < moment }
     }
@@ -34,7 +35,7 @@ pub fn make_plan(needs: [Need], budget: Budget, resend_at: Moment) -> Plan {
   // Nothing is requested while data that will be overwritten sooner waits for budget.
   claim every served in result.files {
     every sooner in result.files {
-      if served.requests.spans.size > 0 and sooner.need.is_lost_before(served.need) {
+      if served.requests.size > 0 and sooner.need.is_lost_before(served.need) {
         not sooner.waits(resend_at)
       }
     }
@@ -69,7 +70,8 @@ pub fn make_plan(needs: [Need], budget: Budget, resend_at: Moment) -> Plan {
     }
   }
 
-  plan = Plan.of(needs, requests, budget) else panic("the planner exceeded its budget")
+  plan = Plan.of(needs, requests, budget, division.no_limit)
+    else panic("the planner exceeded its budget")
   prove every i, file in plan.files {
     if file.waits(resend_at) {
       any gap in gaps { gap.file == i and not gap.is_in(runs) }
@@ -79,7 +81,7 @@ pub fn make_plan(needs: [Need], budget: Budget, resend_at: Moment) -> Plan {
   }
 
   prove every i, file in plan.files {
-    if file.requests.spans.size > 0 {
+    if file.requests.size > 0 {
       any run in runs { run.deadline == file.need.deadline() }
     }
   } by {

@@ -3,9 +3,7 @@ import ./samples { SmallSpan, at_hour, is_covered, need, span, world_size }
 // Returns each file's requests, as in "0-4 6-9 | 2-3". The resend is always at hour 0.
 fn requests(needs: [Need], commands: Size, bytes: Offset) -> Text {
   plan = make_plan(needs, Budget { commands, bytes }, at_hour(0))
-  plan.files
-    .map(file => file.requests.spans.map(each => "{each.start}-{each.end}").join(" "))
-    .join(" | ")
+  plan.files.map(file => file.requests.map(each => "{each.start}-{each.end}").join(" ")).join(" | ")
 }
 
 test "with enough of both budgets, each gap is a request" {
@@ -110,24 +108,24 @@ test "a plan keeps every rule, counted byte by byte" (files: List<SmallFile>, bu
   for i, file in plan.files {
     gaps = files[i].gaps.map(gap => gap.span())
     for at in 0..world_size {
-      times = file.requests.spans.count(request => is_covered([request], at))
+      times = file.requests.count(request => is_covered([request], at))
       expect times <= 1
       expect is_covered(file.deferred.spans, at) == (is_covered(gaps, at) and times == 0)
       bytes += times
     }
 
     // A request never begins or ends with bytes that we have.
-    for request in file.requests.spans {
+    for request in file.requests {
       expect is_covered(gaps, request.start) and is_covered(gaps, request.end - 1)
       commands += 1
     }
 
     if files[i].deadline is :past {
-      expect file.requests.spans.is_empty()
+      expect file.requests.is_empty()
       continue
     }
 
-    if not file.requests.spans.is_empty() { requested.push(Int(files[i].deadline)) }
+    if not file.requests.is_empty() { requested.push(Int(files[i].deadline)) }
     if not file.deferred.spans.is_empty() { waiting.push(Int(files[i].deadline)) }
   }
 
@@ -164,7 +162,7 @@ test "if any plan could save all that's due by a deadline, this one does" (
       if Int(files[i].deadline) > Int(deadline) { continue }
       for gap in file.need.missing.spans { gaps.push((i, gap)) }
       is_saved = is_saved and file.deferred.spans.is_empty()
-      bytes += file.requests.byte_count()
+      bytes += file.requested.byte_count()
     }
 
     cheapest = cheapest_cover(gaps, budget.commands)

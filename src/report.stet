@@ -132,7 +132,7 @@ expect percentage((1 << 62) - 1, 1 << 62) == "99.9%"
 // The requests of these files, and then their deferred ranges.
 pub spec fn plan_rows(files: [FilePlan], resend_at: Moment) -> List<List<Text>> {
   [["action", "file", "offset", "length", "overwritten_at", "reason"]]
-    + files.flat_map(file => span_rows("request", file.need, file.requests.spans, ""))
+    + files.flat_map(file => span_rows("request", file.need, file.requests, ""))
     + files.flat_map(file => defer_rows(file, resend_at))
 }
 
@@ -162,10 +162,9 @@ pub fn plan_csv(plan: Plan, resend_at: Moment) -> Text {
   spec header = out.rows
   for done, file in files {
     invariant out.rows
-      == header
-        + files[..done].flat_map(each => span_rows("request", each.need, each.requests.spans, ""))
+      == header + files[..done].flat_map(each => span_rows("request", each.need, each.requests, ""))
 
-    add_spans(edit out, "request", file.need, file.requests.spans, "")
+    add_spans(edit out, "request", file.need, file.requests, "")
   }
 
   spec requests = out.rows
@@ -197,8 +196,8 @@ fn time_cell(moment: Moment?) -> Text {
 pub fn plan_summary(plan: Plan, resend_at: Moment) -> Text {
   var commands = 0, bytes = 0, missing = 0, waiting = 0, overwritten = 0
   for file in plan.files {
-    commands += file.requests.spans.size
-    bytes += file.requests.byte_count()
+    commands += file.requests.size
+    bytes += file.requested.byte_count()
     missing += file.need.missing.byte_count()
     deferred = file.deferred.byte_count()
     if file.need.is_overwritten(resend_at) { overwritten += deferred } else { waiting += deferred }

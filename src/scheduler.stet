@@ -28,7 +28,7 @@ pub fn make_schedule(sent: Schedule) -> Schedule {
 fn as_planned(sent: Schedule) -> List<Request> {
   var requests = List<Request>()
   for file, planned in planner.make_plan(sent.needs, sent.spare[0], sent.passes[0].at).files {
-    for span in planned.requests.spans {
+    for span in planned.requested.spans {
       requests.push(Request { pass: 0, file, span, is_sent: false })
     }
   }

@@ -254,6 +254,6 @@ test "one pass with nothing sent chooses as a plan does" (files: [SmallFile; 4],
   sent = nothing_sent(files.map(file => file.need()), [(only.commands, only.bytes)])
   chosen = make_schedule(sent).requests
   for i, file in planner.make_plan(sent.needs, sent.passes[0].budget, sent.passes[0].at).files {
-    expect chosen.filter(each => each.file == i).map(each => each.span) == file.requests.spans
+    expect chosen.filter(each => each.file == i).map(each => each.span) == file.requests
   }
 }
