@@ -30,3 +30,19 @@ pub fn divide(range: Span, longest: Longest) -> List<Span> {
     Span { start, end: start + min(longest, range.end - start) }
   })
 }
+
+// Whether a range of this length can go on over `bridge` bytes that we have. Its last request needs
+// room for them and a missing byte, or a request would begin or end among them.
+pub fn can_cross(length: Offset, bridge: Offset, longest: Longest) -> Bool {
+  bridge < room_left(length, longest)
+}
+
+// How many more bytes a range of this length can take without another command.
+pub fn room_left(length: Offset, longest: Longest) -> Offset {
+  if 0 < length <= longest { longest - length } else { (-length).floor_mod(longest) }
+}
+
+// Estimates how many missing bytes `part` of a range has, as if they were spread evenly.
+pub fn worth(part: Offset, length: Offset, missing: Offset) -> Int {
+  if part >= length { missing } else { missing.mul_div(part, length, :down) else never }
+}

@@ -15,3 +15,9 @@ test "the largest range" {
   expect divide(span(0, max_offset), max_offset - 1)
     == [span(0, max_offset - 1), span(max_offset - 1, max_offset)]
 }
+
+test "a bridge can only be crossed inside one request" {
+  expect can_cross(4, 5, 10) and not can_cross(4, 6, 10)
+  expect can_cross(24, 5, 10) and not can_cross(24, 6, 10)
+  expect not can_cross(each(10, 20), 1, 10)
+}

@@ -2,10 +2,12 @@
 import cli
 import io
 import ./byte_map
+import ./division { Longest }
 import ./inputs
 import ./manifest { Manifest }
 import ./plan { Budget, ByteCount, Need }
 import ./planner
+import ./ranges
 import ./receipts { Receipts }
 import ./report { FileMap }
 import ./scheduler
@@ -42,10 +44,20 @@ data PlanOptions {
   commands: Size,    // the most resend commands to use
   bytes: ByteCount,  // the most bytes to request, such as 500000, 500K or 2MiB
   at: Moment?,       // when the resend will happen, in RFC 3339, if not now
+  longest: Limit?,   // the most bytes in one request, such as 65535 or 64KiB
+}
+
+type Limit = ByteCount where it.count > 0, "must be at least 1 byte"
+
+fn longest_request(limit: Limit?) -> Longest {
+  if limit is some(size) { size.count } else { division.no_limit }
 }
 
 PlanOptions is cli.Cli {
-  commands as "-c --commands N", bytes as "-b --bytes SIZE", at as "--at TIME"
+  commands as "-c --commands N",
+  bytes as "-b --bytes SIZE",
+  at as "--at TIME",
+  longest as "--longest SIZE"
 }
 
 data ScheduleOptions {
@@ -141,10 +153,12 @@ spec fn are_needs_of(needs: [Need], receipts: Receipts) -> Bool {
 data Output { report: Text, summary: Text? = none }
 
 fn plan_resend(needs: [Need], options: PlanOptions) -> Output {
-  // The list is that of a plan for these needs, with the budgets and the time that were asked for.
-  claim any planner.make_plan(planned, budget, resend_at) returned chosen {
+  // The list is that of a plan for these needs, with the budgets, time and limit that were asked
+  // for.
+  claim any planner.make_plan(planned, budget, resend_at, longest) returned chosen {
     planned == needs
       and budget == Budget { commands: options.commands, bytes: options.bytes.count }
+      and longest == (options.longest?.count else ranges.max_offset)
       and (options.at == resend_at
         or (options.at is none and any Clock.now() returned now { now == resend_at }))
       and sheet.reads_as(result.report, report.plan_rows(chosen.by_urgency(), resend_at))
@@ -152,7 +166,7 @@ fn plan_resend(needs: [Need], options: PlanOptions) -> Output {
 
   resend_at = options.at else Clock.now()
   budget = Budget { commands: options.commands, bytes: options.bytes.count }
-  chosen = planner.make_plan(needs, budget, resend_at)
+  chosen = planner.make_plan(needs, budget, resend_at, longest_request(options.longest))
   Output {
     report: report.plan_csv(chosen, resend_at),
     summary: report.plan_summary(chosen, resend_at),

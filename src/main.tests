@@ -207,6 +207,7 @@ test "map, survey, plan and schedule agree with a model of each byte" (
   files: [ModelFile; 3],
   commands: model.Commands,
   bytes: model.Bytes,
+  longest: model.Limit,
 ) with scenarios {
   set_time_limit(120s)
   states = files.map(file => file.states())
@@ -221,7 +222,11 @@ test "map, survey, plan and schedule agree with a model of each byte" (
         + [expected_counts("(all files)", states.flat_map(of_file => of_file))]
 
     printed = run_command("plan {inputs} -c {commands} -b {bytes} --at {Overwrite.past.time}")
-    model.check_plan(printed, files, states, commands, bytes)
+    model.check_plan(printed, files, states, commands, bytes, none)
+    limited = run_command(
+      "plan {inputs} -c {commands} -b {bytes} --at {Overwrite.past.time} --longest {longest}"
+    )
+    model.check_plan(limited, files, states, commands, bytes, longest)
 
     // But for its column of passes, a schedule of that one resend is the same list.
     write_file("p.csv", "pass,at,commands,bytes\nmon,{Overwrite.past.time},{commands},{bytes}\n")
@@ -232,7 +237,7 @@ test "map, survey, plan and schedule agree with a model of each byte" (
 
 // In these tests, a dot in a file's contents is a byte that hasn't arrived. The pieces between the
 // dots are logged with their checksums, since the fake's hole would otherwise dispute them.
-fn schedule(manifest: Str, contents: Str, passes: Str, sent: Str? = none) -> CommandResult {
+fn write_received(manifest: Str, contents: Str) {
   write_file("manifest.csv", "file,size,overwritten_at\n{manifest}\n")
   write_file("data/a", contents)
   var log = "file,offset,length,crc32\n", at = 0
@@ -242,6 +247,10 @@ fn schedule(manifest: Str, contents: Str, passes: Str, sent: Str? = none) -> Com
   }
 
   write_file("a.csv", log)
+}
+
+fn schedule(manifest: Str, contents: Str, passes: Str, sent: Str? = none) -> CommandResult {
+  write_received(manifest, contents)
   write_file("passes.csv", "pass,at,commands,bytes\n{passes}\n")
   rows = sent else return run_command("schedule {arguments} --passes passes.csv")
   write_file("sent.csv", rows)
@@ -400,5 +409,77 @@ test "a schedule that's given back is all sent, and nothing is added" with scena
     expect first.stdout.count("request,") == 2
     expect schedule("a,30,", "..x....xx...x", passes, first.stdout).stdout
       == first.stdout.replace("request,", "sent,")
+  })
+}
+
+fn plan_march(manifest: Str, contents: Str, options: Str) -> CommandResult {
+  write_received(manifest, contents)
+  run_command("plan {arguments} --at 2027-03-01T00:00:00Z {options}")
+}
+
+test "a range that's longer than the limit has a row for each request" with scenarios {
+  with_downlink(() => {
+    result = plan_march("a,280,2027-03-02T00:00:00Z", "x".repeat(30), "-c 10 -b 1K --longest 100")
+    expect result == CommandResult {
+      stdout: """
+        action,file,offset,length,overwritten_at,reason
+        request,a,30,100,2027-03-02T00:00:00Z,
+        request,a,130,100,2027-03-02T00:00:00Z,
+        request,a,230,50,2027-03-02T00:00:00Z,
+
+        """,
+      stderr: """
+        Commands: 3 of 10. Bytes: 250 of 1,000.
+        Missing bytes: 250 requested, 0 over budget, 0 overwritten aboard.
+
+        """,
+    }
+  })
+}
+
+test "a range of exactly the limit stays whole, even if it's merged" with scenarios {
+  with_downlink(() => {
+    apart = plan_march("a,56,", "xxxxx..........xxxxx...........xxxxx", "-c 10 -b 1K --longest 10")
+    expect apart.stdout.lines()[1..] == [
+      "request,a,5,10,,", "request,a,20,10,,", "request,a,30,1,,", "request,a,36,10,,",
+      "request,a,46,10,,",
+    ]
+    expect apart.stderr.starts_with("Commands: 5 of 10. Bytes: 41 of 1,000.\n")
+
+    merged = plan_march("a,30,", "....xxxxxxxxxx..........xxxxxx", "-c 1 -b 1K --longest 24")
+    expect merged.stdout.lines()[1..] == ["request,a,0,24,,"]
+    expect merged.stderr.starts_with("Commands: 1 of 1. Bytes: 24 of 1,000.\n")
+  })
+}
+
+test "deferred rows aren't divided" with scenarios {
+  with_downlink(() => {
+    manifest = """
+      late,9000,2027-03-05T00:00:00Z
+      old,5000,2027-03-01T00:00:00Z
+      a,2500,2027-03-02T00:00:00Z
+      """
+    result = plan_march(manifest, "xxxx", "-c 20 -b 4K --longest 1KiB")
+    expect result.stdout.lines()[1..] == [
+      "request,a,4,1024,2027-03-02T00:00:00Z,",
+      "request,a,1028,1024,2027-03-02T00:00:00Z,",
+      "request,a,2052,448,2027-03-02T00:00:00Z,",
+      "request,late,0,1024,2027-03-05T00:00:00Z,",
+      "request,late,1024,480,2027-03-05T00:00:00Z,",
+      "defer,old,0,5000,2027-03-01T00:00:00Z,overwritten",
+      "defer,late,1504,7496,2027-03-05T00:00:00Z,budget",
+    ]
+    expect result.stderr.starts_with("Commands: 5 of 20. Bytes: 4,000 of 4,000.\n")
+  })
+}
+
+test "the limit has to be a size above zero, and is only for requests" with scenarios {
+  with_downlink(() => {
+    for size in ["0", "0K", "-1", "long", "5000P"] {
+      result = run_command("plan {arguments} -c 1 -b 1 --longest {size}")
+      expect result.exit_code == 2 and result.stdout == "" and result.stderr.contains("--longest")
+    }
+
+    expect run_command("{each("survey", "map")} {arguments} --longest 100").exit_code == 2
   })
 }

@@ -17,6 +17,7 @@ pub data Delivery { piece: SmallSpan, is_zeros: Bool, is_written: Bool, logging:
 pub data ModelFile { overwrite: Overwrite, deliveries: List<Delivery> }
 pub type Commands = Int where 0 <= it <= 8
 pub type Bytes = Int where 0 <= it <= 120
+pub type Limit = Int where 1 <= it <= 48
 
 // The last has every character that CSV has to quote.
 pub const names: List<Text> = ["image", "day1/radar", `a,"b`]
@@ -140,10 +141,12 @@ pub fn check_plan(
   states: [List<Text>],
   commands: Commands,
   bytes: Bytes,
+  longest: Limit?,
 ) {
   var listed = List.filled(files.size, List.filled(world_size, false))
   var order = List<(Bool, Int, Int, Int)>(), served = List<Int>(), waiting = List<Int>()
   var used = 0, requested = 0, over_budget = 0, overwritten = 0
+  var previous: ListedRange? = none
   for row in csv.decode<ListedRange>(printed.stdout, ',') {
     n = names.find(row.file) else panic("{row.file} isn't in the manifest")
     overwrite = files[n].overwrite
@@ -157,6 +160,16 @@ pub fn check_plan(
     missing = states[n][row.offset..row.offset + row.length].count(state => not has_arrived(state))
     if row.action == "request" {
       expect row.reason == "" and overwrite is not :past
+      expect row.length <= (longest else world_size)
+
+      // Only a request of exactly the limit is continued by another.
+      if previous is some(last)
+          and last.file == row.file
+          and last.offset + last.length == row.offset {
+        expect last.length == longest
+      }
+
+      previous = row
       served.push(Int(overwrite))
       used += row.length
       requested += missing

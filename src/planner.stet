@@ -2,20 +2,31 @@
 //
 // A bridge is the data that we already have between two gaps of a file. Requesting it again merges
 // the gaps, which saves a command and costs bytes. So the planner crosses the cheapest bridges
-// first, for as long as commands are short and the bytes last.
+// first, for as long as commands are short and the bytes last. If a request's length is limited, a
+// run of merged gaps may take several commands, and a merge may save none.
 part proofs/planner
 
-import ./division
+import ./division { Longest, commands_for }
 import ./plan { Budget, Need, Plan }
 import ./ranges { Offset, Ranges, Span }
 
 // `resend_at` is when the spacecraft will answer the requests.
-pub fn make_plan(needs: [Need], budget: Budget, resend_at: Moment) -> Plan {
+pub fn make_plan(
+  needs: [Need],
+  budget: Budget,
+  resend_at: Moment,
+  longest: Longest = division.no_limit,
+) -> Plan {
   // There's always a plan, so the choice always passes Plan's check of the budget.
   claim never panics
   claim terminates
   claim result.budget == budget and result.files.size == needs.size
   claim every i in 0..needs.size { result.files[i].need == needs[i] }
+
+  // No request is longer than the limit.
+  claim every file in result.files {
+    every request in file.requests { request.end - request.start <= longest }
+  }
 
   // A request begins and ends with a missing byte.
   claim every file in result.files {
@@ -46,14 +57,14 @@ pub fn make_plan(needs: [Need], budget: Budget, resend_at: Moment) -> Plan {
     result.commands_used() == budget.commands or result.bytes_used() == budget.bytes
   }
 
-  // Given a command for each gap, and the bytes to fill them all, nothing waits.
-  claim if gap_count(needs, resend_at) <= budget.commands
+  // Given the commands and the bytes to request each gap by itself, nothing waits.
+  claim if gap_commands(needs, resend_at, longest) <= budget.commands
       and gap_bytes(needs, resend_at) <= budget.bytes {
     every file in result.files { not file.waits(resend_at) }
   }
 
   gaps = gaps_of(needs, resend_at)
-  runs = choose_runs(gaps, budget)
+  runs = choose_runs(gaps, budget, longest)
   prove every run in runs {
     needs[run.file].missing.has(run.span.start) and needs[run.file].missing.has(run.span.end - 1)
   }
@@ -70,8 +81,7 @@ pub fn make_plan(needs: [Need], budget: Budget, resend_at: Moment) -> Plan {
     }
   }
 
-  plan = Plan.of(needs, requests, budget, division.no_limit)
-    else panic("the planner exceeded its budget")
+  plan = Plan.of(needs, requests, budget, longest) else panic("the planner exceeded its budget")
   prove every i, file in plan.files {
     if file.waits(resend_at) {
       any gap in gaps { gap.file == i and not gap.is_in(runs) }
@@ -92,8 +102,12 @@ pub fn make_plan(needs: [Need], budget: Budget, resend_at: Moment) -> Plan {
 }
 
 // These two count only the files that are still aboard.
-pub spec fn gap_count(needs: [Need], resend_at: Moment) -> Int {
-  needs.sum(need => if need.is_overwritten(resend_at) { 0 } else { need.missing.spans.size })
+pub spec fn gap_commands(needs: [Need], resend_at: Moment, longest: Longest) -> Int {
+  needs.sum(need => if need.is_overwritten(resend_at) {
+    0
+  } else {
+    division.commands_in(need.missing.spans, longest)
+  })
 }
 
 pub spec fn gap_bytes(needs: [Need], resend_at: Moment) -> Int {
@@ -147,14 +161,19 @@ fn requests_by_file(runs: [Run], file_count: Size) -> List<Ranges> {
 // A missing range. `file` is a position in the needs, and a lower `deadline` is more urgent.
 data Gap { file: Size, deadline: Int, span: Span }
 
-// What one command would request. It begins and ends in a gap, and `missing` leaves out its
+// A range to request. It begins and ends in a gap, and `missing` leaves out its
 // bridges.
-data Run { file: Size, deadline: Int, span: Span, first_gap: Size, missing: Int }
+data Run { file: Size, deadline: Int, span: Span, first_gap: Size, missing: Offset }
+
+fn Run.commands(self, longest: Longest) -> Offset { commands_for(@span.length(), longest) }
 
 // Returns the gaps that can still be filled, with each file's together and in order.
 fn gaps_of(needs: [Need], resend_at: Moment) -> List<Gap> {
   claim are_in_order(result)
-  claim result.size == gap_count(needs, resend_at)
+  claim every longest: Longest {
+    commands_apart(result, longest) == gap_commands(needs, resend_at, longest)
+  }
+
   claim bytes_missing(result) == gap_bytes(needs, resend_at)
   claim every gap in result { gap.is_of(needs, resend_at) }
   claim every file, need in needs {
@@ -163,7 +182,10 @@ fn gaps_of(needs: [Need], resend_at: Moment) -> List<Gap> {
 
   var gaps = List<Gap>()
   for file, need in needs {
-    invariant gaps.size == gap_count(needs[..file], resend_at)
+    invariant every longest: Longest {
+      commands_apart(gaps, longest) == gap_commands(needs[..file], resend_at, longest)
+    }
+
     invariant bytes_missing(gaps) == gap_bytes(needs[..file], resend_at)
     invariant every gap in gaps { gap.file < file and gap.is_of(needs, resend_at) }
 
@@ -176,25 +198,26 @@ fn gaps_of(needs: [Need], resend_at: Moment) -> List<Gap> {
 
 // Crossing the narrowest bridges first is the cheapest way to request everything. If something has
 // to wait, other orders can bring back more, so this tries two of them.
-fn choose_runs(gaps: [Gap], budget: Budget) -> List<Run> {
+fn choose_runs(gaps: [Gap], budget: Budget, longest: Longest) -> List<Run> {
   proved require are_in_order(gaps)
-  claim are_good_choice(result, gaps, budget)
+  claim are_good_choice(result, gaps, budget, longest)
 
   var bridges = bridges_of(gaps)
   bridges.sort_by_int(i => bridge_width(gaps, i))
-  by_width = merge_to_fit(gaps, bridges, budget)
+  by_width = merge_to_fit(gaps, bridges, budget, longest)
   unmet = first_unmet_deadline(gaps, by_width) else return by_width
 
   // Merging only the data that's due sooner frees commands for this deadline's largest gaps, which
   // their own bridges could put out of reach. The sort is stable, so each part stays by width.
-  sooner_first = merge_to_fit(gaps, bridges.sorted_by(i => gaps[i].deadline >= unmet), budget)
+  sooner_first =
+    merge_to_fit(gaps, bridges.sorted_by(i => gaps[i].deadline >= unmet), budget, longest)
 
   // The narrowest bridges can spend all the bytes on a trail of tiny gaps. These are the narrowest
   // for the size of their gaps.
   bridges.sort_by(
     i => F64(bridge_width(gaps, i)) / F64(gaps[i - 1].span.length() + gaps[i].span.length())
   )
-  by_waste = merge_to_fit(gaps, bridges, budget)
+  by_waste = merge_to_fit(gaps, bridges, budget, longest)
   better_of(better_of(by_width, by_waste), sooner_first)
 }
 
@@ -221,13 +244,17 @@ fn total_missing(runs: [Run]) -> i128 { runs.sum(run => i128(run.missing)) }
 
 fn total_length(runs: [Run]) -> i128 { runs.sum(run => i128(run.span.length())) }
 
-// Crosses as many of the bridges as the budget calls for, from the first.
-fn merge_to_fit(gaps: [Gap], bridges: [Size], budget: Budget) -> List<Run> {
-  proved require are_in_order(gaps), are_bridges(bridges, gaps)
-  claim are_good_choice(result, gaps, budget)
+fn total_commands(runs: [Run], longest: Longest) -> i128 {
+  runs.sum(run => i128(run.commands(longest)))
+}
 
-  // Once every run has a command, another merge would only waste bytes.
-  most_merges = min(bridges.size, max(gaps.size - budget.commands, 0))
+// Crosses as many of the bridges as the budget calls for, from the first.
+fn merge_to_fit(gaps: [Gap], bridges: [Size], budget: Budget, longest: Longest) -> List<Run> {
+  proved require are_in_order(gaps), are_bridges(bridges, gaps)
+  claim are_good_choice(result, gaps, budget, longest)
+
+  // Once every run has its commands, another merge would only waste bytes.
+  most_merges = merges_needed(gaps, bridges, budget.commands, longest)
 
   // Search for a number of merges that fits the bytes, where one more doesn't. If these bridges
   // let the most urgent files be requested whole, every number up to the one that they need fits,
@@ -236,23 +263,45 @@ fn merge_to_fit(gaps: [Gap], bridges: [Size], budget: Budget) -> List<Run> {
   while merges + 1 < too_many {
     invariant 0 <= merges < too_many <= most_merges + 1
     invariant merges == 0
-      or bytes_in(best_runs(gaps, bridges[..merges], budget.commands)) <= budget.bytes
+      or bytes_in(best_runs(gaps, bridges[..merges], budget.commands, longest)) <= budget.bytes
     decreases too_many - merges
 
     middle = (merges + too_many) / 2
-    cost = total_length(best_runs(gaps, bridges[..middle], budget.commands))
+    cost = total_length(best_runs(gaps, bridges[..middle], budget.commands, longest))
     if cost <= budget.bytes { merges = middle } else { too_many = middle }
   }
 
-  chosen = trimmed(best_runs(gaps, bridges[..merges], budget.commands), gaps, budget.bytes)
+  chosen = trimmed(best_runs(gaps, bridges[..merges], budget.commands, longest), gaps, budget.bytes)
   if too_many > most_merges { return chosen }
 
   // One more merge may free a command for a large gap, of which the spare bytes can buy a part.
-  other = trimmed(best_runs(gaps, bridges[..too_many], budget.commands), gaps, budget.bytes)
+  other =
+    trimmed(best_runs(gaps, bridges[..too_many], budget.commands, longest), gaps, budget.bytes)
 
   // If it spends neither budget, an urgent run was cut short in a bridge, and it can't be better.
-  if other.size < budget.commands and total_length(other) < budget.bytes { return chosen }
+  if total_commands(other, longest) < budget.commands and total_length(other) < budget.bytes {
+    return chosen
+  }
+
   better_of(chosen, other)
+}
+
+// Returns how many of the bridges have to be crossed for the runs to fit the commands, or all of
+// them.
+fn merges_needed(gaps: [Gap], bridges: [Size], commands: Size, longest: Longest) -> Size {
+  proved require are_in_order(gaps), are_bridges(bridges, gaps)
+  claim result <= bridges.size
+  claim if commands_apart(gaps, longest) <= commands { result == 0 }
+
+  // A merge saves at most one command, and without a limit it always does.
+  excess = gaps.sum(gap => i128(commands_for(gap.span.length(), longest))) - commands
+  if excess <= 0 { return 0 }
+  if excess >= bridges.size { return bridges.size }
+  least = Size(excess)
+  if total_commands(merged(gaps, bridges[..least], longest), longest) <= commands { return least }
+  bridges.size.partition_point(
+    count => total_commands(merged(gaps, bridges[..count], longest), longest) > commands
+  )
 }
 
 // Names each bridge by the gap that follows it.
@@ -270,30 +319,70 @@ fn bridges_of(gaps: [Gap]) -> List<Size> {
 fn bridge_width(gaps: [Gap], i: Size) -> Int { gaps[i].span.start - gaps[i - 1].span.end }
 
 // Merges the gaps across these bridges, and gives the commands to the most urgent runs. Between
-// equals, they go to those with the most missing bytes.
-fn best_runs(gaps: [Gap], bridges: [Size], commands: Size) -> List<Run> {
+// equals, they go to the requests with the most missing bytes.
+fn best_runs(gaps: [Gap], bridges: [Size], commands: Size, longest: Longest) -> List<Run> {
   proved require are_in_order(gaps), are_bridges(bridges, gaps)
-  claim are_runs_of(result, gaps) and result.size <= commands and respect_urgency(result, gaps)
-  claim result.size == commands or have_every_gap(result, gaps)
+  claim are_runs_of(result, gaps)
+    and commands_in(result, longest) <= commands
+    and respect_urgency(result, gaps)
+  claim commands_in(result, longest) == commands or have_every_gap(result, gaps)
   claim if bridges.size == 0 { cross_no_bridge(result, gaps) }
-  claim if bridges.size == 0 and gaps.size <= commands {
+  claim if bridges.size == 0 and commands_apart(gaps, longest) <= commands {
     have_every_gap(result, gaps) and bytes_in(result) == bytes_missing(gaps)
   }
 
-  var runs = merged(gaps, bridges)
-  runs.sort_by(run => (run.deadline, -run.missing))
-  prove every gap in gaps { gap.is_in(runs) }
+  runs = merged(gaps, bridges, longest)
+  given = commands_by_run(runs, commands, longest)
+  var kept = List<Run>()
+  for i, run in runs {
+    if given[i] == run.commands(longest) {
+      kept.push(run)
+    } else if given[i] > 0 {
+      kept.push(run.cut_at(run.span.start + given[i] * longest, gaps))
+    }
+  }
 
-  runs.truncate(commands)
-  runs
+  kept.sort_by(run => (run.deadline, -run.missing))
+  kept
 }
 
-fn merged(gaps: [Gap], bridges: [Size]) -> List<Run> {
+// A run's bid for enough commands to have `up_to` in all. Each would fetch `worth` missing bytes.
+data Bid { run: Size, up_to: Offset, deadline: Int, worth: Int, missing: Offset }
+
+// A run makes a separate bid for its last request, which may be short.
+fn commands_by_run(runs: [Run], commands: Size, longest: Longest) -> List<Offset> {
+  var bids = List<Bid>()
+  for i, run in runs {
+    length = run.span.length()
+    needed = run.commands(longest)
+    if needed > 1 { bids.push(run.bid(i, needed - 1, longest)) }
+    bids.push(run.bid(i, needed, longest - division.room_left(length, longest)))
+  }
+
+  bids.sort_by(bid => (bid.deadline, -bid.worth, -bid.missing))
+  var given = List.filled(runs.size, Offset(0)), left = commands
+  for bid in bids {
+    if left == 0 { break }
+    more = min(max(bid.up_to - given[bid.run], 0), left)
+    given[bid.run] += more
+    left -= more
+  }
+
+  given
+}
+
+fn Run.bid(self, run: Size, up_to: Offset, request_length: Offset) -> Bid {
+  worth = division.worth(request_length, @span.length(), @missing)
+  Bid { run, up_to, deadline: @deadline, worth, missing: @missing }
+}
+
+// Crosses those of the bridges that fall inside a request.
+fn merged(gaps: [Gap], bridges: [Size], longest: Longest) -> List<Run> {
   proved require are_in_order(gaps), are_bridges(bridges, gaps)
   claim are_runs_of(result, gaps) and have_every_gap(result, gaps)
   claim if bridges.size == 0 {
     cross_no_bridge(result, gaps)
-      and result.size == gaps.size
+      and commands_in(result, longest) == commands_apart(gaps, longest)
       and bytes_in(result) == bytes_missing(gaps)
   }
 
@@ -329,7 +418,8 @@ fn merged(gaps: [Gap], bridges: [Size]) -> List<Run> {
       cross_no_bridge(runs, gaps) and runs.size == i and bytes_in(runs) == bytes_missing(gaps[..i])
     }
 
-    if is_merged[i] {
+    if is_merged[i]
+        and division.can_cross(runs[runs.size - 1].span.length(), bridge_width(gaps, i), longest) {
       runs[runs.size - 1].add(gap.span)
     } else {
       runs.push(Run {

@@ -1,8 +1,13 @@
 import ./samples { SmallSpan, at_hour, is_covered, need, span, world_size }
 
 // Returns each file's requests, as in "0-4 6-9 | 2-3". The resend is always at hour 0.
-fn requests(needs: [Need], commands: Size, bytes: Offset) -> Text {
-  plan = make_plan(needs, Budget { commands, bytes }, at_hour(0))
+fn requests(
+  needs: [Need],
+  commands: Size,
+  bytes: Offset,
+  longest: Longest = division.no_limit,
+) -> Text {
+  plan = make_plan(needs, Budget { commands, bytes }, at_hour(0), longest)
   plan.files.map(file => file.requests.map(each => "{each.start}-{each.end}").join(" ")).join(" | ")
 }
 
@@ -84,6 +89,39 @@ test "urgent data isn't given up to free a command" {
   expect requests([need(1, [(0, 1), (500, 501)]), need(2, [(0, 99)])], 2, 200) == "0-1 500-501 | "
 }
 
+test "a divided gap takes a command for each request, and is fetched from its start" {
+  needs = [need(1, [(30, 280)]), need(2, [(0, 5)])]
+  expect requests(needs, 4, 999, longest: 100) == "30-130 130-230 230-280 | 0-5"
+  expect requests(needs, 3, 999, longest: 100) == "30-130 130-230 230-280 | "
+  expect requests(needs, 2, 999, longest: 100) == "30-130 130-230 | "
+  expect requests(needs, 9, 120, longest: 100) == "30-130 130-150 | "
+}
+
+test "a gap's short last request gives way to a fuller one that's as urgent" {
+  expect requests([need(1, [(0, 101)]), need(1, [(0, 90)])], 2, 999, longest: 100) == "0-100 | 0-90"
+}
+
+test "the bytes between merged gaps count toward the limit" {
+  needs = [need(1, [(0, 4), (14, 24)])]
+  expect requests(needs, 1, 999, longest: 24) == "0-24"
+  expect requests(needs, 1, 999, longest: 23) == "0-23"
+  expect requests(needs, 2, 999, longest: 23) == "0-4 14-24"
+  expect requests(needs, 1, 999, longest: 14) == "14-24"
+}
+
+test "merged gaps are divided as one range, but never where we have the bytes" {
+  expect requests([need(1, [(0, 6), (7, 13), (14, 20)])], 2, 99, longest: 10) == "0-10 10-20"
+  expect requests([need(1, [(0, 4), (5, 9), (12, 15), (16, 20)])], 2, 99, longest: 10)
+    == "0-9 12-20"
+}
+
+test "the work doesn't grow with the requests that a deferred gap would take" {
+  most = ranges.max_offset
+  large = need(1, [(0, 1), (2, most)])
+  expect requests([large, large, large], 2, most, longest: 1) == "2-3 3-4 |  | "
+  expect requests([large, large, large], 1 << 56, 2, longest: 1) == "2-3 3-4 |  | "
+}
+
 table Deadline | hour: Int? {
   soon         | 1
   later        | 2
@@ -93,18 +131,24 @@ table Deadline | hour: Int? {
 
 data SmallFile { deadline: Deadline, gaps: List<SmallSpan> }
 data SmallBudget { commands: SmallCount, bytes: SmallBytes }
+type SmallLimit = Int where 1 <= it <= 24
 type SmallCount = Int where 0 <= it <= 8
 type SmallBytes = Int where 0 <= it <= 120
 
-fn small_plan(files: [SmallFile], budget: SmallBudget) -> Plan {
+fn small_plan(files: [SmallFile], budget: SmallBudget, longest: Longest) -> Plan {
   needs =
     files.map(file => need(file.deadline.hour, file.gaps.map(gap => (gap.start, gap.span().end))))
-  make_plan(needs, Budget { commands: budget.commands, bytes: budget.bytes }, at_hour(0))
+  make_plan(needs, Budget { commands: budget.commands, bytes: budget.bytes }, at_hour(0), longest)
 }
 
-test "a plan keeps every rule, counted byte by byte" (files: List<SmallFile>, budget: SmallBudget) {
-  plan = small_plan(files, budget)
-  var commands = 0, bytes = 0, requested = List<Int>(), waiting = List<Int>()
+test "a plan keeps every rule, counted byte by byte" (
+  files: List<SmallFile>,
+  budget: SmallBudget,
+  limit: SmallLimit,
+) {
+  longest = each(Longest(limit), division.no_limit)
+  plan = small_plan(files, budget, longest)
+  var has_merged = false, commands = 0, bytes = 0, requested = List<Int>(), waiting = List<Int>()
   for i, file in plan.files {
     gaps = files[i].gaps.map(gap => gap.span())
     for at in 0..world_size {
@@ -118,6 +162,11 @@ test "a plan keeps every rule, counted byte by byte" (files: List<SmallFile>, bu
     for request in file.requests {
       expect is_covered(gaps, request.start) and is_covered(gaps, request.end - 1)
       commands += 1
+      has_merged = has_merged or not file.need.missing.contains(request)
+
+      // It's within the limit, and only shorter if it's the last of its range.
+      expect request.length() <= longest
+      expect request.length() == longest or not is_covered(file.requests, request.end)
     }
 
     if files[i].deadline is :past {
@@ -131,7 +180,9 @@ test "a plan keeps every rule, counted byte by byte" (files: List<SmallFile>, bu
 
   expect commands <= budget.commands and bytes <= budget.bytes
   expect waiting.all(deferred => requested.all(sent => sent <= deferred))
-  expect waiting.is_empty() or commands == budget.commands or bytes == budget.bytes
+  expect (waiting.is_empty() and not has_merged)
+    or commands == budget.commands
+    or bytes == budget.bytes
 }
 
 // Tries every way to split the gaps into requests. Returns the fewest bytes that cover them all, or
@@ -155,7 +206,7 @@ test "if any plan could save all that's due by a deadline, this one does" (
   files: [SmallFile; 3],
   budget: SmallBudget,
 ) {
-  plan = small_plan(files, budget)
+  plan = small_plan(files, budget, division.no_limit)
   for deadline in [Deadline.soon, Deadline.later, Deadline.unscheduled] {
     var gaps = List<(Int, Span)>(), is_saved = true, bytes = 0
     for i, file in plan.files {

@@ -39,7 +39,7 @@ spec fn Run.is_clear_of(self, other: Run) -> Bool {
   @file != other.file or @span.is_clear_of(other.span)
 }
 
-// No two runs overlap or touch, so each is a request of its own.
+// No two runs overlap or touch, so each is a range of its own.
 spec fn are_clear(runs: [Run]) -> Bool {
   every i in 0..runs.size {
     every j in 0..runs.size { i == j or runs[i].is_clear_of(runs[j]) }
@@ -71,6 +71,13 @@ spec fn respect_urgency(runs: [Run], gaps: [Gap]) -> Bool {
 
 spec fn bytes_in(runs: [Run]) -> Int { runs.sum(run => run.span.end - run.span.start) }
 
+spec fn commands_in(runs: [Run], longest: Longest) -> Int { runs.sum(run => run.commands(longest)) }
+
+// The commands that it takes to request each gap by itself.
+spec fn commands_apart(gaps: [Gap], longest: Longest) -> Int {
+  gaps.sum(gap => commands_for(gap.span.length(), longest))
+}
+
 spec fn have_every_gap(runs: [Run], gaps: [Gap]) -> Bool {
   every gap in gaps { gap.is_in(runs) }
 }
@@ -84,17 +91,18 @@ spec fn cross_no_bridge(runs: [Run], gaps: [Gap]) -> Bool {
 spec fn bytes_missing(gaps: [Gap]) -> Int { gaps.sum(gap => gap.span.end - gap.span.start) }
 
 // All that `make_plan` needs of a choice.
-spec fn are_good_choice(runs: [Run], gaps: [Gap], budget: Budget) -> Bool {
+spec fn are_good_choice(runs: [Run], gaps: [Gap], budget: Budget, longest: Longest) -> Bool {
   are_runs_of(runs, gaps)
     and respect_urgency(runs, gaps)
-    and runs.size <= budget.commands
+    and commands_in(runs, longest) <= budget.commands
     and bytes_in(runs) <= budget.bytes
     and (have_every_gap(runs, gaps)
-      or runs.size == budget.commands
+      or commands_in(runs, longest) == budget.commands
       or bytes_in(runs) == budget.bytes)
-    and if gaps.size <= budget.commands and bytes_missing(gaps) <= budget.bytes {
-      have_every_gap(runs, gaps)
-    }
+    and if commands_apart(gaps, longest) <= budget.commands
+        and bytes_missing(gaps) <= budget.bytes {
+          have_every_gap(runs, gaps)
+        }
 }
 
 spec fn Gap.is_of(self, needs: [Need], resend_at: Moment) -> Bool {
