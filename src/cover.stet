@@ -1,0 +1,136 @@
+// Finds the merges that fetch every gap with the fewest bytes, when a request's length is limited.
+//
+// Without a limit, those cross the narrowest bridges. With one, a merge may save no command, or
+// only do so along with others. But give a command a price in bytes, and one scan finds the
+// cheapest runs. No others take fewer bytes with as few commands, so this searches for the right
+// price.
+import ./division { Longest, commands_for }
+import ./ranges { Offset, Span }
+
+// `can_merge` is about the gap before this one.
+pub data Gap { span: Span, can_merge: Bool }
+
+// `crossed` says whether each gap is merged with the one before.
+pub data Cover { crossed: List<Bool>, commands: i128, bytes: i128 }
+
+// Whether any run of these gaps would be longer than the limit.
+pub fn is_limited(gaps: [Gap], longest: Longest) -> Bool {
+  var start = 0
+  for gap in gaps {
+    if not gap.can_merge { start = gap.span.start }
+    if gap.span.end - start > longest { return true }
+  }
+
+  false
+}
+
+// If the commands are too few for any cover, this returns one that takes the fewest.
+pub fn cheapest(gaps: [Gap], commands: Size, longest: Longest) -> Cover {
+  claim result.crossed.size == gaps.size
+
+  apart = at_price(gaps, 0, gaps.size, longest)
+  if apart.commands <= commands { return apart }
+
+  // At the price of every bridge together, any command that can be saved is.
+  var low: Offset = 0, high: Offset = 0
+  for i in 1..gaps.size {
+    if gaps[i].can_merge {
+      high = min(high + bridge_width(gaps, i), ranges.max_offset - 1)
+    }
+  }
+
+  var best = at_price(gaps, high, gaps.size, longest)
+  while best.commands < commands and low + 1 < high {
+    middle = low + min(3 * min(low, high / 4) + 1, (high - low) / 2)  // The price is usually small.
+    cover = at_price(gaps, middle, gaps.size, longest)
+    if cover.commands > commands {
+      low = middle
+    } else {
+      high = middle
+      best = cover
+    }
+  }
+
+  // Many merges may break even at that price, so this takes just the first few.
+  var too_few = 0, enough = gaps.size
+  while best.commands < commands and too_few + 1 < enough {
+    middle = (too_few + enough) / 2
+    cover = at_price(gaps, high, middle, longest)
+    if cover.commands > commands {
+      too_few = middle
+    } else {
+      enough = middle
+      best = cover
+    }
+  }
+
+  best
+}
+
+fn bridge_width(gaps: [Gap], i: Size) -> Offset { gaps[i].span.start - gaps[i - 1].span.end }
+
+// A way to cover the gaps so far. Its last run began at the gap `first`, and has `room` left in its
+// last request. It costs `extra` more than the cheapest way.
+data Way { first: Size, room: Offset, extra: F64 }
+
+// A merge that breaks even is only made among the first `eager` gaps.
+fn at_price(gaps: [Gap], price: Offset, eager: Size, longest: Longest) -> Cover {
+  claim result.crossed.size == gaps.size
+
+  var ways = List<Way>(), firsts = List<Size>()
+  for i, gap in gaps {
+    if gap.can_merge and i > 0 { cross(edit ways, bridge_width(gaps, i)) } else { ways.clear() }
+
+    ways.push(Way { first: i, room: 0, extra: 0.0 })
+    fetch(edit ways, gap.span.length(), F64(price) + if i < eager { 0.25 } else { -0.25 }, longest)
+    firsts.push(ways[0].first)
+  }
+
+  var crossed = List.filled(gaps.size, true), lengths = List<Offset>(), end = gaps.size
+  while end > 0 {
+    first = firsts[end - 1]
+    crossed[first] = false
+    lengths.push(gaps[end - 1].span.end - gaps[first].span.start)
+    end = first
+  }
+
+  Cover {
+    crossed,
+    commands: lengths.sum(length => i128(commands_for(length, longest))),
+    bytes: lengths.sum(length => i128(length)),
+  }
+}
+
+fn cross(edit ways: List<Way>, bridge: Offset) {
+  ways.retain(way => way.room > bridge)
+  for edit way in ways {
+    way.room -= bridge
+    way.extra += F64(bridge)
+  }
+}
+
+// Takes each way over a gap, and keeps those that may yet be the cheapest, from the cheapest now.
+fn fetch(edit ways: List<Way>, length: Offset, price: F64, longest: Longest) {
+  rest = length % longest  // Its full requests cost every way the same.
+  for edit way in ways {
+    if rest <= way.room {
+      way.room -= rest
+    } else {
+      way.room += longest - rest
+      way.extra += price
+    }
+  }
+
+  ways.sort_by(way => (way.extra, -way.room))
+  least = ways[0].extra
+  var kept = 0
+  for i in 0..ways.size {
+    way = Way { ..ways[i], extra: ways[i].extra - least }
+    if kept == 0 or (way.room > ways[kept - 1].room and way.extra <= price + 1.0) {
+      ways[kept] = way
+      kept += 1
+    }
+  }
+
+  ways.truncate(kept)
+}
