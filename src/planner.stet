@@ -4,8 +4,9 @@
 // the gaps, which saves a command and costs bytes. So the planner crosses the cheapest bridges
 // first, for as long as commands are short and the bytes last. If a request's length is limited, a
 // run of merged gaps may take several commands, and a merge may save none.
-part proofs/planner
+part limited, proofs/planner
 
+import ./cover { Cover }
 import ./division { Longest, commands_for }
 import ./plan { Budget, Need, Plan }
 import ./ranges { Offset, Ranges, Span }
@@ -196,9 +197,18 @@ fn gaps_of(needs: [Need], resend_at: Moment) -> List<Gap> {
   gaps
 }
 
-// Crossing the narrowest bridges first is the cheapest way to request everything. If something has
-// to wait, other orders can bring back more, so this tries two of them.
 fn choose_runs(gaps: [Gap], budget: Budget, longest: Longest) -> List<Run> {
+  proved require are_in_order(gaps)
+  claim are_good_choice(result, gaps, budget, longest)
+
+  runs = best_of_orders(gaps, budget, longest)
+  is_limited = cover.is_limited(List.filled_by(gaps.size, i => to_cover(gaps, i)), longest)
+  if is_limited { improved(runs, gaps, budget, longest) } else { runs }
+}
+
+// Without a limit, crossing the narrowest bridges first is the cheapest way to request everything.
+// If something has to wait, other orders can bring back more, so this tries two of them.
+fn best_of_orders(gaps: [Gap], budget: Budget, longest: Longest) -> List<Run> {
   proved require are_in_order(gaps)
   claim are_good_choice(result, gaps, budget, longest)
 

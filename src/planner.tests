@@ -115,6 +115,15 @@ test "merged gaps are divided as one range, but never where we have the bytes" {
     == "0-9 12-20"
 }
 
+test "a merge that saves no command isn't made" {
+  needs = [need(1, [(0, 6), (7, 13)]), need(1, [(0, 1), (5, 6)])]
+  expect requests(needs, 3, each(18, 99), longest: 10) == "0-6 7-13 | 0-6"
+}
+
+test "a merge that would push better bytes out of a request isn't made" {
+  expect requests([need(1, [(0, 1), (9, 19)])], 1, 99, longest: 10) == "9-19"
+}
+
 test "the work doesn't grow with the requests that a deferred gap would take" {
   most = ranges.max_offset
   large = need(1, [(0, 1), (2, most)])
@@ -185,16 +194,16 @@ test "a plan keeps every rule, counted byte by byte" (
     or bytes == budget.bytes
 }
 
-// Tries every way to split the gaps into requests. Returns the fewest bytes that cover them all, or
+// Tries every way to split the gaps into ranges. Returns the fewest bytes that cover them all, or
 // none if there aren't enough commands.
-fn cheapest_cover(gaps: [(Int, Span)], commands: Int) -> Int? {
+fn cheapest_cover(gaps: [(Int, Span)], commands: Int, longest: Int) -> Int? {
   (file, first) = gaps.first() else return 0
-  if commands == 0 { return none }
 
   var costs = List<Int>()
   for i, (other_file, last) in gaps {
     if other_file != file { break }
-    if cheapest_cover(gaps[i + 1..], commands - 1) is some(rest) {
+    left = commands - (last.end - first.start).ceil_div(longest)
+    if left >= 0 and cheapest_cover(gaps[i + 1..], left, longest) is some(rest) {
       costs.push(last.end - first.start + rest)
     }
   }
@@ -205,8 +214,10 @@ fn cheapest_cover(gaps: [(Int, Span)], commands: Int) -> Int? {
 test "if any plan could save all that's due by a deadline, this one does" (
   files: [SmallFile; 3],
   budget: SmallBudget,
+  limit: SmallLimit,
 ) {
-  plan = small_plan(files, budget, division.no_limit)
+  longest = each(Longest(limit), division.no_limit)
+  plan = small_plan(files, budget, longest)
   for deadline in [Deadline.soon, Deadline.later, Deadline.unscheduled] {
     var gaps = List<(Int, Span)>(), is_saved = true, bytes = 0
     for i, file in plan.files {
@@ -216,7 +227,7 @@ test "if any plan could save all that's due by a deadline, this one does" (
       bytes += file.requested.byte_count()
     }
 
-    cheapest = cheapest_cover(gaps, budget.commands)
+    cheapest = cheapest_cover(gaps, budget.commands, longest)
     expect is_saved == (cheapest is some(cost) and cost <= budget.bytes)
 
     // A plan that saves everything does so with the fewest bytes.
@@ -229,6 +240,7 @@ type Power = Int where 0 <= it <= 7
 data Stride { bridge: Power, gap: Power }
 data UnevenFile { deadline: Deadline, strides: [Stride?; 3] }
 type UnevenBytes = Int where 0 <= it <= 600
+type UnevenLimit = Int where 1 <= it <= 200
 
 fn UnevenFile.need(self) -> Need {
   var gaps = List<(Offset, Offset)>(), end = 0
@@ -241,13 +253,18 @@ fn UnevenFile.need(self) -> Need {
   need(@deadline.hour, gaps)
 }
 
-// The most that a plan can fetch of the `due` gaps, with a command for each, after all the
+// The most that a plan can fetch of the `due` gaps, without merging them, after all the
 // `sooner`.
-fn most_without_merging(due: [Span], sooner: [(Int, Span)], budget: Budget) -> Int {
-  lengths = due.map(gap => gap.length()).sorted().reversed()
+fn most_without_merging(due: [Span], sooner: [(Int, Span)], budget: Budget, longest: Int) -> Int {
+  var lengths = List<Int>()
+  for gap in due {
+    for start in gap.start..gap.end by longest { lengths.push(min(gap.end - start, longest)) }
+  }
+
+  lengths.sort_by(length => -length)
   var most = 0
   for spare in 0..=budget.commands {
-    cost = cheapest_cover(sooner, budget.commands - spare) else continue
+    cost = cheapest_cover(sooner, budget.commands - spare, longest) else continue
     most = max(most, min(lengths.first_items(spare).sum(), budget.bytes - cost))
   }
 
@@ -258,8 +275,10 @@ test "merging a deadline's gaps never fetches less of its data than leaving them
   files: [UnevenFile; 4],
   commands: SmallCount,
   bytes: UnevenBytes,
+  limit: UnevenLimit,
 ) {
-  plan = make_plan(files.map(file => file.need()), Budget { commands, bytes }, at_hour(0))
+  longest = each(Longest(limit), division.no_limit)
+  plan = make_plan(files.map(file => file.need()), Budget { commands, bytes }, at_hour(0), longest)
   var sooner = List<(Int, Span)>()
   for deadline in [Deadline.soon, Deadline.later, Deadline.unscheduled] {
     var due = List<(Int, Span)>(), fetched = 0
@@ -269,7 +288,7 @@ test "merging a deadline's gaps never fetches less of its data than leaving them
       fetched += file.need.missing.byte_count() - file.deferred.byte_count()
     }
 
-    expect fetched >= most_without_merging(due.map(((_, gap)) => gap), sooner, plan.budget)
+    expect fetched >= most_without_merging(due.map(((_, gap)) => gap), sooner, plan.budget, longest)
     sooner.append(due)
   }
 }
