@@ -2,6 +2,8 @@
 //
 // The passes are filled in time order, and each run is fetched from its start. Whatever was
 // proposed, a pass only has both commands and bytes to spare if nothing that it reaches is left.
+// The requests aren't divided yet, but each counts for the commands that it will take.
+import ./division { Longest, can_cross, commands_for, room_left }
 import ./plan { Budget }
 import ./ranges { Offset, Span }
 import ./runs { Gap, Run }
@@ -10,8 +12,21 @@ import ./schedule { Request }
 // Some bytes of a run, bridges included, that one command is to fetch.
 pub data Share { run: Size, length: Offset }
 
-// The bytes of a gap that one pass fetches. If it's merged, it continues the gap before's request.
-data Part { gap: Size, pass: Size, length: Offset, is_merged: Bool }
+// The bytes of a gap that one pass fetches. If it's merged, it continues the gap before's range.
+data Part {
+  gap: Size,
+  pass: Size,
+  length: Offset,
+  lead: Offset,        // how many bytes of its range come before it, if it's merged
+  next: Size? = none,  // the part that was merged after it
+}
+
+fn Part.is_merged(self) -> Bool { @lead > 0 }
+
+// How many of its range's requests begin in this part.
+fn Part.commands(self, longest: Longest) -> Int {
+  commands_for(@lead + @length, longest) - commands_for(@lead, longest)
+}
 
 // `gap` is the run's first that isn't fetched in full, and `part` is the latest part of that gap.
 data Progress { gap: Size, part: Size? }
@@ -19,15 +34,23 @@ data Progress { gap: Size, part: Size? }
 pub type Layout {
   left: List<Offset>,   // how much of each gap's end is deferred
   spare: List<Budget>,  // for each pass
+  longest: Longest,
   parts: List<Part>,
   progress: List<Progress>,  // for each run
 }
 
 // The most urgent runs come first. `shares` has a list for each pass, within its budget.
-pub fn Layout.of(gaps: [Gap], runs: [Run], budgets: [Budget], shares: [List<Share>]) -> Layout {
+pub fn Layout.of(
+  gaps: [Gap],
+  runs: [Run],
+  budgets: [Budget],
+  shares: [List<Share>],
+  longest: Longest,
+) -> Layout {
   var layout = Layout {
     left: gaps.map(gap => gap.span.length()),
     spare: budgets,
+    longest,
     parts: [],
     progress: runs.map(run => Progress { gap: run.first, part: none }),
   }
@@ -49,10 +72,8 @@ pub fn Layout.of(gaps: [Gap], runs: [Run], budgets: [Budget], shares: [List<Shar
       if bytes > 0 and next < runs.size {
         layout.fetch(gaps, runs, Share { run: next, length: bytes }, pass, edit merges)
       } else {
-        (width, part) = merges.pop((a, b) => a > b) else break
-        layout.parts[part].is_merged = false
-        layout.spare[pass].commands -= 1
-        layout.spare[pass].bytes += width
+        (_, part) = merges.pop((a, b) => a > b) else break
+        if layout.parts[part].is_merged() { layout.undo_merge(gaps, part) }
       }
     }
   }
@@ -71,31 +92,67 @@ fn Layout.fetch(
 ) {
   edit progress = @progress[share.run]
   edit spare = @spare[pass]
-  var room = share.length
+  var room = share.length, latest = progress.part
   first = progress.gap
   for gap in first..runs[share.run].end {
     bridge = if gap == first { 0 } else { gaps[gap].bridge_width() }
     if room <= bridge { break }
-    length = min(@left[gap], room - bridge)
+
+    // The bytes go on the end of the latest part's range, if they can.
+    var so_far: Offset = 0
+    if latest is some(part) and @parts[part].pass == pass {
+      range_length = @parts[part].lead + @parts[part].length
+      if gap == first or can_cross(range_length, bridge, @longest) {
+        so_far = range_length + bridge
+      }
+    }
+
+    most = room_left(so_far, @longest) + i128(spare.commands) * @longest
+    length = Offset(min(i128(min(@left[gap], room - bridge)), most))
+    if length == 0 { break }
     room -= bridge + length
-    spare.bytes -= bridge + length
+    spare.bytes -= length + if so_far > 0 { bridge } else { 0 }
+    spare.commands -= commands_for(so_far + length, @longest) - commands_for(so_far, @longest)
     @left[gap] -= length
 
-    if progress.part is some(part) and @parts[part].pass == pass {
+    if so_far > 0 and latest is some(part) and gap == first {
       @parts[part].length += length
     } else {
-      if gap == first {
-        spare.commands -= 1
-      } else {
+      if so_far > 0 and latest is some(part) {
+        @parts[part].next = @parts.size
         merges.push((bridge, @parts.size), (a, b) => a > b)
       }
 
-      progress.part = @parts.size
-      @parts.push(Part { gap, pass, length, is_merged: gap > first })
+      latest = @parts.size
+      @parts.push(Part { gap, pass, length, lead: so_far })
     }
 
-    if @left[gap] == 0 { progress = Progress { gap: gap + 1, part: none } }
+    progress.part = latest
+    if @left[gap] > 0 { break }
+    progress = Progress { gap: gap + 1, part: none }
   }
+}
+
+// Begins a new range at this merged part, which takes at most one more command. That range is
+// divided from its own start, so a later bridge may no longer fall inside a request.
+fn Layout.undo_merge(edit self, gaps: [Gap], first: Size) {
+  var at = first, range_length: Offset = 0, commands = 0
+  pass = @parts[first].pass
+  loop {
+    edit part = @parts[at]
+    bridge = gaps[part.gap].bridge_width()
+    commands -= part.commands(@longest)
+    part.lead = if can_cross(range_length, bridge, @longest) { range_length + bridge } else { 0 }
+    commands += part.commands(@longest)
+    if not part.is_merged() { @spare[pass].bytes += bridge }
+    range_length = part.lead + part.length
+
+    // Without a limit, it doesn't matter that the later parts' leads are too long.
+    at = part.next else break
+    if @longest == division.no_limit or not @parts[at].is_merged() { break }
+  }
+
+  @spare[pass].commands -= commands
 }
 
 // Lower is better. The fields are compared in order.
@@ -112,7 +169,7 @@ pub fn Layout.cost(self, gaps: [Gap]) -> Cost {
   var fetched = List.filled(@spare.size, 0), merged = 0
   for part in @parts {
     fetched[part.pass] += part.length
-    if part.is_merged { merged += gaps[part.gap].bridge_width() }
+    if part.is_merged() { merged += gaps[part.gap].bridge_width() }
   }
 
   sooner_count = gaps.partition_point(gap => gap.urgency < gaps[gaps.size - 1].urgency)
@@ -127,14 +184,14 @@ pub fn Layout.cost(self, gaps: [Gap]) -> Cost {
 pub fn Layout.requests(self, gaps: [Gap]) -> List<Request> {
   var by_gap = List.filled(gaps.size, List<Part>()), spare = copy @spare
   for part in @parts { by_gap[part.gap].push(part) }
-  for i, gap in reverse gaps { unmerge(gap, edit by_gap[i], edit spare) }
+  for i, gap in reverse gaps { unmerge(gap, edit by_gap[i], edit spare, @longest) }
 
   var requests = List<Request>()
   for i, gap in gaps {
     var start = gap.span.start
     for part in by_gap[i] {
       span = Span { start, end: start + part.length }
-      if part.is_merged {
+      if part.is_merged() {
         requests[requests.size - 1].span.end = span.end
       } else {
         requests.push(Request { pass: part.pass, file: gap.file, span, is_sent: false })
@@ -149,23 +206,32 @@ pub fn Layout.requests(self, gaps: [Gap]) -> List<Request> {
 
 // A gap may only stay merged if every pass that reaches it is spent, so this moves its merged part
 // to those that aren't. They're all later than that part's own pass, which has no command to spare.
-// The gaps after this one have had their turn, so the part is the end of its request.
-fn unmerge(gap: Gap, edit parts: List<Part>, edit spare: List<Budget>) {
+// The gaps after this one have had their turn, so the part is the end of its range.
+fn unmerge(gap: Gap, edit parts: List<Part>, edit spare: List<Budget>, longest: Longest) {
   for pass in 0..gap.reach {
-    if not (parts.first() is some(first) and first.is_merged) { return }
+    if not (parts.first() is some(first) and first.is_merged()) { return }
     if spare[pass].is_spent() { continue }
 
     merged = parts[0]
-    length = min(merged.length, spare[pass].bytes)
-    at = parts.partition_point(part => part.pass < pass)
-    if not (parts.get(at) is some(part) and part.pass == pass) {
-      parts.insert(at, Part { ..merged, pass, length: 0, is_merged: false })
-      spare[pass].commands -= 1
+    if merged.commands(longest) == commands_for(merged.length, longest) {
+      parts[0].lead = 0  // The merge saves no command.
+      return
     }
 
+    // Its own pass has the commands for all but what would be its last request.
+    excess = longest - room_left(merged.length, longest)
+    length = min(excess, spare[pass].bytes)
+    at = parts.partition_point(part => part.pass < pass)
+    if not (parts.get(at) is some(part) and part.pass == pass) {
+      parts.insert(at, Part { ..merged, pass, length: 0, lead: 0 })
+    }
+
+    before = parts[at].commands(longest)
     parts[at].length += length
+    spare[pass].commands -= parts[at].commands(longest) - before
     spare[pass].bytes -= length
     parts[0].length -= length
+    if length == excess { parts[0].lead = 0 }
     if parts[0].length == 0 { _ = parts.remove(0) }
   }
 }

@@ -4,13 +4,18 @@ import ./schedule { Schedule }
 
 // Lays out one file's gaps as a single run, of which each pass is offered a share of some length.
 // Returns the requests, as in "0:0-4 1:6-9", with their passes.
-fn laid_out(spans: [(Offset, Offset)], budgets: [(Size, Offset)], lengths: [Offset]) -> Text {
+fn laid_out(
+  spans: [(Offset, Offset)],
+  budgets: [(Size, Offset)],
+  lengths: [Offset],
+  longest: Longest = division.no_limit,
+) -> Text {
   passes = List.filled_by(budgets.size, hour => pass(hour, budgets[hour].0, budgets[hour].1))
   nothing_sent = Schedule.of([need(none, spans)], passes, [])
   gaps = gaps_of(nothing_sent)
   runs = runs_of(gaps, gaps.map(gap => gap.bridge is not none))
   shares: List<List<Share>> = lengths.map(length => [Share { run: 0, length }])
-  Layout.of(gaps, runs, nothing_sent.spare, shares)
+  Layout.of(gaps, runs, nothing_sent.spare, shares, longest)
     .requests(gaps)
     .map(request => "{request.pass}:{request.span.start}-{request.span.end}")
     .join(" ")
@@ -35,4 +40,25 @@ test "gaps don't stay merged while a later pass is idle" {
   expect laid_out(spans, [(1, 99), (1, 99)], [16, 0]) == "0:0-10 1:12-16"
   expect laid_out(spans, [(1, 99), (9, 1), (9, 2)], [16, 0, 0]) == "0:0-13 1:13-14 2:14-16"
   expect laid_out(spans, [(1, 14), (2, 99)], [14, 2]) == "0:0-4 1:6-10 1:12-16"
+}
+
+test "under a limit, a pass fetches no more than its commands can ask for" {
+  expect laid_out([(0, 99)], [(2, 99), (3, 25), (1, 99)], [10, 4, 0], 10)
+    == "0:0-20 1:20-45 2:45-55"
+}
+
+test "a bridge isn't crossed where a request would begin or end in it" {
+  expect laid_out([(0, 6), (7, 9), (11, 14), (15, 18)], [(2, 99)], [10], 10) == "0:0-9 0:11-18"
+}
+
+test "undoing a merge divides the rest from its own start" {
+  spans: List<(Offset, Offset)> = [(0, 1), (5, 14), (16, 18)]
+  expect laid_out(spans, [(2, 99)], [10], 10) == "0:0-18"
+  expect laid_out(spans, [(3, 99)], [10], 10) == "0:0-1 0:5-14 0:16-18"
+}
+
+test "an idle pass takes only what a merged gap's own pass has no command for" {
+  expect laid_out([(0, 2), (3, 16)], [(2, 99), (9, 99)], [10, 0], 10) == "0:0-2 0:3-13 1:13-16"
+  expect laid_out([(0, 2), (3, 16)], [(2, 99), (9, 2)], [10, 0], 10) == "0:0-14 1:14-16"
+  expect laid_out([(0, 6), (7, 13)], [(2, 99), (9, 99)], [10, 0], 10) == "0:0-6 0:7-13"
 }

@@ -1,4 +1,5 @@
 // Searches for the best way to fetch some gaps, of which only the least urgent may be deferred.
+import ./division
 import ./layout { Cost, Layout, Share }
 import ./packing { Style }
 import ./plan { Budget }
@@ -54,7 +55,8 @@ pub fn Stage.of(gaps: [Gap], budgets: [Budget]) -> Stage {
 pub fn Stage.requests(self, proposal: Proposal) -> List<Request> {
   require proposal.cost.sooner_deferred == 0
 
-  Layout.of(@gaps, runs_of(@gaps, proposal.crossed), @budgets, proposal.shares).requests(@gaps)
+  Layout.of(@gaps, runs_of(@gaps, proposal.crossed), @budgets, proposal.shares, division.no_limit)
+    .requests(@gaps)
 }
 
 // `fitted` fetches all of the first gaps. Keeping its shares, and leaving the other gaps to the
@@ -239,5 +241,9 @@ fn Stage.packed(self, crossed: [Bool]) -> Proposal {
 fn Stage.judged(self, crossed: [Bool], share_out: fn([Run]) -> List<List<Share>>) -> Proposal {
   runs = runs_of(@gaps, crossed)
   shares = share_out(runs)
-  Proposal { crossed, shares, cost: Layout.of(@gaps, runs, @budgets, shares).cost(@gaps) }
+  Proposal {
+    crossed,
+    shares,
+    cost: Layout.of(@gaps, runs, @budgets, shares, division.no_limit).cost(@gaps),
+  }
 }
