@@ -25,7 +25,7 @@ pub fn is_limited(gaps: [Gap], longest: Longest) -> Bool {
 }
 
 // If the commands are too few for any cover, this returns one that takes the fewest.
-pub fn cheapest(gaps: [Gap], commands: Size, longest: Longest) -> Cover {
+pub fn cheapest(gaps: [Gap], commands: Offset, longest: Longest) -> Cover {
   claim result.crossed.size == gaps.size
 
   apart = at_price(gaps, 0, gaps.size, longest)

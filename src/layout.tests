@@ -13,7 +13,7 @@ fn laid_out(
   passes = List.filled_by(budgets.size, hour => pass(hour, budgets[hour].0, budgets[hour].1))
   nothing_sent = Schedule.of([need(none, spans)], passes, [])
   gaps = gaps_of(nothing_sent)
-  runs = runs_of(gaps, gaps.map(gap => gap.bridge is not none))
+  runs = runs_of(gaps, gaps.map(gap => gap.bridge is not none), longest)
   shares: List<List<Share>> = lengths.map(length => [Share { run: 0, length }])
   Layout.of(gaps, runs, nothing_sent.spare, shares, longest)
     .requests(gaps)

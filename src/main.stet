@@ -63,9 +63,12 @@ PlanOptions is cli.Cli {
 data ScheduleOptions {
   passes: cli.File,  // CSV of pass, at, commands, bytes
   sent: cli.File?,   // CSV of pass, file, offset, length, such as an earlier schedule
+  longest: Limit?,   // the most bytes in one new request, in every pass
 }
 
-ScheduleOptions is cli.Cli { passes as "--passes FILE", sent as "--sent FILE" }
+ScheduleOptions is cli.Cli {
+  passes as "--passes FILE", sent as "--sent FILE", longest as "--longest SIZE"
+}
 
 fn map_files(folder: Path, receipts: Receipts) -> List<FileMap> {
   claim if succeeds {
@@ -176,8 +179,9 @@ fn plan_resend(needs: [Need], options: PlanOptions) -> Output {
 fn schedule_resends(needs: [Need], manifest: Manifest, options: ScheduleOptions) -> Output {
   // The list is that of a schedule for these needs, and for the passes and requests that were read.
   claim if succeeds {
-    any scheduler.make_schedule(sent) returned chosen {
+    any scheduler.make_schedule(sent, longest) returned chosen {
       chosen.needs == needs
+        and longest == (options.longest?.count else ranges.max_offset)
         and (any inputs.read_passes(file) returned passes {
           file == options.passes and chosen.passes == passes
         })
@@ -192,7 +196,7 @@ fn schedule_resends(needs: [Need], manifest: Manifest, options: ScheduleOptions)
   }
 
   sent = inputs.read_sent(options.sent, inputs.read_passes(options.passes), manifest, needs)
-  chosen = scheduler.make_schedule(sent)
+  chosen = scheduler.make_schedule(sent, longest_request(options.longest))
   Output { report: report.schedule_csv(chosen), summary: report.schedule_summary(chosen) }
 }
 

@@ -249,12 +249,19 @@ fn write_received(manifest: Str, contents: Str) {
   write_file("a.csv", log)
 }
 
-fn schedule(manifest: Str, contents: Str, passes: Str, sent: Str? = none) -> CommandResult {
+fn schedule(
+  manifest: Str,
+  contents: Str,
+  passes: Str,
+  sent: Str? = none,
+  options: Str = "",
+) -> CommandResult {
   write_received(manifest, contents)
   write_file("passes.csv", "pass,at,commands,bytes\n{passes}\n")
-  rows = sent else return run_command("schedule {arguments} --passes passes.csv")
+  command = "schedule {arguments} --passes passes.csv {options}"
+  rows = sent else return run_command(command)
   write_file("sent.csv", rows)
-  run_command("schedule {arguments} --passes passes.csv --sent sent.csv")
+  run_command("{command} --sent sent.csv")
 }
 
 const schedule_header = "action,pass,file,offset,length,overwritten_at,reason"
@@ -475,11 +482,46 @@ test "deferred rows aren't divided" with scenarios {
 
 test "the limit has to be a size above zero, and is only for requests" with scenarios {
   with_downlink(() => {
+    command = each("plan -c 1 -b 1", "schedule --passes passes.csv")
     for size in ["0", "0K", "-1", "long", "5000P"] {
-      result = run_command("plan {arguments} -c 1 -b 1 --longest {size}")
+      result = run_command("{command} {arguments} --longest {size}")
       expect result.exit_code == 2 and result.stdout == "" and result.stderr.contains("--longest")
     }
 
     expect run_command("{each("survey", "map")} {arguments} --longest 100").exit_code == 2
+  })
+}
+
+test "each pass's part of a gap is divided from its own start" with scenarios {
+  with_downlink(() => {
+    passes = "{mon},10,150\n{tue},10,1K"
+    result = schedule("a,410,", "x".repeat(10), passes, options: "--longest 100")
+    expect result.stdout.lines() == [
+      schedule_header,
+      "request,mon,a,10,100,,",
+      "request,mon,a,110,50,,",
+      "request,tue,a,160,100,,",
+      "request,tue,a,260,100,,",
+      "request,tue,a,360,50,,",
+    ]
+    expect result.stderr.lines()[..2] == [
+      "mon: Commands: 2 of 10. Bytes: 150 of 150.",
+      "tue: Commands: 3 of 10. Bytes: 250 of 1,000.",
+    ]
+  })
+}
+
+test "a sent row is one command, however long it is" with scenarios {
+  with_downlink(() => {
+    passes = "{mon},10,450\n{tue},10,1K"
+    sent = "pass,file,offset,length\nmon,a,10,300\n"
+    result = schedule("a,810,2027-03-02T00:00:00Z", "x".repeat(10), passes, sent, "--longest 100")
+    expect result.stdout.lines()[1..] == [
+      "sent,mon,a,10,300,2027-03-02T00:00:00Z,",
+      "request,mon,a,310,100,2027-03-02T00:00:00Z,",
+      "request,mon,a,410,50,2027-03-02T00:00:00Z,",
+      "defer,,a,460,350,2027-03-02T00:00:00Z,lost",
+    ]
+    expect result.stderr.starts_with("mon: Commands: 3 of 10. Bytes: 450 of 450.\n")
   })
 }

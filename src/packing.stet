@@ -1,6 +1,8 @@
 // Proposes how to share the runs among the passes, so that few commands or bytes go unused.
+import ./division { Longest, commands_for, room_left }
 import ./layout { Share }
 import ./plan { Budget }
+import ./ranges { Offset }
 import ./runs { Run }
 
 // How a pass picks from the runs, if it can't take them all. Cutting a run uses the last of the
@@ -12,28 +14,55 @@ pub type Style =
 
 // Returns each pass's shares. The runs are in order of urgency. The least urgent get what the
 // others leave, and the others may not all fit.
-pub fn pack(runs: [Run], budgets: [Budget], style: Style) -> List<List<Share>> {
+pub fn pack(runs: [Run], budgets: [Budget], style: Style, longest: Longest) -> List<List<Share>> {
   sooner_count = runs.partition_point(run => run.urgency < runs[runs.size - 1].urgency)
-  all = List.filled_by(runs.size, run => Share { run, length: runs[run].length })
-  last = all[sooner_count..]
+  var all = shares_of(runs, budgets, longest)
+  first_last = all.partition_point(share => share.run < sooner_count)
+  if all.size > runs.size {
+    all[first_last..].sort_by_int(share => -runs[share.run].worth(share.length))
+  }
+
+  last = all[first_last..]
 
   // The sooner runs are first packed among the others, so that they leave the kind of room that
   // those need. Then they get to finish, before the others are packed again.
   var shares = List.filled(budgets.size, List<Share>())
   if sooner_count > 0 {
-    count = max(usable_commands(budgets, all.size), sooner_count)
-    unplaced = place(all[..count], runs, budgets, style, edit shares)
+    count = max(usable_commands(budgets, all.size), first_last)
+    unplaced = place(all[..count], runs, budgets, style, longest, edit shares)
     for edit of_pass in shares { of_pass.retain(share => share.run < sooner_count) }
-    _ = place(unplaced.filter(share => share.run < sooner_count), runs, budgets, style, edit shares)
+    _ = place(
+      unplaced.filter(share => share.run < sooner_count),
+      runs,
+      budgets,
+      style,
+      longest,
+      edit shares,
+    )
   }
 
   spare = List.filled_by(budgets.size, pass => left_after(budgets[pass], shares[pass]))
-  _ = place(last[..usable_commands(spare, last.size)], runs, budgets, style, edit shares)
+  _ = place(last[..usable_commands(spare, last.size)], runs, budgets, style, longest, edit shares)
+  shares
+}
+
+// Returns a share for each request of each run, but no more full ones than the passes could take.
+fn shares_of(runs: [Run], budgets: [Budget], longest: Longest) -> List<Share> {
+  var shares = List<Share>()
+  var full_left =
+    budgets.sum(budget => i128(min(budget.commands, commands_for(budget.bytes, longest))))
+  for i, run in runs {
+    full = Size(min(i128(commands_for(run.length, longest) - 1), full_left))
+    full_left -= full
+    shares.grow_by(full, Share { run: i, length: longest })
+    shares.push(Share { run: i, length: longest - room_left(run.length, longest) })
+  }
+
   shares
 }
 
 // Brings data back sooner, by sharing out each two passes' runs again in the earlier one's favor.
-pub fn hasten(edit shares: List<List<Share>>, runs: [Run], budgets: [Budget]) {
+pub fn hasten(edit shares: List<List<Share>>, runs: [Run], budgets: [Budget], longest: Longest) {
   for early in 0..budgets.size {
     // An urgent run that gives way to one pass can free its place for a run from another, so each
     // pass gets a second turn.
@@ -44,7 +73,7 @@ pub fn hasten(edit shares: List<List<Share>>, runs: [Run], budgets: [Budget]) {
 
       fixed = shares[early].filter(share => runs[share.run].reach <= late)
       movable = shares[early].filter(share => runs[share.run].reach > late)
-      var pool = joined(movable, shares[late]).reversed()
+      var pool = joined(movable, shares[late], longest).reversed()
       pool.sort_by_int(share => share.length)
       for style in [Style.longest, Style.whole, Style.cut] {
         var rest = copy pool
@@ -60,8 +89,8 @@ pub fn hasten(edit shares: List<List<Share>>, runs: [Run], budgets: [Budget]) {
 }
 
 // How many of the `wanted` commands these budgets can provide, with at least a byte for each.
-pub fn usable_commands(budgets: [Budget], wanted: Size) -> Size {
-  Size(min(budgets.sum(budget => i128(min(budget.commands, budget.bytes))), i128(wanted)))
+pub fn usable_commands(budgets: [Budget], wanted: Offset) -> Offset {
+  Offset(min(budgets.sum(budget => i128(min(budget.commands, budget.bytes))), i128(wanted)))
 }
 
 fn left_after(budget: Budget, shares: [Share]) -> Budget {
@@ -77,6 +106,7 @@ fn place(
   runs: [Run],
   budgets: [Budget],
   style: Style,
+  longest: Longest,
   edit shares: List<List<Share>>,
 ) -> List<Share> {
   var by_reach = List.filled(budgets.size, List<Share>()), pool = List<Share>()
@@ -88,22 +118,25 @@ fn place(
     }
 
     taken = fill(edit pool, left_after(budget, shares[pass]), style)
-    shares[pass] = joined(shares[pass], taken)
+    shares[pass] = joined(shares[pass], taken, longest)
   }
 
   pool
 }
 
-// Returns both lists, with one share for each run.
-fn joined(first: [Share], second: [Share]) -> List<Share> {
+// Returns both lists, with as few shares for each run as the limit allows.
+fn joined(first: [Share], second: [Share], longest: Longest) -> List<Share> {
   var sorted = first + second, shares = List<Share>()
   sorted.sort_by_int(share => share.run)
   for share in sorted {
+    var length = share.length
     if shares.last() is some(last) and last.run == share.run {
-      shares[shares.size - 1].length += share.length
-    } else {
-      shares.push(share)
+      moved = min(length, longest - last.length)
+      shares[shares.size - 1].length += moved
+      length -= moved
     }
+
+    if length > 0 { shares.push(Share { ..share, length }) }
   }
 
   shares

@@ -1,13 +1,18 @@
 import ./ranges { Offset }
 
 // Each run is a reach and a length. Returns each pass's shares, as in "0:5 1:3 | 1:2", by run.
-fn packed(sizes: [(Size, Offset)], budgets: [(Size, Offset)], style: Style) -> Text {
+fn packed(
+  sizes: [(Size, Offset)],
+  budgets: [(Size, Offset)],
+  style: Style,
+  longest: Longest = division.no_limit,
+) -> Text {
   runs = List.filled_by(sizes.size, i => {
     (reach, length) = sizes[i]
     Run { first: i, end: i + 1, reach, urgency: reach, length, missing: length }
   })
 
-  pack(runs, budgets.map(((commands, bytes)) => Budget { commands, bytes }), style)
+  pack(runs, budgets.map(((commands, bytes)) => Budget { commands, bytes }), style, longest)
     .map(shares => { shares.map(share => "{share.run}:{share.length}").join(" ") })
     .join(" | ")
 }
@@ -26,4 +31,9 @@ test "small urgent runs leave a command in each pass for a large later one" {
 
 test "urgent runs get their room back from later ones" {
   expect packed([(1, 8), (2, 3), (2, 4)], [(2, 10), (1, 1)], :cut) == "0:8 1:2 | 1:1"
+}
+
+test "under a limit, a run has a share for each request, and a short one may be left out" {
+  expect packed([(2, 21), (2, 8)], [(2, 99), (2, 99)], :cut, longest: 10) == "0:1 1:8 | 0:10 0:10"
+  expect packed([(2, 21), (2, 8)], [(1, 99), (2, 99)], :cut, longest: 10) == "1:8 | 0:10 0:10"
 }

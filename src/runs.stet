@@ -2,6 +2,7 @@
 //
 // As in the planner, a bridge is the data that we already have between two gaps of a file, and is
 // named by the gap that follows it. Crossing it merges the gaps into one run.
+import ./division { Longest, can_cross }
 import ./ranges { Offset, Ranges, Span }
 import ./schedule { Schedule, bytes_by_file }
 
@@ -44,17 +45,29 @@ pub fn gaps_of(sent: Schedule) -> List<Gap> {
 
 pub fn Gap.bridge_width(self) -> Offset { @bridge else panic("only a bridge is crossed") }
 
-// The gaps from `first` up to `end`, which one command could request. `length` counts the bridges
-// between them, and `missing` doesn't.
+// The gaps from `first` up to `end`, which could be requested as one range. `length` counts the
+// bridges between them, and `missing` doesn't.
 pub data Run { first: Size, end: Size, reach: Size, urgency: Int, length: Offset, missing: Offset }
 
-// Returns the most urgent runs first, and between equals those with the most missing. `crossed`
-// says whether each gap is merged with the one before.
-pub fn runs_of(gaps: [Gap], crossed: [Bool]) -> List<Run> {
+// About how many missing bytes a request of this length would fetch.
+pub fn Run.worth(self, length: Offset) -> Int { division.worth(length, @length, @missing) }
+
+// Returns the most urgent runs first, and between equals those with the most missing in a request.
+pub fn runs_of(gaps: [Gap], crossed: [Bool], longest: Longest) -> List<Run> {
+  var runs = runs_in_place(gaps, crossed, longest)
+  runs.sort_by_int(run => -run.missing)
+  if runs.any(run => run.length > longest) { runs.sort_by_int(run => -run.worth(longest)) }
+  runs.sort_by_int(run => run.urgency)
+  runs
+}
+
+// `crossed` says whether to merge each gap with the one before, if their bridge is inside a
+// request.
+pub fn runs_in_place(gaps: [Gap], crossed: [Bool], longest: Longest) -> List<Run> {
   var runs = List<Run>()
   for i, gap in gaps {
     length = gap.span.length()
-    if crossed[i] {
+    if crossed[i] and can_cross(runs[runs.size - 1].length, gap.bridge_width(), longest) {
       edit run = runs[runs.size - 1]
       run.end += 1
       run.length += gap.bridge_width() + length
@@ -71,7 +84,5 @@ pub fn runs_of(gaps: [Gap], crossed: [Bool]) -> List<Run> {
     }
   }
 
-  runs.sort_by_int(run => -run.missing)
-  runs.sort_by_int(run => run.urgency)
   runs
 }

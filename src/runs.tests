@@ -24,7 +24,7 @@ test "there's no bridge across a sent request, even if its bytes have arrived" {
 
 test "a run counts its bridges in its length, but is ranked by what it has missing" {
   gaps = gaps_for([need(none, [(0, 4), (6, 7), (9, 15)]), need(1, [(0, 1)])], [])
-  runs = runs_of(gaps, [false, false, true, false])
+  runs = runs_of(gaps, [false, false, true, false], division.no_limit)
   expect runs.map(run => (run.first, run.end, run.length, run.missing))
     == [(0, 1, 1, 1), (3, 4, 6, 6), (1, 3, 7, 5)]
 }

@@ -3,6 +3,7 @@
 // Once some gaps don't all fit, the passes that reach them can't take anything less urgent. So the
 // work comes in stages. Each takes gaps in order of urgency until some don't fit, and then the next
 // starts afresh with the later passes.
+import ./division { Longest, divide }
 import ./plan { Budget }
 import ./planner
 import ./runs { Gap, gaps_of }
@@ -10,24 +11,32 @@ import ./schedule { Request, Schedule }
 import ./stage { Proposal, Stage }
 
 // Returns the sent requests, and new ones for what they leave.
-pub fn make_schedule(sent: Schedule) -> Schedule {
+pub fn make_schedule(sent: Schedule, longest: Longest = division.no_limit) -> Schedule {
   claim result.needs == sent.needs and result.passes == sent.passes
   claim sent.requests.is_prefix_of(result.requests)
 
-  chosen = if sent.passes.size == 1 and sent.requests.is_empty() {
-    as_planned(sent)
-  } else {
-    choose_requests(sent)
+  // No new request is longer than the limit.
+  claim every request in result.requests[sent.requests.size..] {
+    request.span.end - request.span.start <= longest
   }
 
+  ranges = if sent.passes.size == 1 and sent.requests.is_empty() {
+    as_planned(sent, longest)
+  } else {
+    choose_ranges(sent, longest)
+  }
+
+  chosen =
+    ranges.flat_map(range => divide(range.span, longest).map(span => Request { ..range, span }))
   Schedule.of(sent.needs, sent.passes, sent.requests + chosen) catch e {
     panic("the scheduler broke a rule: {e}")
   }
 }
 
-fn as_planned(sent: Schedule) -> List<Request> {
+fn as_planned(sent: Schedule, longest: Longest) -> List<Request> {
   var requests = List<Request>()
-  for file, planned in planner.make_plan(sent.needs, sent.spare[0], sent.passes[0].at).files {
+  chosen = planner.make_plan(sent.needs, sent.spare[0], sent.passes[0].at, longest)
+  for file, planned in chosen.files {
     for span in planned.requested.spans {
       requests.push(Request { pass: 0, file, span, is_sent: false })
     }
@@ -36,13 +45,13 @@ fn as_planned(sent: Schedule) -> List<Request> {
   requests
 }
 
-fn choose_requests(sent: Schedule) -> List<Request> {
+fn choose_ranges(sent: Schedule, longest: Longest) -> List<Request> {
   gaps = gaps_of(sent)
   var requests = List<Request>(), budgets = copy sent.spare, start = 0
   while start < gaps.size {
-    chosen = next_stage(gaps[start..], budgets)
+    chosen = next_stage(gaps[start..], budgets, longest)
     end = start + chosen.gap_count()
-    requests.append(Stage.of(gaps[start..end], budgets).requests(chosen))
+    requests.append(Stage.of(gaps[start..end], budgets, longest).requests(chosen))
 
     reach = gaps[end - 1].reach
     for edit budget in budgets[..reach] { budget = Budget { commands: 0, bytes: 0 } }
@@ -54,13 +63,13 @@ fn choose_requests(sent: Schedule) -> List<Request> {
 
 // Returns a proposal for the first of these gaps. It defers nothing but some of its least urgent
 // gaps, and only if it has all of the gaps may it defer none.
-fn next_stage(gaps: [Gap], budgets: [Budget]) -> Proposal {
+fn next_stage(gaps: [Gap], budgets: [Budget], longest: Longest) -> Proposal {
   var fitted = Proposal.empty(budgets.size)
   loop {
-    fitted = with_more_files(fitted, gaps, budgets)
+    fitted = with_more_files(fitted, gaps, budgets, longest)
     urgency = gaps[fitted.gap_count()].urgency
     end = gaps.partition_point(gap => gap.urgency <= urgency)
-    stage = Stage.of(gaps[..end], budgets)
+    stage = Stage.of(gaps[..end], budgets, longest)
     fitted = stage.best_proposal(fitted)
     if end < gaps.size and fitted.fetches_all() { continue }
 
@@ -72,7 +81,12 @@ fn next_stage(gaps: [Gap], budgets: [Budget]) -> Proposal {
 
 // The final pass may reach thousands of files, each with an urgency of its own. This bisects for
 // how many more of them fit in full, short of the least urgent.
-fn with_more_files(take fitted: Proposal, gaps: [Gap], budgets: [Budget]) -> Proposal {
+fn with_more_files(
+  take fitted: Proposal,
+  gaps: [Gap],
+  budgets: [Budget],
+  longest: Longest,
+) -> Proposal {
   if gaps[fitted.gap_count()].reach < budgets.size { return fitted }
 
   var ends = List<Size>()
@@ -83,7 +97,7 @@ fn with_more_files(take fitted: Proposal, gaps: [Gap], budgets: [Budget]) -> Pro
   var low = 0, high = ends.size
   while low < high {
     middle = min(2 * low, (low + high) / 2)  // It takes longer to find that too many don't fit.
-    stage = Stage.of(gaps[..ends[middle]], budgets)
+    stage = Stage.of(gaps[..ends[middle]], budgets, longest)
     proposal: Proposal? = if stage.might_fit() { stage.best_proposal(copy fitted) } else { none }
     if proposal is some(found) and found.fetches_all() {
       fitted = found

@@ -11,8 +11,12 @@ fn nothing_sent(needs: [Need], budgets: [(Size, Offset)]) -> Schedule {
 }
 
 // Returns each pass's requests, as in "a0-4 b6-9 | a5-8", where a is the first file.
-fn requests(needs: [Need], budgets: [(Size, Offset)]) -> Text {
-  chosen = make_schedule(nothing_sent(needs, budgets)).requests
+fn requests(
+  needs: [Need],
+  budgets: [(Size, Offset)],
+  longest: Longest = division.no_limit,
+) -> Text {
+  chosen = make_schedule(nothing_sent(needs, budgets), longest).requests
   List
     .filled_by(budgets.size, pass => {
       chosen
@@ -73,6 +77,22 @@ test "if everything fits, the most bytes come first, though urgent ones still co
 test "among a few gaps, a wide merge is found if it suits the passes better than a narrow one" {
   needs = [need(none, [(3, 6), (14, 17)]), need(none, [(1, 2), (7, 16)])]
   expect requests(needs, [(1, 40), (1, 10)]) == "a3-17 | b7-16"
+}
+
+test "under a limit, a gap takes commands from as many passes as it needs" {
+  needs = [need(none, [(0, 45)])]
+  expect requests(needs, [(2, 99), (9, 99)], longest: 10) == "a0-10 a10-20 | a20-30 a30-40 a40-45"
+  expect requests(needs, [(2, 15), (2, 99)], longest: 10) == "a0-10 a10-15 | a15-25 a25-35"
+}
+
+test "a gap's short last request gives way to a fuller one that's as urgent" {
+  needs = [need(none, [(0, 21)]), need(none, [(0, 8)])]
+  expect requests(needs, [(2, 99), (1, 99)], longest: 10) == "a0-10 a10-20 | b0-8"
+}
+
+test "under a limit, only the merges that save a command are made" {
+  needs = [need(none, [(0, 3), (6, 9), (10, 13), (16, 19)])]
+  expect requests(needs, [(1, 99), (1, 99)], longest: 9) == "a10-19 | a0-9"
 }
 
 // Most gaps are small, and one in 32 is 60 times as large. The gaps are 2,000 bytes apart on
@@ -148,12 +168,15 @@ test "the largest file and budgets" {
   most = ranges.max_offset
   expect requests([need(none, [(0, most)])], [(1 << 56, most - 1), (1 << 56, most), (1, most)])
     == "a0-{most - 1} | a{most - 1}-{most} | "
+  expect requests([need(none, [(0, most)])], [(1 << 56, 2), (1, most)], longest: 1)
+    == "a0-1 a1-2 | a2-3"
 }
 
 // A file is overwritten at five times this hour, which is a pass's own time or between two.
 type HalfTurn = Int where 0 <= it <= 9
 type SmallCount = Int where 0 <= it <= 4
 type SmallBytes = Int where 0 <= it <= 40
+type SmallLimit = Int where 1 <= it <= 16
 type Position = Int where 0 <= it <= 3
 data SmallFile { overwrite: HalfTurn?, gaps: [SmallSpan?; 6] }
 data SmallPass { commands: SmallCount, bytes: SmallBytes }
@@ -198,7 +221,7 @@ fn is_more_urgent(one: Need, other: Need, passes: [Pass]) -> Bool {
 }
 
 // Checks each rule in the ticket's own terms, a byte at a time.
-fn check_rules(sent: Schedule, chosen: Schedule) {
+fn check_rules(sent: Schedule, chosen: Schedule, longest: Longest) {
   needs = sent.needs
   passes = sent.passes
   expect chosen.requests.filter(request => request.is_sent) == sent.requests
@@ -233,6 +256,13 @@ fn check_rules(sent: Schedule, chosen: Schedule) {
     for request in own.filter(each => not each.is_sent) {
       expect is_reached(need, passes[request.pass])
       expect is_missing[request.span.start] and is_missing[request.span.end - 1]
+
+      // It's within the limit, and only shorter if it's the last of its pass's part.
+      expect request.span.length() <= longest
+      expect request.span.length() == longest or not own.any(next => {
+        not next.is_sent and next.pass == request.pass and next.span.start == request.span.end
+      })
+
       is_short = is_short or is_missing[request.span.start..request.span.end].has(false)
       for other, urgent in needs {
         if is_more_urgent(urgent, need, passes) and is_reached(urgent, passes[request.pass]) {
@@ -245,15 +275,22 @@ fn check_rules(sent: Schedule, chosen: Schedule) {
   }
 }
 
-test "a schedule keeps every rule, counted byte by byte" (world: World) {
+test "a schedule keeps every rule, counted byte by byte" (world: World, limit: SmallLimit) {
+  longest = each(Longest(limit), division.no_limit)
   sent = world.sent_schedule()
-  check_rules(sent, make_schedule(sent))
+  check_rules(sent, make_schedule(sent, longest), longest)
 }
 
-test "one pass with nothing sent chooses as a plan does" (files: [SmallFile; 4], only: SmallPass) {
+test "one pass with nothing sent chooses as a plan does" (
+  files: [SmallFile; 4],
+  only: SmallPass,
+  limit: SmallLimit,
+) {
+  longest = each(Longest(limit), division.no_limit)
   sent = nothing_sent(files.map(file => file.need()), [(only.commands, only.bytes)])
-  chosen = make_schedule(sent).requests
-  for i, file in planner.make_plan(sent.needs, sent.passes[0].budget, sent.passes[0].at).files {
+  chosen = make_schedule(sent, longest).requests
+  plan = planner.make_plan(sent.needs, sent.passes[0].budget, sent.passes[0].at, longest)
+  for i, file in plan.files {
     expect chosen.filter(each => each.file == i).map(each => each.span) == file.requests
   }
 }

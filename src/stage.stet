@@ -1,10 +1,12 @@
 // Searches for the best way to fetch some gaps, of which only the least urgent may be deferred.
-import ./division
+import ./cover
+import ./division { Longest, commands_for }
 import ./layout { Cost, Layout, Share }
 import ./packing { Style }
 import ./plan { Budget }
 import ./pricing
-import ./runs { Gap, Run, runs_of }
+import ./ranges { Offset }
+import ./runs { Gap, Run, runs_in_place, runs_of }
 import ./schedule { Request }
 
 // `crossed` says whether each gap is merged with the one before, and `shares` are by pass.
@@ -31,15 +33,16 @@ fn Proposal.keep_better(edit self, take other: Proposal) -> ignorable Bool {
 
 // Which bridges to cross first. The last two are only for fetching more of the least urgent gaps.
 type Order =
-  | narrowest    // the cheapest way to fetch everything
+  | cheapest     // those that fetch everything with the fewest bytes under a limit
+  | narrowest    // the cheapest way to fetch everything, if there's no limit
   | least_waste  // the narrowest for the size of their gaps
   | sooner       // those of the more urgent gaps, which frees commands for the others
   | paying       // those that bring in the most for what they cost
 
-// The gaps are in order of urgency.
-pub type Stage { gaps: [Gap], budgets: List<Budget> }
+// The gaps are in order of urgency. With no merges, they'd take `wanted` commands.
+pub type Stage { gaps: [Gap], budgets: List<Budget>, longest: Longest, wanted: Offset }
 
-pub fn Stage.of(gaps: [Gap], budgets: [Budget]) -> Stage {
+pub fn Stage.of(gaps: [Gap], budgets: [Budget], longest: Longest) -> Stage {
   require gaps.size > 0
 
   // A pass that reaches none of the gaps is left for the next stage.
@@ -49,14 +52,19 @@ pub fn Stage.of(gaps: [Gap], budgets: [Budget]) -> Stage {
     budgets: List.filled_by(budgets.size, pass => {
       if pass < reach { budgets[pass] } else { Budget { commands: 0, bytes: 0 } }
     }),
+    longest,
+    wanted: gaps.sum(gap => commands_for(gap.span.length(), longest)),
   }
 }
+
+fn Stage.runs(self, crossed: [Bool]) -> List<Run> { runs_of(@gaps, crossed, @longest) }
+
+fn Stage.usable_commands(self) -> Offset { packing.usable_commands(@budgets, @wanted) }
 
 pub fn Stage.requests(self, proposal: Proposal) -> List<Request> {
   require proposal.cost.sooner_deferred == 0
 
-  Layout.of(@gaps, runs_of(@gaps, proposal.crossed), @budgets, proposal.shares, division.no_limit)
-    .requests(@gaps)
+  Layout.of(@gaps, @runs(proposal.crossed), @budgets, proposal.shares, @longest).requests(@gaps)
 }
 
 // `fitted` fetches all of the first gaps. Keeping its shares, and leaving the other gaps to the
@@ -68,7 +76,8 @@ pub fn Stage.best_proposal(self, take fitted: Proposal) -> Proposal {
 
   by_width = @bridges_by_width().filter(i => not crossed[i])
   adds_several = @gaps[fitted.gap_count()].urgency < @gaps[@gaps.size - 1].urgency
-  for order in if adds_several { [Order.narrowest, Order.least_waste][..] } else { Order.all[..] } {
+  for order in if adds_several { Order.all[..3] } else { Order.all[..] } {
+    if order is :cheapest and not cover.is_limited(@to_cover(), @longest) { continue }
     bridges = @reordered(by_width, order, fitted.gap_count(), best.cost)
     best.keep_better(@merged_to_fit(crossed, @affordable(crossed, bridges)))
     if best.fetches_all() { break }
@@ -81,8 +90,9 @@ pub fn Stage.best_proposal(self, take fitted: Proposal) -> Proposal {
 pub fn Stage.polished(self, take best: Proposal) -> Proposal {
   best.keep_better(@hastened(best.crossed))
 
-  // With few gaps, one merge can matter a lot, and there's time to try each the other way.
-  var is_improving = @gaps.size <= 64
+  // With few gaps and requests, one merge can matter a lot, and there's time to try each the other
+  // way.
+  var is_improving = @gaps.size <= 64 and @usable_commands() <= 512
   while is_improving {
     is_improving = false
     for i in @bridges_by_width() {
@@ -100,8 +110,8 @@ fn Stage.hastened(self, crossed: [Bool]) -> Proposal {
   var best = @judged(crossed, _ => List.filled(@budgets.size, List<Share>()))
   for style in Style.all {
     best.keep_better(@judged(crossed, runs => {
-      var shares = packing.pack(runs, @budgets, style)
-      packing.hasten(edit shares, runs, @budgets)
+      var shares = packing.pack(runs, @budgets, style, @longest)
+      packing.hasten(edit shares, runs, @budgets, @longest)
       shares
     }))
   }
@@ -124,6 +134,10 @@ fn Stage.reordered(
   so_far: Cost,
 ) -> List<Int> {
   match order {
+    :cheapest => {
+      crossed = cover.cheapest(@to_cover(), @usable_commands(), @longest).crossed
+      by_width.sorted_by(i => not crossed[i])
+    }
     :narrowest => by_width
     :least_waste => by_width.sorted_by(i => {
       F64(@gaps[i].bridge_width()) / F64(@gaps[i - 1].span.length() + @gaps[i].span.length())
@@ -139,25 +153,29 @@ fn Stage.reordered(
   }
 }
 
+fn Stage.to_cover(self) -> List<cover.Gap> {
+  @gaps.map(gap => cover.Gap { span: gap.span, can_merge: gap.bridge is not none })
+}
+
 // Whether all the gaps would fit if the passes could pool their budgets. If not, they can't fit.
 pub fn Stage.might_fit(self) -> Bool {
   bridges = @bridges_by_width()
-  merges = @gaps.size - packing.usable_commands(@budgets, @gaps.size)
+  merges = @wanted - @usable_commands()
   merges <= bridges.size
     and @gaps.sum(gap => gap.span.length()) + bridges[..merges].sum(i => @gaps[i].bridge_width())
-      <= @budgets.sum(budget => usable_bytes(budget))
+      <= @budgets.sum(budget => @usable_bytes(budget))
 }
 
-fn usable_bytes(budget: Budget) -> i128 {
-  if budget.commands == 0 { 0 } else { budget.bytes }
+fn Stage.usable_bytes(self, budget: Budget) -> i128 {
+  min(i128(budget.commands) * @longest, i128(budget.bytes))
 }
 
 // Leaves out the bridges that would take a file past the bytes of the passes that reach it. The
 // least urgent gaps needn't all be fetched, so they keep theirs.
 fn Stage.affordable(self, crossed: [Bool], bridges: [Int]) -> List<Int> {
   // For each pass, what the passes so far have left after the runs that no later one reaches.
-  var spare = @budgets.map(budget => usable_bytes(budget))
-  for run in runs_of(@gaps, crossed) { spare[run.reach - 1] -= run.length }
+  var spare = @budgets.map(budget => @usable_bytes(budget))
+  for run in @runs(crossed) { spare[run.reach - 1] -= run.length }
   for pass in 1..spare.size { spare[pass] += spare[pass - 1] }
 
   var kept = List<Int>()
@@ -176,17 +194,43 @@ fn Stage.affordable(self, crossed: [Bool], bridges: [Int]) -> List<Int> {
 // Returns how many of these bridges to cross, if the passes could pool their budgets: as many as
 // the commands call for, so long as the runs that get the commands fit the bytes.
 fn Stage.pooled_merges(self, crossed: [Bool], bridges: [Int]) -> Int {
-  run_count = crossed.count(is_crossed => not is_crossed)
-  commands = packing.usable_commands(@budgets, run_count)
-  bytes = @budgets.sum(budget => usable_bytes(budget))
-  var low = 0, high = min(run_count - commands, bridges.size), middle = high
+  wanted = @commands_with(crossed)
+  commands = packing.usable_commands(@budgets, wanted)
+  bytes = @budgets.sum(budget => @usable_bytes(budget))
+
+  // A merge saves at most one command, and without a limit it always does.
+  var high = min(wanted - commands, bridges.size)
+  if @commands_with(crossing(crossed, bridges[..high])) > commands {
+    high = bridges.size.partition_point(
+      count => @commands_with(crossing(crossed, bridges[..count])) > commands
+    )
+  }
+
+  var low = 0, middle = high
   while low < high {
-    runs = runs_of(@gaps, crossing(crossed, bridges[..middle]))
-    if runs[..commands].sum(run => run.length) <= bytes { low = middle } else { high = middle - 1 }
+    runs = @runs(crossing(crossed, bridges[..middle]))
+    if @first_bytes(runs, commands) <= bytes { low = middle } else { high = middle - 1 }
     middle = (low + high + 1) / 2
   }
 
   low
+}
+
+fn Stage.commands_with(self, crossed: [Bool]) -> Offset {
+  runs_in_place(@gaps, crossed, @longest).sum(run => commands_for(run.length, @longest))
+}
+
+// How many bytes these commands would ask for, if they went to the runs in order.
+fn Stage.first_bytes(self, runs: [Run], commands: Offset) -> Int {
+  var bytes = 0, left = commands
+  for run in runs {
+    needed = commands_for(run.length, @longest)
+    if needed > left { return bytes + left * @longest }
+    bytes += run.length
+    left -= needed
+  }
+
+  bytes
 }
 
 // Searches for how many of these bridges to cross, from the first. It starts from the estimate, and
@@ -230,20 +274,16 @@ fn crossing(crossed: [Bool], bridges: [Int]) -> List<Bool> {
 
 // A cut costs a command, which matters if a pass has few. Trying it both ways doubles the time.
 fn Stage.packed(self, crossed: [Bool]) -> Proposal {
-  var best = @judged(crossed, runs => packing.pack(runs, @budgets, :cut))
-  if packing.usable_commands(@budgets, @gaps.size) < 64 * @budgets.size {
-    best.keep_better(@judged(crossed, runs => packing.pack(runs, @budgets, :whole)))
+  var best = @judged(crossed, runs => packing.pack(runs, @budgets, :cut, @longest))
+  if @usable_commands() < 64 * @budgets.size {
+    best.keep_better(@judged(crossed, runs => packing.pack(runs, @budgets, :whole, @longest)))
   }
 
   best
 }
 
 fn Stage.judged(self, crossed: [Bool], share_out: fn([Run]) -> List<List<Share>>) -> Proposal {
-  runs = runs_of(@gaps, crossed)
+  runs = @runs(crossed)
   shares = share_out(runs)
-  Proposal {
-    crossed,
-    shares,
-    cost: Layout.of(@gaps, runs, @budgets, shares, division.no_limit).cost(@gaps),
-  }
+  Proposal { crossed, shares, cost: Layout.of(@gaps, runs, @budgets, shares, @longest).cost(@gaps) }
 }
