@@ -39,7 +39,8 @@ pub fn can_cross(length: Offset, bridge: Offset, longest: Longest) -> Bool {
 
 // How many more bytes a range of this length can take without another command.
 pub fn room_left(length: Offset, longest: Longest) -> Offset {
-  if 0 < length <= longest { longest - length } else { (-length).floor_mod(longest) }
+  if length == 0 { return 0 }
+  if length <= longest { longest - length } else { (-length).floor_mod(longest) }
 }
 
 // Estimates how many missing bytes `part` of a range has, as if they were spread evenly.

@@ -1,8 +1,54 @@
-// The merges that the planner also tries when a request's length is limited. The narrowest bridges
-// may then not be the cheapest, and a merge can push better bytes out of a request.
+// What the planner only does when a request's length is limited.
 part of planner
 
-// Returns the best of these runs and those of other merges.
+// Gives out the commands a request at a time, and cuts each run where its commands end.
+fn best_parts(runs: [Run], gaps: [Gap], commands: Size, longest: Longest) -> List<Run> {
+  given = commands_by_run(runs, commands, longest)
+  var kept = List<Run>()
+  for i, run in runs {
+    if given[i] == run.commands(longest) {
+      kept.push(run)
+    } else if given[i] > 0 {
+      kept.push(run.cut_at(run.span.start + given[i] * longest, gaps))
+    }
+  }
+
+  kept.sort_by(run => (run.deadline, -run.missing))
+  kept
+}
+
+// A run's bid for enough commands to have `up_to` in all. Each would fetch `worth` missing bytes.
+data Bid { run: Size, up_to: Offset, deadline: Int, worth: Int, missing: Offset }
+
+// A run makes a separate bid for its last request, which may be short.
+fn commands_by_run(runs: [Run], commands: Size, longest: Longest) -> List<Offset> {
+  var bids = List<Bid>()
+  for i, run in runs {
+    length = run.span.length()
+    needed = run.commands(longest)
+    if needed > 1 { bids.push(run.bid(i, needed - 1, longest)) }
+    bids.push(run.bid(i, needed, longest - division.room_left(length, longest)))
+  }
+
+  bids.sort_by(bid => (bid.deadline, -bid.worth, -bid.missing))
+  var given = List.filled(runs.size, Offset(0)), left = commands
+  for bid in bids {
+    if left == 0 { break }
+    more = min(max(bid.up_to - given[bid.run], 0), left)
+    given[bid.run] += more
+    left -= more
+  }
+
+  given
+}
+
+fn Run.bid(self, run: Size, up_to: Offset, request_length: Offset) -> Bid {
+  worth = division.worth(request_length, @span.length(), @missing)
+  Bid { run, up_to, deadline: @deadline, worth, missing: @missing }
+}
+
+// The narrowest bridges may not be the cheapest, and a merge can push better bytes out of a
+// request. So this returns the best of these runs and those of other merges.
 fn improved(take best: List<Run>, gaps: [Gap], budget: Budget, longest: Longest) -> List<Run> {
   proved require are_in_order(gaps), are_good_choice(best, gaps, budget, longest)
   claim are_good_choice(result, gaps, budget, longest)

@@ -341,49 +341,16 @@ fn best_runs(gaps: [Gap], bridges: [Size], commands: Size, longest: Longest) -> 
     have_every_gap(result, gaps) and bytes_in(result) == bytes_missing(gaps)
   }
 
-  runs = merged(gaps, bridges, longest)
-  given = commands_by_run(runs, commands, longest)
-  var kept = List<Run>()
-  for i, run in runs {
-    if given[i] == run.commands(longest) {
-      kept.push(run)
-    } else if given[i] > 0 {
-      kept.push(run.cut_at(run.span.start + given[i] * longest, gaps))
-    }
+  var runs = merged(gaps, bridges, longest)
+  if runs.any(run => run.span.length() > longest) {
+    return best_parts(runs, gaps, commands, longest)
   }
 
-  kept.sort_by(run => (run.deadline, -run.missing))
-  kept
-}
+  runs.sort_by(run => (run.deadline, -run.missing))
+  prove every gap in gaps { gap.is_in(runs) }
 
-// A run's bid for enough commands to have `up_to` in all. Each would fetch `worth` missing bytes.
-data Bid { run: Size, up_to: Offset, deadline: Int, worth: Int, missing: Offset }
-
-// A run makes a separate bid for its last request, which may be short.
-fn commands_by_run(runs: [Run], commands: Size, longest: Longest) -> List<Offset> {
-  var bids = List<Bid>()
-  for i, run in runs {
-    length = run.span.length()
-    needed = run.commands(longest)
-    if needed > 1 { bids.push(run.bid(i, needed - 1, longest)) }
-    bids.push(run.bid(i, needed, longest - division.room_left(length, longest)))
-  }
-
-  bids.sort_by(bid => (bid.deadline, -bid.worth, -bid.missing))
-  var given = List.filled(runs.size, Offset(0)), left = commands
-  for bid in bids {
-    if left == 0 { break }
-    more = min(max(bid.up_to - given[bid.run], 0), left)
-    given[bid.run] += more
-    left -= more
-  }
-
-  given
-}
-
-fn Run.bid(self, run: Size, up_to: Offset, request_length: Offset) -> Bid {
-  worth = division.worth(request_length, @span.length(), @missing)
-  Bid { run, up_to, deadline: @deadline, worth, missing: @missing }
+  runs.truncate(commands)
+  runs
 }
 
 // Crosses those of the bridges that fall inside a request.
