@@ -17,8 +17,8 @@ data Part {
   gap: Size,
   pass: Size,
   length: Offset,
-  lead: Offset,        // how many bytes of its range come before it, if it's merged
-  next: Size? = none,  // the part that was merged after it
+  lead: Offset,    // how many bytes of its range come before it, if it's merged
+  next: Size = 0,  // the part that was merged after it, or 0, since the first part is never merged
 }
 
 fn Part.is_merged(self) -> Bool { @lead > 0 }
@@ -92,43 +92,51 @@ fn Layout.fetch(
 ) {
   edit progress = @progress[share.run]
   edit spare = @spare[pass]
-  var room = share.length, latest = progress.part
+  var room = share.length, latest: Size = 0, range_length: Offset = 0
+  if progress.part is some(part) and @parts[part].pass == pass {
+    latest = part
+    range_length = @parts[part].lead + @parts[part].length
+  }
+
   first = progress.gap
   for gap in first..runs[share.run].end {
     bridge = if gap == first { 0 } else { gaps[gap].bridge_width() }
     if room <= bridge { break }
 
-    // The bytes go on the end of the latest part's range, if they can.
-    var so_far: Offset = 0
-    if latest is some(part) and @parts[part].pass == pass {
-      range_length = @parts[part].lead + @parts[part].length
-      if gap == first or can_cross(range_length, bridge, @longest) {
-        so_far = range_length + bridge
-      }
+    // The bytes go on the end of the latest part's range if they can, and otherwise begin one.
+    continues = gap == first or can_cross(range_length, bridge, @longest)
+    lead = if continues { range_length + bridge } else { 0 }
+    var length = min(@left[gap], room - bridge)
+    var commands = commands_for(lead + length, @longest) - commands_for(lead, @longest)
+    if commands > spare.commands {
+      commands = spare.commands
+      length = room_left(lead, @longest) + commands * @longest
+      if length == 0 { break }
     }
 
-    most = room_left(so_far, @longest) + i128(spare.commands) * @longest
-    length = Offset(min(i128(min(@left[gap], room - bridge)), most))
-    if length == 0 { break }
     room -= bridge + length
-    spare.bytes -= length + if so_far > 0 { bridge } else { 0 }
-    spare.commands -= commands_for(so_far + length, @longest) - commands_for(so_far, @longest)
+    spare.commands -= commands
+    spare.bytes -= if continues { bridge + length } else { length }
     @left[gap] -= length
+    range_length = lead + length
 
-    if so_far > 0 and latest is some(part) and gap == first {
-      @parts[part].length += length
+    if lead > 0 and gap == first {
+      @parts[latest].length += length
     } else {
-      if so_far > 0 and latest is some(part) {
-        @parts[part].next = @parts.size
+      if lead > 0 {
+        @parts[latest].next = @parts.size
         merges.push((bridge, @parts.size), (a, b) => a > b)
       }
 
       latest = @parts.size
-      @parts.push(Part { gap, pass, length, lead: so_far })
+      @parts.push(Part { gap, pass, length, lead })
     }
 
-    progress.part = latest
-    if @left[gap] > 0 { break }
+    if @left[gap] > 0 {
+      progress.part = latest
+      break
+    }
+
     progress = Progress { gap: gap + 1, part: none }
   }
 }
@@ -148,7 +156,7 @@ fn Layout.undo_merge(edit self, gaps: [Gap], first: Size) {
     range_length = part.lead + part.length
 
     // Without a limit, it doesn't matter that the later parts' leads are too long.
-    at = part.next else break
+    at = part.next
     if @longest == division.no_limit or not @parts[at].is_merged() { break }
   }
 

@@ -49,12 +49,16 @@ pub fn pack(runs: [Run], budgets: [Budget], style: Style, longest: Longest) -> L
 // Returns a share for each request of each run, but no more full ones than the passes could take.
 fn shares_of(runs: [Run], budgets: [Budget], longest: Longest) -> List<Share> {
   var shares = List<Share>()
+  shares.reserve(runs.size)
   var full_left =
     budgets.sum(budget => i128(min(budget.commands, commands_for(budget.bytes, longest))))
   for i, run in runs {
-    full = Size(min(i128(commands_for(run.length, longest) - 1), full_left))
-    full_left -= full
-    shares.grow_by(full, Share { run: i, length: longest })
+    if run.length > longest {
+      full = Size(min(i128(commands_for(run.length, longest) - 1), full_left))
+      full_left -= full
+      shares.grow_by(full, Share { run: i, length: longest })
+    }
+
     shares.push(Share { run: i, length: longest - room_left(run.length, longest) })
   }
 
