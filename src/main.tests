@@ -232,6 +232,8 @@ test "map, survey, plan and schedule agree with a model of each byte" (
     write_file("p.csv", "pass,at,commands,bytes\nmon,{Overwrite.past.time},{commands},{bytes}\n")
     scheduled = csv.rows(run_command("schedule {inputs} --passes p.csv").stdout, ',')
     expect scheduled.map(row => row[..1] + row[2..]) == csv.rows(printed.stdout, ',')
+    divided = run_command("schedule {inputs} --passes p.csv --longest {longest}").stdout
+    expect csv.rows(divided, ',').map(row => row[..1] + row[2..]) == csv.rows(limited.stdout, ',')
   })
 }
 

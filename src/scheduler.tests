@@ -95,6 +95,13 @@ test "under a limit, only the merges that save a command are made" {
   expect requests(needs, [(1, 99), (1, 99)], longest: 9) == "a10-19 | a0-9"
 }
 
+test "among many gaps too, a narrow bridge isn't crossed if that saves no command" {
+  useless = List.filled(20, need(none, [(0, 6), (7, 13)]))
+  useful = List.filled(20, need(none, [(0, 1), (5, 6)]))
+  chosen = make_schedule(nothing_sent(useless + useful, [(30, 999), (30, 999)]), 10)
+  expect chosen.requests.map(request => request.span.length()) == List.filled(60, Offset(6))
+}
+
 // Most gaps are small, and one in 32 is 60 times as large. The gaps are 2,000 bytes apart on
 // average.
 fn scattered_needs(hour: fn(Int) -> Int) -> List<Need> {

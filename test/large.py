@@ -44,3 +44,9 @@ assert total([line for line in run("map") if line.endswith(",unfilled")], 2) == 
 plan = run("plan", "--commands", "5000", "--bytes", "20M")
 requests = [line for line in plan if line.startswith("request,")]
 assert len(requests) == 5000 and 19_900_000 < total(requests, 3) <= 20_000_000
+
+# With a limit, each command should still fetch more than one piece on average.
+plan = run("plan", "--commands", "40000", "--bytes", "20M", "--longest", "100")
+lengths = [int(line.split(",")[3]) for line in plan if line.startswith("request,")]
+assert len(lengths) == 40_000 and max(lengths) == 100
+assert lost_bytes - total(plan[40_000:], 3) > 40_000 * PIECE

@@ -28,12 +28,14 @@ def day(number):
     return (datetime(2027, 3, 1) + timedelta(days=number)).strftime("%Y-%m-%dT%H:%M:%SZ")
 
 
-def schedule(name, budgets, *options):
+def schedule(name, budgets, *options, longest=None):
     """Returns the share of the missing bytes that are asked for."""
     with open("passes.csv", "w") as passes:
         passes.write("pass,at,commands,bytes\n")
         passes.writelines(f"{i},{day(i)},{c},{b}\n" for i, (c, b) in enumerate(budgets))
 
+    if longest:
+        options += ("--longest", str(longest))
     started = time.monotonic()
     result = subprocess.run(
         [os.environ["PROGRAM"], "schedule", "-f", "data", "-m", "manifest.csv", "-l", "log.csv",
@@ -55,6 +57,7 @@ def schedule(name, budgets, *options):
             deferred += length
         else:
             assert day(int(row["pass"])) < row["overwritten_at"], row
+            assert not longest or length <= longest, row
             spare[int(row["pass"])][0] -= 1
             spare[int(row["pass"])][1] -= length
 
@@ -76,6 +79,8 @@ assert schedule("few commands", [(50, 20_000_000)] * PASSES) > 0.5
 assert schedule("more commands, and those sent", [(900, 20_000_000)] * PASSES,
                 "--sent", "sent.csv") == 1
 assert schedule("nearly enough", [(2500, 100_000)] * PASSES) > 0.9
+assert schedule("limited requests", [(900, 20_000_000)] * PASSES, longest=300) > 0.4
+assert schedule("tiny requests", [(10**9, 1_000_000)] * PASSES, longest=10) == 1
 
 write_manifest(40, 400)
 uneven = [(rng.choice([100, 2500, 5000]), rng.choice([7000, 120_000, 240_000]))
