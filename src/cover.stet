@@ -10,6 +10,12 @@ import ./ranges { Offset, Span }
 // `can_merge` is about the gap before this one.
 pub data Gap { span: Span, can_merge: Bool }
 
+pub fn are_in_order(gaps: [Gap]) -> Bool {
+  every i in 1..gaps.size {
+    not gaps[i].can_merge or gaps[i - 1].span.end < gaps[i].span.start
+  }
+}
+
 // `crossed` says whether each gap is merged with the one before.
 pub data Cover { crossed: List<Bool>, commands: i128, bytes: i128 }
 
@@ -26,6 +32,9 @@ pub fn is_limited(gaps: [Gap], longest: Longest) -> Bool {
 
 // If the commands are too few for any cover, this returns one that takes the fewest.
 pub fn cheapest(gaps: [Gap], commands: Offset, longest: Longest) -> Cover {
+  require are_in_order(gaps)
+  claim never panics
+  claim terminates
   claim result.crossed.size == gaps.size
 
   apart = at_price(gaps, 0, gaps.size, longest)
@@ -73,12 +82,28 @@ fn bridge_width(gaps: [Gap], i: Size) -> Offset { gaps[i].span.start - gaps[i - 
 // last request. It costs `extra` more than the cheapest way.
 data Way { first: Size, room: Offset, extra: F64 }
 
+spec fn come_from(ways: [Way], earlier: [Way]) -> Bool {
+  every way in ways {
+    any other in earlier { other.first == way.first }
+  }
+}
+
 // A merge that breaks even is only made among the first `eager` gaps.
 fn at_price(gaps: [Gap], price: Offset, eager: Size, longest: Longest) -> Cover {
+  proved require are_in_order(gaps)
+  claim never panics
+  claim terminates
   claim result.crossed.size == gaps.size
 
   var ways = List<Way>(), firsts = List<Size>()
   for i, gap in gaps {
+    invariant every way in ways {
+      way.first < i and gaps[way.first].span.start < gaps[i - 1].span.end
+    }
+
+    invariant firsts.size == i
+      and every k, first in firsts { first <= k and gaps[first].span.start < gaps[k].span.end }
+
     if gap.can_merge and i > 0 { cross(edit ways, bridge_width(gaps, i)) } else { ways.clear() }
 
     ways.push(Way { first: i, room: 0, extra: 0.0 })
@@ -88,6 +113,8 @@ fn at_price(gaps: [Gap], price: Offset, eager: Size, longest: Longest) -> Cover 
 
   var crossed = List.filled(gaps.size, true), lengths = List<Offset>(), end = gaps.size
   while end > 0 {
+    decreases end
+
     first = firsts[end - 1]
     crossed[first] = false
     lengths.push(gaps[end - 1].span.end - gaps[first].span.start)
@@ -102,6 +129,9 @@ fn at_price(gaps: [Gap], price: Offset, eager: Size, longest: Longest) -> Cover 
 }
 
 fn cross(edit ways: List<Way>, bridge: Offset) {
+  claim never panics
+  claim come_from(ways, old ways)
+
   ways.retain(way => way.room > bridge)
   for edit way in ways {
     way.room -= bridge
@@ -111,6 +141,10 @@ fn cross(edit ways: List<Way>, bridge: Offset) {
 
 // Takes each way over a gap, and keeps those that may yet be the cheapest, from the cheapest now.
 fn fetch(edit ways: List<Way>, length: Offset, price: F64, longest: Longest) {
+  require ways.size > 0
+  claim never panics
+  claim ways.size > 0 and come_from(ways, old ways)
+
   rest = length % longest  // Its full requests cost every way the same.
   for edit way in ways {
     if rest <= way.room {
@@ -125,6 +159,8 @@ fn fetch(edit ways: List<Way>, length: Offset, price: F64, longest: Longest) {
   least = ways[0].extra
   var kept = 0
   for i in 0..ways.size {
+    invariant come_from(ways, old ways) and min(i, 1) <= kept <= i
+
     way = Way { ..ways[i], extra: ways[i].extra - least }
     if kept == 0 or (way.room > ways[kept - 1].room and way.extra <= price + 1.0) {
       ways[kept] = way

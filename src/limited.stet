@@ -3,12 +3,35 @@ part of planner
 
 // Gives out the commands a request at a time, and cuts each run where its commands end.
 fn best_parts(runs: [Run], gaps: [Gap], commands: Size, longest: Longest) -> List<Run> {
+  proved require are_in_order(gaps), are_runs_of(runs, gaps), have_every_gap(runs, gaps)
+  proved require have_missing_edges(runs, gaps, longest)
+  claim are_runs_of(result, gaps) and respect_urgency(result, gaps)
+  claim every part in result {
+    any run in runs { part.is_start_of(run) }
+  }
+
+  claim commands_in(result, longest) == min(commands_in(runs, longest), commands)
+  claim if commands_in(runs, longest) <= commands { is_permutation(result, runs) }
+
   given = commands_by_run(runs, commands, longest)
   var kept = List<Run>()
   for i, run in runs {
+    invariant commands_in(kept, longest) == given[..i].sum()
+    invariant are_runs_of(kept, gaps)
+    invariant every part in kept {
+      any k in 0..i { given[k] > 0 and part.is_start_of(runs[k]) }
+    }
+
+    invariant every k in 0..i {
+      if given[k] == runs[k].commands(longest) { kept.has(runs[k]) }
+    }
+
+    invariant if commands_in(runs, longest) <= commands { kept == runs[..i] }
+
     if given[i] == run.commands(longest) {
       kept.push(run)
     } else if given[i] > 0 {
+      proof division.cut_is_full(run.span.length(), given[i], longest)
       kept.push(run.cut_at(run.span.start + given[i] * longest, gaps))
     }
   }
@@ -18,12 +41,31 @@ fn best_parts(runs: [Run], gaps: [Gap], commands: Size, longest: Longest) -> Lis
 }
 
 // A run's bid for enough commands to have `up_to` in all. Each would fetch `worth` missing bytes.
-data Bid { run: Size, up_to: Offset, deadline: Int, worth: Int, missing: Offset }
+data Bid { run: Size, up_to: Offset, deadline: Int, worth: Offset, missing: Offset }
 
 // A run makes a separate bid for its last request, which may be short.
 fn commands_by_run(runs: [Run], commands: Size, longest: Longest) -> List<Offset> {
+  claim result.size == runs.size and result.sum() == min(commands_in(runs, longest), commands)
+  claim every i, run in runs { result[i] <= run.commands(longest) }
+  claim if commands_in(runs, longest) <= commands {
+    every i, run in runs { result[i] == run.commands(longest) }
+  }
+
+  claim every i, served in runs {
+    every j, sooner in runs {
+      if result[i] > 0 and sooner.deadline < served.deadline {
+        result[j] == sooner.commands(longest)
+      }
+    }
+  }
+
   var bids = List<Bid>()
   for i, run in runs {
+    invariant every bid in bids { bid.is_for(runs, longest) }
+    invariant every k in 0..i {
+      any bid in bids { bid.run == k and bid.up_to == runs[k].commands(longest) }
+    }
+
     length = run.span.length()
     needed = run.commands(longest)
     if needed > 1 { bids.push(run.bid(i, needed - 1, longest)) }
@@ -32,7 +74,17 @@ fn commands_by_run(runs: [Run], commands: Size, longest: Longest) -> List<Offset
 
   bids.sort_by(bid => (bid.deadline, -bid.worth, -bid.missing))
   var given = List.filled(runs.size, Offset(0)), left = commands
-  for bid in bids {
+  for done, bid in bids {
+    invariant given.size == runs.size and given.sum() + left == commands
+    invariant every i, run in runs { given[i] <= run.commands(longest) }
+    invariant every k in 0..done {
+      given[bids[k].run] >= bids[k].up_to or (left == 0 and k == done - 1)
+    }
+
+    invariant every i, run in runs {
+      if given[i] > 0 { done > 0 and run.deadline <= bids[done - 1].deadline }
+    }
+
     if left == 0 { break }
     more = min(max(bid.up_to - given[bid.run], 0), left)
     given[bid.run] += more
@@ -104,16 +156,31 @@ fn cheapest_merges(gaps: [Gap], budget: Budget, longest: Longest) -> List<List<B
 
 // The cheapest cover of the gaps that are due by this deadline. It merges none of the others.
 fn cover_until(deadline: Int, gaps: [Gap], commands: Size, longest: Longest) -> Cover {
+  proved require are_in_order(gaps)
+  claim never panics
   claim result.crossed.size == gaps.size
 
-  due = List.filled_by(gaps.size, i => i).filter(i => gaps[i].deadline <= deadline)
-  found = cover.cheapest(due.map(i => to_cover(gaps, i)), commands, longest)
+  var due = List<Size>()
+  for i, gap in gaps {
+    invariant every b in 0..due.size {
+      due[b] < i and every a in 0..b { due[a] < due[b] }
+    }
+
+    if gap.deadline <= deadline { due.push(i) }
+  }
+
+  found = cover.cheapest(to_cover(due.map(i => gaps[i])), commands, longest)
   var crossed = List.filled(gaps.size, false)
   for position, i in due { crossed[i] = found.crossed[position] }
 
   Cover { ..found, crossed }
 }
 
-fn to_cover(gaps: [Gap], i: Size) -> cover.Gap {
-  cover.Gap { span: gaps[i].span, can_merge: i > 0 and gaps[i].file == gaps[i - 1].file }
+fn to_cover(gaps: [Gap]) -> List<cover.Gap> {
+  proved require are_in_order(gaps)
+  claim result.size == gaps.size and cover.are_in_order(result)
+
+  List.filled_by(gaps.size, i => {
+    cover.Gap { span: gaps[i].span, can_merge: i > 0 and gaps[i].file == gaps[i - 1].file }
+  })
 }

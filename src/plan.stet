@@ -1,6 +1,6 @@
 // A request list that has passed the rules. Whatever chooses the requests, only a Plan is printed.
 import settings
-import ./division { Longest, divide }
+import ./division { Longest, divide_all }
 import ./ranges { Offset, Ranges, Span }
 
 // Each request takes one command. All of its bytes count, even those that we already have.
@@ -56,6 +56,11 @@ pub type FilePlan {
     }
   }
 
+  // The requests ask for just the bytes of those ranges.
+  claim every at: Int { ranges.covers(@requests, at) == @requested.has(at) }
+  claim @requests.sum(span => span.end - span.start)
+    == @requested.spans.sum(span => span.end - span.start)
+
   // Every missing byte is either requested or deferred, and nothing else is deferred.
   claim every at: Int {
     @deferred.has(at) == (@need.missing.has(at) and not ranges.covers(@requests, at))
@@ -66,10 +71,18 @@ pub spec fn FilePlan.waits(self, resend_at: Moment) -> Bool {
   @deferred.spans.size > 0 and not @need.is_overwritten(resend_at)
 }
 
+// Each request has exactly `longest` bytes, counted from its range's start, or is what remains.
+pub spec fn FilePlan.is_divided_by(self, longest: Longest) -> Bool {
+  @requests.size == division.commands_in(@requested.spans, longest) and every request in @requests {
+    any range in @requested.spans { division.is_request_of(request, range, longest) }
+  }
+}
+
 fn FilePlan.new(need: Need, requested: Ranges, longest: Longest) -> FilePlan {
   claim result.need == need and result.requested == requested
+  claim result.is_divided_by(longest)
 
-  requests = requested.spans.flat_map(range => divide(range, longest))
+  requests = divide_all(requested, longest)
   FilePlan { need, requested, requests, deferred: need.missing.minus(requested) }
 }
 
@@ -104,7 +117,9 @@ pub fn Plan.of(needs: [Need], requested: [Ranges], budget: Budget, longest: Long
         <= budget.bytes)
   claim if result is some(plan) {
     plan.budget == budget and plan.files.size == needs.size and every i in 0..needs.size {
-      plan.files[i].need == needs[i] and plan.files[i].requested == requested[i]
+      plan.files[i].need == needs[i]
+        and plan.files[i].requested == requested[i]
+        and plan.files[i].is_divided_by(longest)
     }
   }
 

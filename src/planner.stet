@@ -29,6 +29,9 @@ pub fn make_plan(
     every request in file.requests { request.end - request.start <= longest }
   }
 
+  // A longer range is divided from its start, and only its last request may be shorter.
+  claim every file in result.files { file.is_divided_by(longest) }
+
   // A request begins and ends with a missing byte.
   claim every file in result.files {
     every request in file.requests {
@@ -70,7 +73,13 @@ pub fn make_plan(
     needs[run.file].missing.has(run.span.start) and needs[run.file].missing.has(run.span.end - 1)
   }
 
-  requests = requests_by_file(runs, needs.size)
+  prove every run in runs {
+    every at in run.span.start..run.span.end {
+      if division.is_edge(at - run.span.start, longest) { needs[run.file].missing.has(at) }
+    }
+  }
+
+  requests = requests_by_file(runs, needs.size, longest)
   prove every file, need in needs {
     if not need.is_overwritten(resend_at)
         and (every gap in gaps {
@@ -99,6 +108,20 @@ pub fn make_plan(
     prove any run in runs { run.file == i and run.span == requests[i].spans[0] }
   }
 
+  prove every file in plan.files {
+    every request in file.requests {
+      every range in file.requested.spans {
+        if division.is_request_of(request, range, longest) {
+          file.need.missing.has(request.start) and file.need.missing.has(request.end - 1)
+        }
+      }
+    }
+  } by {
+    if division.is_request_of(request, range, longest) {
+      division.ends_are_edges(request, range, longest)
+    }
+  }
+
   plan
 }
 
@@ -119,7 +142,7 @@ pub spec fn gap_bytes(needs: [Need], resend_at: Moment) -> Int {
   })
 }
 
-fn requests_by_file(runs: [Run], file_count: Size) -> List<Ranges> {
+fn requests_by_file(runs: [Run], file_count: Size, longest: Longest) -> List<Ranges> {
   proved require are_clear(runs), every run in runs { run.file < file_count }
   claim result.size == file_count
   claim every file, requests in result {
@@ -129,13 +152,15 @@ fn requests_by_file(runs: [Run], file_count: Size) -> List<Ranges> {
   }
 
   claim every run in runs { result[run.file].spans.has(run.span) }
-  claim result.sum(requests => requests.spans.size) == runs.size
+  claim result.sum(requests => division.commands_in(requests.spans, longest))
+    == commands_in(runs, longest)
   claim result.sum(requests => requests.spans.sum(span => span.end - span.start)) == bytes_in(runs)
 
   var spans = List.filled(file_count, List<Span>())
   for done, run in runs {
     invariant spans.size == file_count
-    invariant spans.sum(of_file => of_file.size) == done
+    invariant spans.sum(of_file => division.commands_in(of_file, longest))
+      == commands_in(runs[..done], longest)
     invariant spans.sum(of_file => of_file.sum(span => span.end - span.start))
       == bytes_in(runs[..done])
     invariant every earlier in runs[..done] { spans[earlier.file].has(earlier.span) }
@@ -150,10 +175,14 @@ fn requests_by_file(runs: [Run], file_count: Size) -> List<Ranges> {
   }
 
   requests = spans.map(of_file => Ranges.of(of_file))
+  prove every file in 0..file_count { is_permutation(requests[file].spans, spans[file]) }
   prove every file in 0..file_count {
-    requests[file].spans.size == spans[file].size
+    division.commands_in(requests[file].spans, longest)
+        == division.commands_in(spans[file], longest)
       and requests[file].spans.sum(span => span.end - span.start)
         == spans[file].sum(span => span.end - span.start)
+  } by {
+    order_is_free(requests[file].spans, spans[file], longest)
   }
 
   requests
@@ -202,7 +231,7 @@ fn choose_runs(gaps: [Gap], budget: Budget, longest: Longest) -> List<Run> {
   claim are_good_choice(result, gaps, budget, longest)
 
   runs = best_of_orders(gaps, budget, longest)
-  is_limited = cover.is_limited(List.filled_by(gaps.size, i => to_cover(gaps, i)), longest)
+  is_limited = cover.is_limited(to_cover(gaps), longest)
   if is_limited { improved(runs, gaps, budget, longest) } else { runs }
 }
 
@@ -335,6 +364,7 @@ fn best_runs(gaps: [Gap], bridges: [Size], commands: Size, longest: Longest) -> 
   claim are_runs_of(result, gaps)
     and commands_in(result, longest) <= commands
     and respect_urgency(result, gaps)
+  claim have_missing_edges(result, gaps, longest)
   claim commands_in(result, longest) == commands or have_every_gap(result, gaps)
   claim if bridges.size == 0 { cross_no_bridge(result, gaps) }
   claim if bridges.size == 0 and commands_apart(gaps, longest) <= commands {
@@ -357,6 +387,7 @@ fn best_runs(gaps: [Gap], bridges: [Size], commands: Size, longest: Longest) -> 
 fn merged(gaps: [Gap], bridges: [Size], longest: Longest) -> List<Run> {
   proved require are_in_order(gaps), are_bridges(bridges, gaps)
   claim are_runs_of(result, gaps) and have_every_gap(result, gaps)
+  claim have_missing_edges(result, gaps, longest)
   claim if bridges.size == 0 {
     cross_no_bridge(result, gaps)
       and commands_in(result, longest) == commands_apart(gaps, longest)
@@ -391,8 +422,11 @@ fn merged(gaps: [Gap], bridges: [Size], longest: Longest) -> List<Run> {
 
     invariant every run in runs { run.lies_on(gaps) }
     invariant have_every_gap(runs, gaps[..i])
+    invariant have_missing_edges(runs, gaps, longest)
     invariant if bridges.size == 0 {
-      cross_no_bridge(runs, gaps) and runs.size == i and bytes_in(runs) == bytes_missing(gaps[..i])
+      cross_no_bridge(runs, gaps)
+        and commands_in(runs, longest) == commands_apart(gaps[..i], longest)
+        and bytes_in(runs) == bytes_missing(gaps[..i])
     }
 
     if is_merged[i]
@@ -422,7 +456,12 @@ fn Run.add(edit self, span: Span) {
 fn trimmed(take runs: List<Run>, gaps: [Gap], bytes: Offset) -> List<Run> {
   proved require are_in_order(gaps), are_runs_of(runs, gaps), respect_urgency(runs, gaps)
   claim respect_urgency(result, gaps)
-  claim are_runs_of(result, gaps) and result.size <= runs.size and bytes_in(result) <= bytes
+  claim are_runs_of(result, gaps) and bytes_in(result) <= bytes
+  claim every longest: Longest { commands_in(result, longest) <= commands_in(runs, longest) }
+  claim every part in result {
+    any run in runs { part.is_start_of(run) }
+  }
+
   claim if bytes_in(runs) <= bytes { is_permutation(result, runs) }
   claim if bytes_in(runs) > bytes and cross_no_bridge(runs, gaps) { bytes_in(result) == bytes }
 
@@ -431,6 +470,10 @@ fn trimmed(take runs: List<Run>, gaps: [Gap], bytes: Offset) -> List<Run> {
   runs.sort_by_int(run => run.deadline)
   var kept = List<Run>(), bytes_left = bytes, last_deadline = Int.max_value()
   prove are_runs_of(runs, gaps) and respect_urgency(runs, gaps)
+  prove is_permutation(runs, old runs)
+  prove bytes_in(runs) == bytes_in(old runs)
+  prove if cross_no_bridge(old runs, gaps) { cross_no_bridge(runs, gaps) }
+  prove every longest: Longest { commands_in(runs, longest) == commands_in(old runs, longest) }
   prove every j in 0..runs.size {
     every i in 0..j { runs[i].deadline <= runs[j].deadline }
   }
@@ -445,6 +488,10 @@ fn trimmed(take runs: List<Run>, gaps: [Gap], bytes: Offset) -> List<Run> {
         and (kept[i] == runs[i] or kept[i].deadline == last_deadline)
     }
 
+    invariant every longest: Longest {
+      commands_in(kept, longest) <= commands_in(runs[..done], longest)
+    }
+
     prove bytes_in(runs[..done]) + run.span.length() <= bytes_in(runs)
     if bytes_left == 0 or run.deadline > last_deadline { break }
 
@@ -452,6 +499,10 @@ fn trimmed(take runs: List<Run>, gaps: [Gap], bytes: Offset) -> List<Run> {
     if run.span.length() > bytes_left {
       part = run.cut_at(run.span.start + bytes_left, gaps)
       last_deadline = run.deadline  // Less urgent data can't have the bytes that the cut leaves.
+    }
+
+    prove every longest: Longest { part.commands(longest) <= run.commands(longest) } by {
+      division.shorter_takes_no_more(part.span.length(), run.span.length(), longest)
     }
 
     kept.push(part)
@@ -466,7 +517,8 @@ fn Run.cut_at(self, end: Offset, gaps: [Gap]) -> Run {
   require @span.start < end < @span.end
   proved require are_in_order(gaps), @lies_on(gaps)
   claim result.is_start_of(self) and result.span.end <= end and result.lies_on(gaps)
-  claim if @span == gaps[@first_gap].span { result.span.end == end }
+  claim if @span.end <= gaps[@first_gap].span.end { result.span.end == end }
+  claim if is_missing(gaps, @file, end - 1) { result.span.end == end }
 
   var part = Run { ..self, missing: 0 }
   for done, gap in gaps[@first_gap..] {

@@ -27,6 +27,19 @@ spec fn Run.lies_on(self, gaps: [Gap]) -> Bool {
     and any last in gaps { last.file == @file and last.span.has(@span.end - 1) }
 }
 
+spec fn is_missing(gaps: [Gap], file: Int, at: Int) -> Bool {
+  any gap in gaps { gap.file == file and gap.span.has(at) }
+}
+
+// Once the runs are divided, no request begins or ends in a bridge.
+spec fn have_missing_edges(runs: [Run], gaps: [Gap], longest: Longest) -> Bool {
+  every run in runs {
+    every at in run.span.start..run.span.end {
+      if division.is_edge(at - run.span.start, longest) { is_missing(gaps, run.file, at) }
+    }
+  }
+}
+
 spec fn Run.is_start_of(self, whole: Run) -> Bool {
   @file == whole.file
     and @deadline == whole.deadline
@@ -71,11 +84,13 @@ spec fn respect_urgency(runs: [Run], gaps: [Gap]) -> Bool {
 
 spec fn bytes_in(runs: [Run]) -> Int { runs.sum(run => run.span.end - run.span.start) }
 
-spec fn commands_in(runs: [Run], longest: Longest) -> Int { runs.sum(run => run.commands(longest)) }
+spec fn commands_in(runs: [Run], longest: Longest) -> Int {
+  runs.sum(run => division.request_count(run.span.end - run.span.start, longest))
+}
 
 // The commands that it takes to request each gap by itself.
 spec fn commands_apart(gaps: [Gap], longest: Longest) -> Int {
-  gaps.sum(gap => commands_for(gap.span.length(), longest))
+  gaps.sum(gap => division.request_count(gap.span.end - gap.span.start, longest))
 }
 
 spec fn have_every_gap(runs: [Run], gaps: [Gap]) -> Bool {
@@ -84,7 +99,7 @@ spec fn have_every_gap(runs: [Run], gaps: [Gap]) -> Bool {
 
 spec fn cross_no_bridge(runs: [Run], gaps: [Gap]) -> Bool {
   every run in runs {
-    run.first_gap < gaps.size and run.span == gaps[run.first_gap].span
+    run.first_gap < gaps.size and run.span.end <= gaps[run.first_gap].span.end
   }
 }
 
@@ -93,6 +108,7 @@ spec fn bytes_missing(gaps: [Gap]) -> Int { gaps.sum(gap => gap.span.end - gap.s
 // All that `make_plan` needs of a choice.
 spec fn are_good_choice(runs: [Run], gaps: [Gap], budget: Budget, longest: Longest) -> Bool {
   are_runs_of(runs, gaps)
+    and have_missing_edges(runs, gaps, longest)
     and respect_urgency(runs, gaps)
     and commands_in(runs, longest) <= budget.commands
     and bytes_in(runs) <= budget.bytes
@@ -116,4 +132,14 @@ spec fn lists_all(gaps: [Gap], file: Int, need: Need) -> Bool {
   every span in need.missing.spans {
     any gap in gaps { gap.file == file and gap.span == span }
   }
+}
+
+spec fn Bid.is_for(self, runs: [Run], longest: Longest) -> Bool {
+  @run < runs.size and @deadline == runs[@run].deadline and @up_to <= runs[@run].commands(longest)
+}
+
+proof fn order_is_free(one: [Span], other: [Span], longest: Longest) {
+  require is_permutation(one, other)
+  claim division.commands_in(one, longest) == division.commands_in(other, longest)
+  claim one.sum(span => span.end - span.start) == other.sum(span => span.end - span.start)
 }
