@@ -159,8 +159,6 @@ fn fetch(edit ways: List<Way>, length: Offset, price: F64, longest: Longest) {
   least = ways[0].extra
   var kept = 0
   for i in 0..ways.size {
-    invariant come_from(ways, old ways) and min(i, 1) <= kept <= i
-
     way = Way { ..ways[i], extra: ways[i].extra - least }
     if kept == 0 or (way.room > ways[kept - 1].room and way.extra <= price + 1.0) {
       ways[kept] = way

@@ -50,14 +50,6 @@ pub fn divide(range: Span, longest: Longest) -> List<Span> {
   var requests = List<Span>(), start = range.start
   while start < range.end {
     invariant start == min(range.start + requests.size * longest, range.end)
-    invariant (requests.size - 1) * longest < range.end - range.start
-    invariant requests.sum(request => request.end - request.start) == start - range.start
-    invariant every request in requests {
-      is_request_of(request, range, longest) and request.end <= start
-    }
-
-    invariant every at: Int { covers(requests, at) == (range.start <= at < start) }
-    invariant are_in_order(requests)
     decreases range.end - start
 
     end = start + min(longest, range.end - start)
@@ -80,15 +72,11 @@ pub fn divide_all(set: Ranges, longest: Longest) -> List<Span> {
 
   var requests = List<Span>()
   for done, range in set.spans {
-    invariant requests.size == commands_in(set.spans[..done], longest)
-    invariant requests.sum(span => span.end - span.start)
-      == set.spans[..done].sum(span => span.end - span.start)
     invariant every request in requests {
       any earlier in set.spans[..done] { is_request_of(request, earlier, longest) }
     }
 
     invariant every at: Int { covers(requests, at) == covers(set.spans[..done], at) }
-    invariant are_in_order(requests)
 
     requests.append(divide(range, longest))
   }

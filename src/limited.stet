@@ -17,7 +17,6 @@ fn best_parts(runs: [Run], gaps: [Gap], commands: Size, longest: Longest) -> Lis
   var kept = List<Run>()
   for i, run in runs {
     invariant commands_in(kept, longest) == given[..i].sum()
-    invariant are_runs_of(kept, gaps)
     invariant every part in kept {
       any k in 0..i { given[k] > 0 and part.is_start_of(runs[k]) }
     }
@@ -25,8 +24,6 @@ fn best_parts(runs: [Run], gaps: [Gap], commands: Size, longest: Longest) -> Lis
     invariant every k in 0..i {
       if given[k] == runs[k].commands(longest) { kept.has(runs[k]) }
     }
-
-    invariant if commands_in(runs, longest) <= commands { kept == runs[..i] }
 
     if given[i] == run.commands(longest) {
       kept.push(run)

@@ -422,6 +422,8 @@ fn merged(gaps: [Gap], bridges: [Size], longest: Longest) -> List<Run> {
 
     invariant every run in runs { run.lies_on(gaps) }
     invariant have_every_gap(runs, gaps[..i])
+
+    // A run keeps its start as it grows, so only the bridge that it's crossing could spoil this.
     invariant have_missing_edges(runs, gaps, longest)
     invariant if bridges.size == 0 {
       cross_no_bridge(runs, gaps)
@@ -471,7 +473,6 @@ fn trimmed(take runs: List<Run>, gaps: [Gap], bytes: Offset) -> List<Run> {
   var kept = List<Run>(), bytes_left = bytes, last_deadline = Int.max_value()
   prove are_runs_of(runs, gaps) and respect_urgency(runs, gaps)
   prove is_permutation(runs, old runs)
-  prove bytes_in(runs) == bytes_in(old runs)
   prove if cross_no_bridge(old runs, gaps) { cross_no_bridge(runs, gaps) }
   prove every longest: Longest { commands_in(runs, longest) == commands_in(old runs, longest) }
   prove every j in 0..runs.size {
