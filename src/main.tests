@@ -527,3 +527,30 @@ test "a sent row is one command, however long it is" with scenarios {
     expect result.stderr.starts_with("mon: Commands: 3 of 10. Bytes: 450 of 450.\n")
   })
 }
+
+const wed = "wed,2027-03-03T00:00:00Z"
+
+test "a schedule saves everything if planning before each pass would" with scenarios {
+  with_downlink(() => {
+    passes = "{mon},1,7\n{tue},1,14\n{wed},1,10"
+    result = schedule("a,21,2027-03-02T12:00:00Z", "..........x.....xxx..", passes)
+    expect result.stdout.lines()[1..]
+      == ["request,mon,a,0,7,2027-03-02T12:00:00Z,", "request,tue,a,7,14,2027-03-02T12:00:00Z,"]
+    expect result.stderr.ends_with("17 requested, 0 over budget, 0 lost, 0 overwritten aboard.\n")
+  })
+}
+
+test "a schedule saves what plans would with the budgets that sent requests leave" with scenarios {
+  with_downlink(() => {
+    manifest = "b,5,2027-03-02T12:00:00Z\na,14,2027-03-02T12:00:00Z\nc,20,"
+    passes = "{mon},3,25\n{tue},1,16\n{wed},1,10"
+    sent = "pass,file,offset,length\nmon,c,0,20\n"
+    result = schedule(manifest, "...xxxxx..xxx.", passes, sent, "--longest 16")
+    expect result.stdout.lines()[1..] == [
+      "request,mon,b,0,5,2027-03-02T12:00:00Z,",
+      "sent,mon,c,0,20,,",
+      "request,tue,a,0,14,2027-03-02T12:00:00Z,",
+    ]
+    expect result.stderr.contains("20 sent, 11 requested, 0 over budget, 0 lost, 0 overwritten")
+  })
+}

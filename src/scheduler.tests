@@ -118,8 +118,12 @@ fn scattered_needs(hour: fn(Int) -> Int) -> List<Need> {
   })
 }
 
-fn bytes_saved(needs: [Need], budgets: [(Size, Offset)]) -> Int {
-  deferred = make_schedule(nothing_sent(needs, budgets)).deferred
+fn bytes_saved(
+  needs: [Need],
+  budgets: [(Size, Offset)],
+  longest: Longest = division.no_limit,
+) -> Int {
+  deferred = make_schedule(nothing_sent(needs, budgets), longest).deferred
   needs.sum(need => need.missing.byte_count()) - deferred.sum(ranges => ranges.byte_count())
 }
 
@@ -159,6 +163,28 @@ test "with very uneven passes, it saves within 1% of what planning before each p
     (2, 900_000),
   ]
   expect 100 * bytes_saved(needs, budgets) >= 99 * bytes_saved_by_plans(needs, budgets)
+}
+
+// A file that lacks the first `length` bytes of every `period`, `count` times.
+fn periodic(hour: Int?, length: Offset, period: Offset, count: Size) -> Need {
+  need(hour, List.filled_by(count, i => (i * period, i * period + length)))
+}
+
+test "a pass isn't left to a few tiny gaps while thousands of files are lost" {
+  needs = [periodic(5, 1000, 2_000_000, 50)] + List.filled(5000, need(15, [(0, 20_000_000)]))
+  expect bytes_saved(needs, List.filled(3, (Size(50), Offset(20_000_000)))) >= 38_001_000
+}
+
+test "two passes aren't left to tiny gaps while a large file waits" {
+  needs = List.filled(2, periodic(5, 100, 222_400, 52))
+    + List.filled(8, periodic(15, 100, 18_200, 74))
+    + [need(none, [(0, 100_000_000)])]
+  expect bytes_saved(needs, List.filled(2, (Size(104), Offset(8_000_000)))) >= 5_911_700
+}
+
+test "under a limit, a first pass that could fetch everything does" {
+  needs = List.filled(3, periodic(5, 1, 65_051, 33)) + List.filled(9, periodic(none, 589, 590, 106))
+  expect bytes_saved(needs, [(66, 62_922_662), (1508, 9)], longest: 65_535) == 562_005
 }
 
 test "with two commands a pass, none is spent on the rest of a needless cut" {
