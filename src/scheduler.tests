@@ -1,7 +1,7 @@
 import random
 import ./passes { Pass }
 import ./plan { Need }
-import ./ranges { Offset }
+import ./ranges { Offset, Ranges }
 import ./samples { SmallSpan, is_covered, need, pass, world_size }
 
 // The passes are ten hours apart, from hour 0.
@@ -118,13 +118,17 @@ fn scattered_needs(hour: fn(Int) -> Int) -> List<Need> {
   })
 }
 
+fn newly_saved(sent: Schedule, chosen: Schedule) -> Int {
+  sent.deferred.sum(each => each.byte_count()) - chosen.deferred.sum(each => each.byte_count())
+}
+
 fn bytes_saved(
   needs: [Need],
   budgets: [(Size, Offset)],
   longest: Longest = division.no_limit,
 ) -> Int {
-  deferred = make_schedule(nothing_sent(needs, budgets), longest).deferred
-  needs.sum(need => need.missing.byte_count()) - deferred.sum(ranges => ranges.byte_count())
+  sent = nothing_sent(needs, budgets)
+  newly_saved(sent, make_schedule(sent, longest))
 }
 
 test "merging doesn't fetch less than a command for each of the largest gaps would" {
@@ -134,14 +138,24 @@ test "merging doesn't fetch less than a command for each of the largest gaps wou
   expect bytes_saved(needs, List.filled(6, (Size(150), Offset(largest / 5)))) >= largest
 }
 
-fn bytes_saved_by_plans(needs: [Need], budgets: [(Size, Offset)]) -> Int {
-  var left = copy needs
-  for pass in nothing_sent(needs, budgets).passes {
-    plan = planner.make_plan(left, pass.budget, pass.at)
+// Plans before each pass, and takes every request to arrive. So that nothing is merged across a
+// sent request, each stretch of a file between them is planned as a file of its own.
+fn bytes_saved_by_plans(sent: Schedule, longest: Longest = division.no_limit) -> Int {
+  var left = List<Need>()
+  for file, need in sent.needs {
+    asked = Ranges.of(sent.requests.filter(each => each.file == file).map(each => each.span))
+    for stretch in Ranges.below(need.size).minus(asked).spans {
+      left.push(Need { ..need, missing: need.missing.intersection(Ranges.of([stretch])) })
+    }
+  }
+
+  wanted = left.sum(need => need.missing.byte_count())
+  for i, pass in sent.passes {
+    plan = planner.make_plan(left, sent.spare[i], pass.at, longest)
     left = plan.files.map(file => Need { ..file.need, missing: file.deferred })
   }
 
-  needs.sum(need => need.missing.byte_count()) - left.sum(need => need.missing.byte_count())
+  wanted - left.sum(need => need.missing.byte_count())
 }
 
 test "a schedule loses far less than planning before each pass does" {
@@ -149,10 +163,10 @@ test "a schedule loses far less than planning before each pass does" {
   missing = needs.sum(need => need.missing.byte_count())
   budgets = List.filled(6, (Size(50), Offset(missing / 3)))
   expect 3 * (missing - bytes_saved(needs, budgets))
-    < missing - bytes_saved_by_plans(needs, budgets)
+    < missing - bytes_saved_by_plans(nothing_sent(needs, budgets))
 }
 
-test "with very uneven passes, it saves within 1% of what planning before each pass does" {
+test "with very uneven passes, it saves as much as planning before each pass does" {
   needs = scattered_needs(_ => 100)
   budgets: List<(Size, Offset)> = [
     (40, 700_000),
@@ -162,7 +176,7 @@ test "with very uneven passes, it saves within 1% of what planning before each p
     (40, 40_000),
     (2, 900_000),
   ]
-  expect 100 * bytes_saved(needs, budgets) >= 99 * bytes_saved_by_plans(needs, budgets)
+  expect bytes_saved(needs, budgets) >= bytes_saved_by_plans(nothing_sent(needs, budgets))
 }
 
 // A file that lacks the first `length` bytes of every `period`, `count` times.
@@ -268,9 +282,9 @@ fn check_rules(sent: Schedule, chosen: Schedule, longest: Longest) {
 
   for file, need in needs {
     own = chosen.requests.filter(request => request.file == file)
-    is_missing = List.filled_by(world_size, at => is_covered(need.missing.spans, at))
+    is_missing = List.filled_by(need.size, at => is_covered(need.missing.spans, at))
     var latest_pass = 0
-    for at in 0..world_size {
+    for at in 0..need.size {
       asking = own.filter(request => is_covered([request.span], at))
       expect asking.size <= 1
       expect is_covered(chosen.deferred[file].spans, at) == (is_missing[at] and asking.is_empty())
@@ -306,12 +320,62 @@ fn check_rules(sent: Schedule, chosen: Schedule, longest: Longest) {
 
     expect not (is_short and idle.any(pass => is_reached(need, pass)))
   }
+
+  expect newly_saved(sent, chosen) >= bytes_saved_by_plans(sent, longest)
 }
 
 test "a schedule keeps every rule, counted byte by byte" (world: World, limit: SmallLimit) {
   longest = each(Longest(limit), division.no_limit)
   sent = world.sent_schedule()
   check_rules(sent, make_schedule(sent, longest), longest)
+}
+
+// A number from 1 to 2^bits, which is as likely to have few digits as many.
+fn any_scale(edit rng: random.Rng, bits: Int) -> Offset {
+  1 + rng.below(1 << (1 + rng.below(bits)))
+}
+
+// Each file has gaps of its own scale, and the passes are uneven and mostly short of something.
+// That's where the search does worst, which few of the worlds above come near.
+fn uneven_world(edit rng: random.Rng, bits: Int) -> Schedule {
+  pass_count = 2 + rng.below(5)
+  needs = List.filled_by(1 + rng.below(8), _ => {
+    (widest, longest) = (any_scale(edit rng, bits), any_scale(edit rng, bits))
+    var gaps = List<(Offset, Offset)>(), end = 0
+    for _ in 0..any_scale(edit rng, bits / 2) {
+      start = end + 1 + rng.below(widest)
+      end = start + 1 + rng.below(longest)
+      gaps.push((start, end))
+    }
+
+    need(5 * rng.below(4 * pass_count), gaps)
+  })
+
+  budgets = List.filled_by(
+    pass_count,
+    _ => (Size(any_scale(edit rng, bits / 2) - 1), any_scale(edit rng, bits + 4)),
+  )
+  var sent = nothing_sent(needs, budgets)
+  for _ in 0..rng.below(4) {
+    (pass, file) = (rng.below(pass_count), rng.below(needs.size))
+    start = rng.below(needs[file].size)
+    span = samples.span(start, start + any_scale(edit rng, bits))
+    request = Request { pass, file, span, is_sent: true }
+    sent = Schedule.of(sent.needs, sent.passes, sent.requests + [request]) catch _ { continue }
+  }
+
+  sent
+}
+
+test "however uneven the gaps and the passes, a schedule saves as much as plans would" (seed: u32) {
+  set_time_limit(120s)
+  var rng = random.new(seed)
+  for _ in 0..10 {
+    sent = uneven_world(edit rng, 12)
+    for longest in [any_scale(edit rng, 16), division.no_limit] {
+      expect newly_saved(sent, make_schedule(sent, longest)) >= bytes_saved_by_plans(sent, longest)
+    }
+  }
 }
 
 test "one pass with nothing sent chooses as a plan does" (
