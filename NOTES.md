@@ -20,6 +20,9 @@ None.
 11. A sent request for a listed pass stands unchanged, and counts against that pass's budgets.
 12. With one pass and nothing sent, `schedule` chooses exactly as `plan` does.
 13. With `--longest`, no new request is longer than SIZE. Without it, the limit plays no part.
+14. A schedule never saves fewer missing bytes than running `plan` before each pass would, with the
+    same budgets and `--longest`, if every request arrived. That goes for the gaps and budgets that
+    sent requests leave, with no merging across them.
 
 ## Other rules
 The owner has accepted these limits:
@@ -40,6 +43,8 @@ The owner has accepted these limits:
 For `schedule`:
 - A gap that's cut is fetched from its start, and its parts go to their passes in time order. What a
   sent request leaves on each side of it is a gap of its own, and is never merged across it.
+- Rule 14 counts the missing bytes of all files together. Where a schedule has to follow the plans
+  to keep it, an urgent file may get fewer bytes than the search would have given it.
 - A pass name of only spaces is blank. Other names are compared exactly.
 - A pass's `at` and `commands` are read as the manifest's times and numbers are, so they may also be
   written in a few ways that `plan` refuses, such as `2.0` or a time with no seconds.

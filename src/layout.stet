@@ -9,7 +9,8 @@ import ./ranges { Offset, Span }
 import ./runs { Gap, Run }
 import ./schedule { Request }
 
-// Some bytes of a run, bridges included, that one command is to fetch.
+// Some bytes of a run, bridges included, that one pass is to fetch. It takes the commands
+// that a range of that length would.
 pub data Share { run: Size, length: Offset }
 
 // The bytes of a gap that one pass fetches. If it's merged, it continues the gap before's range.

@@ -129,6 +129,8 @@ pub fn Schedule.requests_by_pass(self) -> List<Request> {
   @requests.sorted_by(each => (each.pass, @needs[each.file].deadline(), each.file, each.span.start))
 }
 
+pub fn Schedule.deferred_bytes(self) -> Int { @deferred.sum(ranges => ranges.byte_count()) }
+
 pub type Reason =
   | budget       // a pass after the final one might still fetch it
   | lost         // it will be gone by the time of the final pass

@@ -3,9 +3,13 @@
 // Once some gaps don't all fit, the passes that reach them can't take anything less urgent. So the
 // work comes in stages. Each takes gaps in order of urgency until some don't fit, and then the next
 // starts afresh with the later passes.
+//
+// That search is a heuristic. Where it saves less than running `plan` before each pass would, the
+// schedule follows those plans instead.
 import ./division { Longest, divide }
 import ./plan { Budget }
 import ./planner
+import ./replanning { Plans }
 import ./runs { Gap, gaps_of }
 import ./schedule { Request, Schedule }
 import ./stage { Proposal, Stage }
@@ -20,12 +24,21 @@ pub fn make_schedule(sent: Schedule, longest: Longest = division.no_limit) -> Sc
     request.span.end - request.span.start <= longest
   }
 
-  ranges = if sent.passes.size == 1 and sent.requests.is_empty() {
-    as_planned(sent, longest)
-  } else {
-    choose_ranges(sent, longest)
+  if sent.passes.size == 1 and sent.requests.is_empty() {
+    return with_ranges(sent, as_planned(sent, longest), longest)
   }
 
+  gaps = gaps_of(sent)
+  searched = with_ranges(sent, choose_ranges(gaps, sent.spare, longest), longest)
+  plans = Plans.of(sent, gaps, longest)
+  if searched.deferred_bytes() <= plans.deferred { return searched }
+
+  followed = with_ranges(sent, plans.laid_out(sent, gaps, longest), longest)
+  if followed.deferred_bytes() > plans.deferred { panic("the schedule saves less than plans") }
+  followed
+}
+
+fn with_ranges(sent: Schedule, ranges: [Request], longest: Longest) -> Schedule {
   chosen =
     ranges.flat_map(range => divide(range.span, longest).map(span => Request { ..range, span }))
   Schedule.of(sent.needs, sent.passes, sent.requests + chosen) catch e {
@@ -45,9 +58,8 @@ fn as_planned(sent: Schedule, longest: Longest) -> List<Request> {
   requests
 }
 
-fn choose_ranges(sent: Schedule, longest: Longest) -> List<Request> {
-  gaps = gaps_of(sent)
-  var requests = List<Request>(), budgets = copy sent.spare, start = 0
+fn choose_ranges(gaps: [Gap], spare: [Budget], longest: Longest) -> List<Request> {
+  var requests = List<Request>(), budgets = copy spare, start = 0
   while start < gaps.size {
     chosen = next_stage(gaps[start..], budgets, longest)
     end = start + chosen.gap_count()

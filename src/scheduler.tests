@@ -378,6 +378,21 @@ test "however uneven the gaps and the passes, a schedule saves as much as plans 
   }
 }
 
+// The search usually wins, so this lays out the plans whether or not a schedule would follow them.
+test "a schedule that follows the plans keeps every rule, and saves as much" (seed: u32) {
+  set_time_limit(120s)
+  var rng = random.new(seed)
+  for _ in 0..10 {
+    sent = uneven_world(edit rng, 6)
+    gaps = gaps_of(sent)
+    for longest in [any_scale(edit rng, 7), division.no_limit] {
+      plans = Plans.of(sent, gaps, longest)
+      expect sent.deferred_bytes() - plans.deferred == bytes_saved_by_plans(sent, longest)
+      check_rules(sent, with_ranges(sent, plans.laid_out(sent, gaps, longest), longest), longest)
+    }
+  }
+}
+
 test "one pass with nothing sent chooses as a plan does" (
   files: [SmallFile; 4],
   only: SmallPass,
