@@ -3,7 +3,7 @@ part of planner
 
 // Gives out the commands a request at a time, and cuts each run where its commands end.
 fn best_parts(runs: [Run], gaps: [Gap], commands: Size, longest: Longest) -> List<Run> {
-  proved require are_in_order(gaps), are_runs_of(runs, gaps), have_every_gap(runs, gaps)
+  proved require are_in_order(gaps), are_runs_of(runs, gaps), respect_urgency(runs, gaps)
   proved require have_missing_edges(runs, gaps, longest)
   claim are_runs_of(result, gaps) and respect_urgency(result, gaps)
   claim every part in result {
@@ -128,7 +128,12 @@ fn cheapest_merges(gaps: [Gap], budget: Budget, longest: Longest) -> List<List<B
 
   var deadlines = gaps.map(gap => gap.deadline).sorted()
   deadlines.dedup()
+  most_bytes = min(i128(budget.commands) * longest, i128(budget.bytes))
   met_count = deadlines.partition_point(deadline => {
+    // A cover takes long to find, so this first rules out a deadline that's plainly out of reach.
+    due = gaps.sum(gap => i128(if gap.deadline <= deadline { gap.span.length() } else { 0 }))
+    if due > most_bytes { return false }
+
     found = cover_until(deadline, gaps, budget.commands, longest)
     found.commands <= budget.commands and found.bytes <= budget.bytes
   })

@@ -295,6 +295,13 @@ fn merge_to_fit(gaps: [Gap], bridges: [Size], budget: Budget, longest: Longest) 
   // Once every run has its commands, another merge would only waste bytes.
   most_merges = merges_needed(gaps, bridges, budget.commands, longest)
 
+  // If the commands can't ask for more bytes than there are, every number of merges fits.
+  if i128(budget.commands) * longest <= budget.bytes {
+    runs = best_runs(gaps, bridges[..most_merges], budget.commands, longest)
+    proof commands_limit_bytes(runs, longest)
+    return trimmed(runs, gaps, budget.bytes)
+  }
+
   // Search for a number of merges that fits the bytes, where one more doesn't. If these bridges
   // let the most urgent files be requested whole, every number up to the one that they need fits,
   // so the search can't stop short of it. If not even 0 fits, the bytes run out first.
@@ -311,6 +318,7 @@ fn merge_to_fit(gaps: [Gap], bridges: [Size], budget: Budget, longest: Longest) 
   }
 
   chosen = trimmed(best_runs(gaps, bridges[..merges], budget.commands, longest), gaps, budget.bytes)
+  prove are_good_choice(chosen, gaps, budget, longest)
   if too_many > most_merges { return chosen }
 
   // One more merge may free a command for a large gap, of which the spare bytes can buy a part.
@@ -322,6 +330,7 @@ fn merge_to_fit(gaps: [Gap], bridges: [Size], budget: Budget, longest: Longest) 
     return chosen
   }
 
+  prove are_good_choice(other, gaps, budget, longest)
   better_of(chosen, other)
 }
 
@@ -371,16 +380,40 @@ fn best_runs(gaps: [Gap], bridges: [Size], commands: Size, longest: Longest) -> 
     have_every_gap(result, gaps) and bytes_in(result) == bytes_missing(gaps)
   }
 
-  var runs = merged(gaps, bridges, longest)
+  var runs = contenders(merged(gaps, bridges, longest), gaps, commands, longest)
   if runs.any(run => run.span.length() > longest) {
     return best_parts(runs, gaps, commands, longest)
   }
 
   runs.sort_by(run => (run.deadline, -run.missing))
-  prove every gap in gaps { gap.is_in(runs) }
+  prove respect_urgency(runs, gaps)
 
   runs.truncate(commands)
   runs
+}
+
+// Leaves out most of the runs that are too far down to get a command, which saves sorting them.
+fn contenders(take runs: List<Run>, gaps: [Gap], commands: Size, longest: Longest) -> List<Run> {
+  proved require are_runs_of(runs, gaps), have_every_gap(runs, gaps)
+  claim are_runs_of(result, gaps) and respect_urgency(result, gaps)
+  claim every run in result { runs.has(run) }
+  claim result == runs
+    or (commands < commands_in(result, longest) and commands < commands_in(runs, longest))
+
+  // A sample suggests a rank that's reached by somewhat more runs than there are commands.
+  var sample = List.filled_by(runs.size / sample_stride, i => runs[i * sample_stride].rank(longest))
+  sample.sort()
+  cutoff = sample.get(commands / (sample_stride * 3 / 4) + 8) else return runs
+  kept = runs.filter(run => run.deadline <= cutoff.0 and run.rank(longest) <= cutoff)
+  if kept.size > commands { kept } else { runs }
+}
+
+// It's prime, so that files with the same number of gaps aren't all sampled at the same gap.
+const sample_stride = 61
+
+// The order in which runs get their first command.
+fn Run.rank(self, longest: Longest) -> (Int, Int, Int) {
+  (@deadline, -division.worth(longest, @span.length(), @missing), -@missing)
 }
 
 // Crosses those of the bridges that fall inside a request.
@@ -404,6 +437,7 @@ fn merged(gaps: [Gap], bridges: [Size], longest: Longest) -> List<Run> {
   }
 
   var runs = List<Run>()
+  runs.reserve(gaps.size)
   for i, gap in gaps {
     invariant if i == 0 {
       runs.size == 0

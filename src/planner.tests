@@ -1,3 +1,4 @@
+import random
 import ./samples { SmallSpan, at_hour, is_covered, need, span, world_size }
 
 // Returns each file's requests, as in "0-4 6-9 | 2-3". The resend is always at hour 0.
@@ -291,4 +292,20 @@ test "merging a deadline's gaps never fetches less of its data than leaving them
     expect fetched >= most_without_merging(due.map(((_, gap)) => gap), sooner, plan.budget, longest)
     sooner.append(due)
   }
+}
+
+// Few deadlines and lengths make for many ties.
+test "leaving out runs that can't get a command changes no choice" (seed: u32, commands: u8) {
+  var rng = random.new(seed)
+  (hours, most) = (1 + rng.below(4), 1 + rng.below(40))
+  needs = List.filled_by(100, _ => {
+    spans: List<(Offset, Offset)> = List.filled_by(20, i => (50 * i, 50 * i + 1 + rng.below(most)))
+    need(1 + rng.below(hours), spans)
+  })
+
+  gaps = gaps_of(needs, at_hour(0))
+  longest = 1 + rng.below(120)
+  bridges = bridges_of(gaps).filter(_ => rng.below(4) == 0)
+  expect best_runs(gaps, bridges, commands, longest)
+    == best_parts(merged(gaps, bridges, longest), gaps, commands, longest)
 }

@@ -143,3 +143,9 @@ proof fn order_is_free(one: [Span], other: [Span], longest: Longest) {
   claim division.commands_in(one, longest) == division.commands_in(other, longest)
   claim one.sum(span => span.end - span.start) == other.sum(span => span.end - span.start)
 }
+
+proof fn commands_limit_bytes(runs: [Run], longest: Longest) {
+  claim bytes_in(runs) <= commands_in(runs, longest) * longest
+
+  if runs.size > 0 { commands_limit_bytes(runs[..runs.size - 1], longest) }
+}
