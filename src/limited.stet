@@ -128,11 +128,10 @@ fn cheapest_merges(gaps: [Gap], budget: Budget, longest: Longest) -> List<List<B
 
   var deadlines = gaps.map(gap => gap.deadline).sorted()
   deadlines.dedup()
-  most_bytes = min(i128(budget.commands) * longest, i128(budget.bytes))
   met_count = deadlines.partition_point(deadline => {
     // A cover takes long to find, so this first rules out a deadline that's plainly out of reach.
     due = gaps.sum(gap => i128(if gap.deadline <= deadline { gap.span.length() } else { 0 }))
-    if due > most_bytes { return false }
+    if due > budget.usable_bytes(longest) { return false }
 
     found = cover_until(deadline, gaps, budget.commands, longest)
     found.commands <= budget.commands and found.bytes <= budget.bytes

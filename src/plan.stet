@@ -8,6 +8,11 @@ pub data Budget { commands: Size, bytes: Offset }
 
 pub fn Budget.is_spent(self) -> Bool { @commands == 0 or @bytes == 0 }
 
+// The most bytes that its commands can ask for.
+pub fn Budget.usable_bytes(self, longest: Longest) -> i128 {
+  min(i128(@commands) * longest, i128(@bytes))
+}
+
 // A budget of bytes, as a person writes it.
 pub data ByteCount { count: Offset }
 

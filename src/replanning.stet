@@ -32,7 +32,9 @@ fn stretches_of(gaps: [Gap]) -> List<Stretch> {
   stretches.sorted_by(stretch => gaps[stretch.first].file)
 }
 
-pub fn Plans.of(sent: Schedule, gaps: [Gap], longest: Longest) -> Plans {
+// Returns the plans if they defer fewer bytes than `to_beat`. Each takes a while to make, so this
+// gives up as soon as they can't.
+pub fn Plans.beating(to_beat: Int, sent: Schedule, gaps: [Gap], longest: Longest) -> Plans? {
   // Each stretch is planned as a file of its own, so that nothing is merged across a sent request.
   stretches = stretches_of(gaps)
   var needs = stretches.map(stretch => {
@@ -42,7 +44,12 @@ pub fn Plans.of(sent: Schedule, gaps: [Gap], longest: Longest) -> Plans {
 
   var planned = List<Planned>(), deferred = sent.deferred_bytes()
   for pass, budget in sent.spare {
-    chosen = planner.make_plan(needs, budget, sent.passes[pass].at, longest)
+    at = sent.passes[pass].at
+    aboard = needs.sum(need => if need.is_overwritten(at) { 0 } else { need.missing.byte_count() })
+    room = sent.spare[pass..].sum(left => left.usable_bytes(longest))
+    if deferred - min(i128(aboard), room) >= to_beat { return none }
+
+    chosen = planner.make_plan(needs, budget, at, longest)
     for i, file in chosen.files {
       Stretch { first, end } = stretches[i]
       for span in file.requested.spans {
@@ -55,7 +62,7 @@ pub fn Plans.of(sent: Schedule, gaps: [Gap], longest: Longest) -> Plans {
     }
   }
 
-  Plans { planned, deferred }
+  if deferred < to_beat { Plans { planned, deferred } } else { none }
 }
 
 // The requests aren't divided yet.

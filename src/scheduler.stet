@@ -30,8 +30,7 @@ pub fn make_schedule(sent: Schedule, longest: Longest = division.no_limit) -> Sc
 
   gaps = gaps_of(sent)
   searched = with_ranges(sent, choose_ranges(gaps, sent.spare, longest), longest)
-  plans = Plans.of(sent, gaps, longest)
-  if searched.deferred_bytes() <= plans.deferred { return searched }
+  plans = Plans.beating(searched.deferred_bytes(), sent, gaps, longest) else return searched
 
   followed = with_ranges(sent, plans.laid_out(sent, gaps, longest), longest)
   if followed.deferred_bytes() > plans.deferred { panic("the schedule saves less than plans") }

@@ -386,8 +386,10 @@ test "a schedule that follows the plans keeps every rule, and saves as much" (se
     sent = uneven_world(edit rng, 6)
     gaps = gaps_of(sent)
     for longest in [any_scale(edit rng, 7), division.no_limit] {
-      plans = Plans.of(sent, gaps, longest)
-      expect sent.deferred_bytes() - plans.deferred == bytes_saved_by_plans(sent, longest)
+      deferred = sent.deferred_bytes() - bytes_saved_by_plans(sent, longest)
+      expect Plans.beating(deferred, sent, gaps, longest) is none
+      plans = Plans.beating(deferred + 1, sent, gaps, longest) else panic("gave up too soon")
+      expect plans.deferred == deferred
       check_rules(sent, with_ranges(sent, plans.laid_out(sent, gaps, longest), longest), longest)
     }
   }

@@ -163,18 +163,14 @@ pub fn Stage.might_fit(self) -> Bool {
   merges = @wanted - @usable_commands()
   merges <= bridges.size
     and @gaps.sum(gap => gap.span.length()) + bridges[..merges].sum(i => @gaps[i].bridge_width())
-      <= @budgets.sum(budget => @usable_bytes(budget))
-}
-
-fn Stage.usable_bytes(self, budget: Budget) -> i128 {
-  min(i128(budget.commands) * @longest, i128(budget.bytes))
+      <= @budgets.sum(budget => budget.usable_bytes(@longest))
 }
 
 // Leaves out the bridges that would take a file past the bytes of the passes that reach it. The
 // least urgent gaps needn't all be fetched, so they keep theirs.
 fn Stage.affordable(self, crossed: [Bool], bridges: [Int]) -> List<Int> {
   // For each pass, what the passes so far have left after the runs that no later one reaches.
-  var spare = @budgets.map(budget => @usable_bytes(budget))
+  var spare = @budgets.map(budget => budget.usable_bytes(@longest))
   for run in @runs(crossed) { spare[run.reach - 1] -= run.length }
   for pass in 1..spare.size { spare[pass] += spare[pass - 1] }
 
@@ -196,7 +192,7 @@ fn Stage.affordable(self, crossed: [Bool], bridges: [Int]) -> List<Int> {
 fn Stage.pooled_merges(self, crossed: [Bool], bridges: [Int]) -> Int {
   wanted = @commands_with(crossed)
   commands = packing.usable_commands(@budgets, wanted)
-  bytes = @budgets.sum(budget => @usable_bytes(budget))
+  bytes = @budgets.sum(budget => budget.usable_bytes(@longest))
 
   // A merge saves at most one command, and without a limit it always does.
   var high = min(wanted - commands, bridges.size)

@@ -86,3 +86,7 @@ write_manifest(40, 400)
 uneven = [(rng.choice([100, 2500, 5000]), rng.choice([7000, 120_000, 240_000]))
           for _ in range(PASSES)]
 assert schedule("uneven passes that reach every file", uneven) > 0.7
+
+# A schedule is compared with a plan for each pass, and these are passes whose plans take long.
+assert schedule("a few limited requests", [(50, 20_000_000)] * PASSES, longest=300) > 0.02
+assert schedule("a few bytes", [(60_000, 50_000)] * PASSES, longest=300) > 0.5
