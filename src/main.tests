@@ -554,3 +554,23 @@ test "a schedule saves what plans would with the budgets that sent requests leav
     expect result.stderr.contains("20 sent, 11 requested, 0 over budget, 0 lost, 0 overwritten")
   })
 }
+
+test "a second --sent adds to the first" with scenarios {
+  with_downlink(() => {
+    write_file("wed.csv", "length,offset,file,pass\n100,0,c,wed\n")
+    manifest = "a,100,2027-03-02T00:00:00Z\nb,100,\nc,100,"
+    monday = "pass,file,offset,length\nmon,b,0,100\n"
+    result = schedule(manifest, "", "{mon},1,100\n{wed},2,200", monday, "--sent wed.csv")
+    expect result.stdout.lines()[1..]
+      == ["sent,mon,b,0,100,,", "sent,wed,c,0,100,,", "defer,,a,0,100,2027-03-02T00:00:00Z,lost"]
+    expect result.stderr.contains("200 sent, 0 requested, 0 over budget, 100 lost, 0 overwritten")
+  })
+}
+
+test "a second manifest is refused" with scenarios {
+  with_downlink(() => {
+    write_file("other.csv", "file,size,overwritten_at\nimage,30,\n")
+    result = run_command("survey {arguments} -m other.csv")
+    expect result.exit_code == 2 and result.stdout == "" and result.stderr.contains("--manifest")
+  })
+}
