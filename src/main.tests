@@ -7,6 +7,7 @@ import server/scenarios { CommandResult, run_command, start_command, write_file 
 import ./extents { Extent, Extents, OpenedFile }
 import ./model { ModelFile, Overwrite, expected_counts, expected_map, names }
 import ./ranges
+import ./samples
 
 // In every file, bytes 8 to 16 are a hole.
 shared type FakeExtents {}
@@ -572,5 +573,81 @@ test "a second manifest is refused" with scenarios {
     write_file("other.csv", "file,size,overwritten_at\nimage,30,\n")
     result = run_command("survey {arguments} -m other.csv")
     expect result.exit_code == 2 and result.stdout == "" and result.stderr.contains("--manifest")
+  })
+}
+
+// The options come from the help, so one that's added later is tried too.
+test "no option that's given twice loses either value" with scenarios {
+  with_downlink(() => {
+    write_file("p.csv", "pass,at,commands,bytes\n{mon},1,1\n")
+    write_file("s.csv", "pass,file,offset,length\n")
+    (command, own) = each(
+      ("survey", ""),
+      ("map", ""),
+      ("plan", "--commands 1 --bytes 1 --at 2027-03-01T00:00:00Z --longest 1"),
+      ("schedule", "--passes p.csv --sent s.csv --longest 1"),
+    )
+    given = "{arguments} {own}".words().list()
+    line = "{command} {given.join(" ")}"
+    expect run_command(line).exit_code == 0
+
+    for help in run_command("{command} --help").stdout.lines() {
+      spellings =
+        help.words().filter(word => word.starts_with("-")).map(word => word.trim_suffix(","))
+      if spellings.is_empty() or spellings.has("--help") { continue }
+      long = spellings[spellings.size - 1]
+      value = given[1 + (given.find(long) else panic("this test has no value for {long}"))]
+      for name in spellings {
+        if long == "--log" or long == "--sent" {
+          for both in ["{line} {name} gone", line.replace(long, "{name} gone {long}")] {
+            expect run_command(both) == refusal(`"gone": no such file or folder`)
+          }
+        } else {
+          for second in ["{name} {value}", "{long}={value}"] {
+            result = run_command("{line} {second}")
+            expect result.exit_code == 2 and result.stdout == "" and result.stderr.contains(long)
+          }
+        }
+      }
+    }
+
+    // The shared options may also come before the command.
+    expect run_command("-l gone {line}") == refusal(`"gone": no such file or folder`)
+    expect run_command("{each("-f data", "-m manifest.csv")} {line}").exit_code == 2
+  })
+}
+
+type SentPass = mon | tue | over
+type Uplink = Int where 0 <= it < 3
+data SentRow { uplink: Uplink, pass: SentPass, is_urgent: Bool, span: samples.SmallSpan }
+
+fn sent_csv(rows: [SentRow]) -> Text {
+  lines = rows.map(row => {
+    "{row.pass.name},{if row.is_urgent { "b" } else { "a" }},{row.span.start},{row.span.length}\n"
+  })
+
+  "pass,file,offset,length\n{lines.join("")}"
+}
+
+// The messages, but for the files that they name.
+fn remarks(result: CommandResult) -> List<Text> {
+  result.stderr.lines().map(line => "{line.cut_text(`.csv": `).1 else line}")
+}
+
+test "sent requests count the same, however they're shared among files" (rows: [SentRow?; 5])
+    with scenarios {
+  set_time_limit(120s)
+  all = rows.filter_map(row => row).sorted_by(row => row.uplink)
+  with_downlink(() => {
+    manifest = "a,48,\nb,48,2027-03-02T00:00:00Z"
+    together = schedule(manifest, "xxx..xx", "{mon},2,12\n{tue},3,20", sent_csv(all))
+    for n in 0..3 {
+      write_file("{n}.csv", sent_csv(all.filter(row => row.uplink == n)))
+    }
+
+    apart =
+      run_command("schedule {arguments} --passes passes.csv --sent 0.csv --sent 1.csv --sent 2.csv")
+    expect apart.exit_code == together.exit_code and apart.stdout == together.stdout
+    expect remarks(apart) == remarks(together)
   })
 }
