@@ -23,6 +23,7 @@ None.
 14. A schedule never saves fewer missing bytes than running `plan` before each pass would, with the
     same budgets and `--longest`, if every request arrived. That goes for the gaps and budgets that
     sent requests leave, with no merging across them.
+15. No option or file on the command line is silently dropped.
 
 ## Other rules
 The owner has accepted these limits:
@@ -51,7 +52,10 @@ For `schedule`:
 - Where everything fits, the most bytes come first. So a small urgent gap may be left for the last
   pass that reaches it, behind larger and less urgent ones.
 - The cells of a sent row whose pass is blank or unlisted aren't checked. Each unlisted pass gets
-  one warning. A sent file needs its header, even with no rows.
+  one warning, which names the first file that has it. A sent file needs its header, even with no
+  rows.
+- If sent requests overlap, exceed a budget or have a pass that doesn't reach their file, the error
+  names all of the sent files. A file that's given twice overlaps itself.
 - In the totals, `sent` and `requested` count only missing bytes. A pass's line counts all the bytes
   that it asks for.
 

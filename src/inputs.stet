@@ -8,7 +8,7 @@ import ./manifest { Manifest, Product }
 import ./passes { Pass }
 import ./plan { Need }
 import ./receipts { Receipts }
-import ./schedule { Schedule }
+import ./schedule { Request, Schedule }
 import ./sent
 import ./survey { Piece, has_receipt }
 
@@ -55,20 +55,35 @@ pub fn read_passes(file: cli.File) -> List<Pass> {
 }
 
 // Returns a schedule of just the sent requests. There's a need for each product in the manifest.
-pub fn read_sent(given: cli.File?, listed: [Pass], manifest: Manifest, needs: [Need]) -> Schedule {
+pub fn read_sent(files: [cli.File], listed: [Pass], manifest: Manifest, needs: [Need]) -> Schedule {
   claim if succeeds { result.needs == needs and result.passes == listed }
 
-  file = given else return Schedule.of(needs, listed, [])
-  text = io.read_text(file.path())
-  {
-    rows = sent.parse(text, listed, manifest)
-    for name in rows.unlisted_passes {
-      warn("{file.text()}: left out the requests for {name}, which isn't one of the passes")
+  // Every file is read, and none of its requests is dropped.
+  claim if succeeds {
+    sent.parse.calls.size == files.size and after sent.parse returned rows {
+      every request in rows.requests { result.requests.has(request) }
+    }
+  }
+
+  var requests = List<Request>(), unlisted = Set<Text>()
+  for file in files {
+    text = io.read_text(file.path())
+    rows = sent.parse(text, listed, manifest) catch e {
+      fail BadInput { file: file.text(), reason: "{e}" }
     }
 
-    Schedule.of(needs, listed, rows.requests)
-  } catch e {
-    fail BadInput { file: file.text(), reason: "{e}" }
+    for name in rows.unlisted_passes {
+      if unlisted.add(name) {
+        warn("{file.text()}: left out the requests for {name}, which isn't one of the passes")
+      }
+    }
+
+    requests.extend(rows.requests)
+  }
+
+  // The requests are checked together, so a failure names all of their files.
+  Schedule.of(needs, listed, requests) catch e {
+    fail BadInput { file: files.map(file => file.text()).join(", "), reason: "{e}" }
   }
 }
 

@@ -61,9 +61,9 @@ PlanOptions is cli.Cli {
 }
 
 data ScheduleOptions {
-  passes: cli.File,  // CSV of pass, at, commands, bytes
-  sent: cli.File?,   // CSV of pass, file, offset, length, such as an earlier schedule
-  longest: Limit?,   // the most bytes in one new request, in every pass
+  passes: cli.File,      // CSV of pass, at, commands, bytes
+  sent: List<cli.File>,  // CSV of pass, file, offset, length, such as an earlier schedule
+  longest: Limit?,       // the most bytes in one new request, in every pass
 }
 
 ScheduleOptions is cli.Cli {
@@ -185,8 +185,8 @@ fn schedule_resends(needs: [Need], manifest: Manifest, options: ScheduleOptions)
         and (any inputs.read_passes(file) returned passes {
           file == options.passes and chosen.passes == passes
         })
-        and (any inputs.read_sent(file, _, _, _) returned found {
-          file == options.sent and found.requests == sent.requests
+        and (any inputs.read_sent(files, _, _, _) returned found {
+          files == options.sent and found.requests == sent.requests
         })
         and sheet.reads_as(
           result.report,
@@ -251,7 +251,7 @@ fn main() -> u8 {
 
   claim io.write_stdout.calls.size <= 1
 
-  options = cli.read<Options>("downlink") catch e { return cli.report(e) }
+  options = cli.read<Options>("downlink", reject_repeats: true) catch e { return cli.report(e) }
   output = run(options) catch e { return io.report(1, "downlink: {e}") }
   io.write_stdout(output.report) catch e {
     return io.report(3, "downlink: the output is incomplete: {e}")

@@ -651,3 +651,12 @@ test "sent requests count the same, however they're shared among files" (rows: [
     expect remarks(apart) == remarks(together)
   })
 }
+
+test "sent files that only break a rule together are all named" with scenarios {
+  with_downlink(() => {
+    write_file("more.csv", "pass,file,offset,length\nmon,a,50,1\n")
+    sent = "pass,file,offset,length\nmon,a,0,1\n"
+    expect schedule("a,100,", "", "{mon},1,9", sent, "--sent more.csv")
+      == refusal(`"more.csv, sent.csv": the requests for mon take more commands than it has`)
+  })
+}
