@@ -660,3 +660,12 @@ test "sent files that only break a rule together are all named" with scenarios {
       == refusal(`"more.csv, sent.csv": the requests for mon take more commands than it has`)
   })
 }
+
+test "a saved plan or map is refused as a log" with scenarios {
+  with_downlink(() => {
+    (command, column) = each(("plan -c 9 -b 1K", "action"), ("map", "state"))
+    write_file("b.csv", run_command("{command} {arguments}").stdout)
+    expect run_command("survey {arguments} --log b.csv")
+      == refusal(`"b.csv": the column ` + column + " belongs to a report, not a log of receipts")
+  })
+}
