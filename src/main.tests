@@ -669,3 +669,25 @@ test "a saved plan or map is refused as a log" with scenarios {
       == refusal(`"b.csv": the column ` + column + " belongs to a report, not a log of receipts")
   })
 }
+
+test "nothing that the program prints counts as a receipt" (files: [ModelFile; 3]) with scenarios {
+  set_time_limit(120s)
+  inputs = "{arguments} --log b.csv"
+  scenarios.run(main, autostart: false, () => {
+    model.write_inputs(files)
+    write_file("p.csv", "pass,at,commands,bytes\nmon,{Overwrite.past.time},2,20\n")
+    for command in ["survey", "map", "plan -c 2 -b 20", "schedule --passes p.csv"] {
+      result = run_command("{command} {inputs}")
+      expect result.exit_code == 0
+
+      // It may be saved by itself, or added to the end of a log.
+      for printed in [result.stdout, result.stderr].filter(text => not text.is_empty()) {
+        for start in ["", "file,offset,length\n", "file,offset,length,crc32\n"] {
+          write_file("saved.csv", start + printed)
+          again = run_command("map {inputs} --log saved.csv")
+          expect again.exit_code == 1 and again.stdout == "" and again.stderr.contains("saved.csv")
+        }
+      }
+    }
+  })
+}
