@@ -24,6 +24,7 @@ None.
     same budgets and `--longest`, if every request arrived. That goes for the gaps and budgets that
     sent requests leave, with no merging across them.
 15. No option or file on the command line is silently dropped.
+16. Nothing that the program prints counts as a receipt.
 
 ## Other rules
 The owner has accepted these limits:
@@ -90,6 +91,7 @@ For every command:
   past the manifest's size, sizes that add up to more than 2^62 bytes, a missing folder, and a
   listed file that can't be read, isn't a regular file or is reached through a symbolic link in the
   folder.
+- So does a log with a column named `action` or `state`, in just that spelling.
 - So does a log whose checksums are under a near miss for `crc32`, such as `CRC32` or `crc-32`.
   Under any other name, such as `checksum`, they're ignored.
 - The C code's sandbox can't be given a `--folder` in /dev (such as /dev/shm), /proc or /sys, or one

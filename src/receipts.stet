@@ -13,6 +13,7 @@ Row is csv.Csv
 pub type Problem =
   | not_utf8
   | no_header
+  | report_column(column: Text)
   | misspelled_crc32(column: Text)
   | bad_checksum(line: Size)
   | past_end(line: Size, file: Text, size: Offset)
@@ -22,6 +23,7 @@ pub Problem is Shown {
     match self {
       :not_utf8 => "the log isn't UTF-8"
       :no_header => "the first line must name the columns file, offset and length"
+      :report_column(column) => "the column {column} belongs to a report, not a log of receipts"
       :misspelled_crc32(column) => "the column {column} must be spelled crc32"
       :bad_checksum(line) => "line {line}: crc32 must be 8 hex digits, or blank"
       :past_end(line, file, size) =>
@@ -96,15 +98,7 @@ pub fn Receipts.add_log(edit self, log: [u8]) -> LeftOut {
   if text.is_empty() { return left_out }
 
   var rows = csv.named_reader(text, ',')
-  if not ["file", "offset", "length"].all(column => rows.names.has(column)) {
-    fail Problem.no_header
-  }
-
-  // Ignoring it like any other column would let damaged pieces pass for received.
-  if not rows.names.has("crc32")
-      and rows.names.first_where(name => means_crc32(name)) is some(name) {
-    fail Problem.misspelled_crc32(name)
-  }
+  check_header(rows.names)
 
   spec lines = finished_lines(log)
   spec first = @rows.size
@@ -118,6 +112,20 @@ pub fn Receipts.add_log(edit self, log: [u8]) -> LeftOut {
   }
 
   left_out
+}
+
+fn check_header(columns: [Text]) {
+  // A saved plan, schedule or map has a log's columns too, but lists bytes that haven't arrived.
+  if columns.first_where(name => name == "action" or name == "state") is some(name) {
+    fail Problem.report_column(name)
+  }
+
+  if not ["file", "offset", "length"].all(name => columns.has(name)) { fail Problem.no_header }
+
+  // Ignoring it like any other column would let damaged pieces pass for received.
+  if not columns.has("crc32") and columns.first_where(name => means_crc32(name)) is some(name) {
+    fail Problem.misspelled_crc32(name)
+  }
 }
 
 // Whether this is crc32, but for its case, spaces and punctuation.

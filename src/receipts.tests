@@ -132,3 +132,10 @@ test "a column with another name is ignored, even one that resembles crc32" {
   (receipts, _) = read_logs(["file,offset,length,{other}\na,0,9,cbf43926\n"])
   expect receipts.by_product[0] == [Receipt { span: span(0, 9), checksum: none }]
 }
+
+test "only the columns action and state mark a report" {
+  column = each("action", "state")
+  expect read_logs(["file,offset,length,{column}\n"]) fails Problem.report_column(column)
+  (receipts, _) = read_logs(["pass,file,offset,length,reaction,State\nmon,a,0,9,,\n"])
+  expect receipts.by_product[0] == [Receipt { span: span(0, 9), checksum: none }]
+}
