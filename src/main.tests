@@ -691,3 +691,24 @@ test "nothing that the program prints counts as a receipt" (files: [ModelFile; 3
     }
   })
 }
+
+test "checksums under another name get a warning, and the report is the same" with scenarios {
+  with_downlink(() => {
+    column = each("crc", "checksum", "Frame_Checksum")
+    write_file("a.csv", "file,offset,length\nimage,0,4\n")
+    without = run_command("map {arguments}")
+    write_file("a.csv", "file,offset,length,pass,{column}\nimage,0,4,mon,deadbeef\n")
+    expect run_command("map {arguments}") == CommandResult {
+      ..without,
+      stderr: "downlink: warning: \"a.csv\": the column {column} isn't checked, since only crc32 is\n",
+    }
+  })
+}
+
+test "a misspelled crc32 is refused even beside the real one" with scenarios {
+  with_downlink(() => {
+    write_file("a.csv", "file,offset,length,crc32,CRC32\nimage,0,4,,deadbeef\n")
+    expect run_command("map {arguments}")
+      == refusal(`"a.csv": the column CRC32 must be spelled crc32`)
+  })
+}
