@@ -92,8 +92,7 @@ For every command:
   listed file that can't be read, isn't a regular file or is reached through a symbolic link in the
   folder.
 - So does a log with a column named `action` or `state`, in just that spelling.
-- So does a log whose checksums are under a near miss for `crc32`, such as `CRC32` or `crc-32`.
-  Under any other name, such as `checksum`, they're ignored.
+- So does a log with a near miss for `crc32`, which is one but for its case, spaces and punctuation.
 - The C code's sandbox can't be given a `--folder` in /dev (such as /dev/shm), /proc or /sys, or one
   whose path has a line break or isn't UTF-8. Those end the run with no report too.
 - `--bytes` is always in bytes, so `1Mb` is a million bytes and not a million bits.

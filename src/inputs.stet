@@ -35,6 +35,10 @@ pub fn read_logs(logs: [cli.File], manifest: Manifest) -> Receipts {
     bytes = io.reader(log.path()).read_all()
     left_out = receipts.add_log(bytes) catch e { fail BadInput { file: log.text(), reason: "{e}" } }
 
+    for column in left_out.unchecked_columns {
+      warn("{log.text()}: the column {column} isn't checked, since only crc32 is")
+    }
+
     if left_out.has_unfinished_line {
       warn("{log.text()}: left out its last line, which has no line ending yet")
     }

@@ -36,6 +36,7 @@ pub Problem is Shown {
 pub data LeftOut {
   unlisted_count: Int,  // receipts for files that aren't in the manifest
   has_unfinished_line: Bool,
+  unchecked_columns: List<Text> = [],  // those that seem to hold checksums, other than crc32
 }
 
 // The receipts for each product, in the manifest's order. `rows` is all that the logs have said.
@@ -99,6 +100,8 @@ pub fn Receipts.add_log(edit self, log: [u8]) -> LeftOut {
 
   var rows = csv.named_reader(text, ',')
   check_header(rows.names)
+  left_out.unchecked_columns =
+    rows.names.filter(name => name != "crc32" and hints_at_checksum(name))
 
   spec lines = finished_lines(log)
   spec first = @rows.size
@@ -123,7 +126,7 @@ fn check_header(columns: [Text]) {
   if not ["file", "offset", "length"].all(name => columns.has(name)) { fail Problem.no_header }
 
   // Ignoring it like any other column would let damaged pieces pass for received.
-  if not columns.has("crc32") and columns.first_where(name => means_crc32(name)) is some(name) {
+  if columns.first_where(name => name != "crc32" and means_crc32(name)) is some(name) {
     fail Problem.misspelled_crc32(name)
   }
 }
@@ -131,6 +134,11 @@ fn check_header(columns: [Text]) {
 // Whether this is crc32, but for its case, spaces and punctuation.
 fn means_crc32(column: Str) -> Bool {
   column.bytes.filter(byte => byte.is_letter() or byte.is_digit()).equals_no_case_ascii("crc32")
+}
+
+fn hints_at_checksum(column: Str) -> Bool {
+  name = column.lower_ascii()
+  name.contains("crc") or name.contains("checksum")
 }
 
 fn decode_row(reader: csv.Reader) -> Row {

@@ -129,7 +129,8 @@ test "a log is only accepted with its checksums, however their column is spelled
 
 test "a column with another name is ignored, even one that resembles crc32" {
   other = each("crc", "crc32c", "crc32_ok", "frame crc32")
-  (receipts, _) = read_logs(["file,offset,length,{other}\na,0,9,cbf43926\n"])
+  (receipts, left_out) = read_logs(["file,offset,length,md5,{other}\na,0,9,0,cbf43926\n"])
+  expect left_out[0].unchecked_columns == [other]
   expect receipts.by_product[0] == [Receipt { span: span(0, 9), checksum: none }]
 }
 
