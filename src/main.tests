@@ -754,3 +754,18 @@ test "a damaged piece never passes in silence, whichever column has its checksum
     }
   })
 }
+
+test "megabits aren't taken for megabytes" with scenarios {
+  with_downlink(() => {
+    result = run_command("plan {arguments} -c 3 --bytes 20Mb")
+    expect result.exit_code == 2 and result.stdout == ""
+    expect result.stderr.contains("--bytes") and result.stderr.contains("bytes, not bits")
+  })
+}
+
+test "the error for a bad limit says that it begins at 1" with scenarios {
+  with_downlink(() => {
+    result = run_command("plan {arguments} -c 3 -b 1K --longest {each("x", "0")}")
+    expect result.stderr.contains("--longest must be a size from 1 to 2^62 bytes")
+  })
+}
