@@ -769,3 +769,39 @@ test "the error for a bad limit says that it begins at 1" with scenarios {
     expect result.stderr.contains("--longest must be a size from 1 to 2^62 bytes")
   })
 }
+
+test "wherever a size is read, a unit of bytes has its value and one of bits is refused"
+    with scenarios {
+  set_time_limit(120s)
+  with_downlink(() => {
+    (prefix, scale) = each(
+      ("", 1),
+      ("K", 1000),
+      ("k", 1000),
+      ("Ki", 1 << 10),
+      ("M", 1_000_000),
+      ("Mi", 1 << 20),
+      ("G", 1_000_000_000),
+      ("gi", 1 << 30),
+      ("T", 1_000_000_000_000),
+      ("Pi", 1 << 50),
+    )
+    manifest = "a,{30 * scale},"
+    for ending in ["", "B", "b"] {
+      size = "20{prefix}{ending}"
+      for (result, bad_exit) in [
+        (plan_march(manifest, "", "-c 1 --bytes {size}"), 2),
+        (plan_march(manifest, "", "-c 1 -b 99PiB --longest {size}"), 2),
+        (schedule(manifest, "", "{mon},1,99PiB", options: "--longest {size}"), 2),
+        (schedule(manifest, "", "{mon},1,{size}"), 1),
+      ] {
+        if ending == "b" {
+          expect result.exit_code == bad_exit and result.stdout == ""
+          expect result.stderr.contains("sizes are in bytes, not bits")
+        } else {
+          expect result.stdout.contains(",a,0,{20 * scale},,\n")
+        }
+      }
+    }
+  })
+}
