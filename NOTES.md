@@ -95,7 +95,6 @@ For every command:
 - So does a log with a near miss for `crc32`, which is one but for its case, spaces and punctuation.
 - The C code's sandbox can't be given a `--folder` in /dev (such as /dev/shm), /proc or /sys, or one
   whose path has a line break or isn't UTF-8. Those end the run with no report too.
-- `--bytes` is always in bytes, so `1Mb` is a million bytes and not a million bits.
 - Each surveyed file is dropped from the kernel's page cache, or reserved blocks that something has
   read would pass for data.
 - On a file system that doesn't report holes, all of a file counts as allocated.

@@ -5,7 +5,7 @@ import ./byte_map
 import ./division { Longest }
 import ./inputs
 import ./manifest { Manifest }
-import ./plan { Budget, ByteCount, Need }
+import ./plan { Budget, ByteCount, Limit, Need }
 import ./planner
 import ./ranges
 import ./receipts { Receipts }
@@ -46,8 +46,6 @@ data PlanOptions {
   at: Moment?,       // when the resend will happen, in RFC 3339, if not now
   longest: Limit?,   // the most bytes in one request, such as 65535 or 64KiB
 }
-
-type Limit = ByteCount where it.count > 0, "must be at least 1 byte"
 
 fn longest_request(limit: Limit?) -> Longest {
   if limit is some(size) { size.count } else { division.no_limit }

@@ -21,11 +21,29 @@ pub ByteCount is Shown {
 }
 
 pub ByteCount is FromText {
-  misfit = "must be a size from 0 to 2^62 bytes, such as 500000, 500K or 2MiB"
+  misfit = "must be a size from 0 to 2^62 bytes, such as 500000, 500K or 2MiB" + no_bits
 
-  fn read(text: Str) -> ByteCount? {
-    ByteCount { count: try Offset.of(try settings.SizeBase.decimal.parse_size(text)) }
-  }
+  fn read(text: Str) -> ByteCount? { ByteCount { count: try Offset.of(try parse_size(text)) } }
+}
+
+// The most bytes in one request, as a person writes it.
+pub data Limit { count: Longest }
+
+pub Limit is Shown {
+  fn text(self) -> Text { "{@count}" }
+}
+
+pub Limit is FromText {
+  misfit = "must be a size from 1 to 2^62 bytes, such as 65535 or 64KiB" + no_bits
+
+  fn read(text: Str) -> Limit? { Limit { count: try Longest.of(try parse_size(text)) } }
+}
+
+const no_bits = ", and can't end in b: sizes are in bytes, not bits"
+
+// Pass volumes are quoted in bits, and the library would take 20Mb for 20MB.
+fn parse_size(text: Str) -> Int? {
+  if text.ends_with("b") { none } else { settings.SizeBase.decimal.parse_size(text) }
 }
 
 // What one file lacks.
