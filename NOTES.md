@@ -31,9 +31,10 @@ The owner has accepted these limits:
 - Pieces are assumed to be written before they're logged. A receipt with no checksum is believed
   once all of its blocks are allocated, so if its piece was never written, the lost bytes are shown
   as `zeros` and never requested. A resend of part of the piece can allocate them.
-- Blocks reserved with `fallocate` count as allocated while another program has their pages mapped,
-  so they too bear out such a receipt. The FIEMAP ioctl tells them apart, but the C code's sandbox
-  doesn't allow it, and the sandbox stays.
+- Blocks reserved with `fallocate` can count as allocated while any other program reads the file or
+  has their pages mapped, so they too bear out such a receipt. The FIEMAP ioctl tells them apart,
+  but the C code's sandbox doesn't allow it, and the sandbox stays.
+- The sandbox refuses a `--folder` above the user's home, such as `/`, with exit code 2.
 - What a plan fetches of a deadline that it can't meet is chosen by a heuristic. On 10,000 small
   random cases it was the best 98% of the time, and never below 69% of it, but a contrived case gets
   4%.
