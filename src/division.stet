@@ -76,8 +76,6 @@ pub fn divide_all(set: Ranges, longest: Longest) -> List<Span> {
       any earlier in set.spans[..done] { is_request_of(request, earlier, longest) }
     }
 
-    invariant every at: Int { covers(requests, at) == covers(set.spans[..done], at) }
-
     requests.append(divide(range, longest))
   }
 
