@@ -698,10 +698,9 @@ test "checksums under another name get a warning, and the report is the same" wi
     write_file("a.csv", "file,offset,length\nimage,0,4\n")
     without = run_command("map {arguments}")
     write_file("a.csv", "file,offset,length,pass,{column}\nimage,0,4,mon,deadbeef\n")
-    expect run_command("map {arguments}") == CommandResult {
-      ..without,
-      stderr: "downlink: warning: \"a.csv\": the column {column} isn't checked, since only crc32 is\n",
-    }
+    warning = "the column {column} isn't checked, since only crc32 is"
+    expect run_command("map {arguments}")
+      == CommandResult { ..without, stderr: "downlink: warning: \"a.csv\": {warning}\n" }
   })
 }
 
