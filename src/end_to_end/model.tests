@@ -1,9 +1,9 @@
-// What the three commands should print, worked out a byte at a time from README.md and NOTES.md.
-// It shares no code with the program.
+// What `survey`, `map` and `plan` should print, worked out a byte at a time from README.md and
+// NOTES.md. It shares no code with the program.
 import crc
 import csv
 import server/scenarios { CommandResult, write_file }
-import ./samples { SmallSpan, world_size }
+import /src/samples { SmallSpan, world_size }
 
 pub table Overwrite | time: Str {
   past              | "2100-01-01T00:00:00Z"
@@ -28,7 +28,7 @@ fn Delivery.bytes(self) -> List<u8> {
   List.filled_by(@piece.length, i => if @is_zeros { 0 } else { u8(1 + @piece.start + i) })
 }
 
-// As in the FakeExtents of main.tests.
+// As in the FakeExtents of main.fakes.
 fn is_hole(at: Int) -> Bool { 8 <= at < 16 }
 
 // What's written into the hole is lost.
