@@ -54,6 +54,24 @@ test "a log or a manifest that can't be parsed is named, with what's wrong" with
   })
 }
 
+test "one receipt past its file's end spoils the whole log" with scenarios {
+  with_downlink(() => {
+    write_file("a.csv", "file,offset,length\nradar,0,5\nradar,5,6\n")
+    expect run_command("survey {arguments}")
+      == refusal(`"a.csv": line 3: the piece ends past the 10 bytes that the manifest gives radar`)
+  })
+}
+
+test "the manifest can't name a file outside the folder" with scenarios {
+  with_downlink(() => {
+    write_file("secret", "x".repeat(10))
+    write_file("manifest.csv", "file,size,overwritten_at\nimage,30,\n../secret,10,\n")
+    expect run_command("map {arguments}") == refusal(
+      `"manifest.csv": file: must be a relative path with no empty, . or .. part, on line 3`
+    )
+  })
+}
+
 test "the passes are required, and a bad or missing file is named" with scenarios {
   with_downlink(() => {
     expect run_command("schedule {arguments}").exit_code == 2

@@ -2,7 +2,7 @@
 import tasks
 import server/scenarios { CommandResult, run_command, write_file }
 import /src/main
-import ./helpers { arguments, plan_march, with_downlink }
+import ./helpers { arguments, plan_march, with_downlink, write_solid }
 
 with main
 
@@ -51,6 +51,59 @@ test "the resend is now, unless a time is given" with scenarios {
     expect run_command("plan {arguments} -c 9 -b 1K").stderr.contains("22 requested")
     _ = tasks.sleep(1h)
     expect run_command("plan {arguments} -c 9 -b 1K").stderr.contains("22 overwritten")
+  })
+}
+
+test "a piece whose receipt is half written is requested again" with scenarios {
+  with_downlink(() => {
+    write_solid("a,30,", "file,offset,length\na,0,10\na,10,20", [("a", "x".repeat(30))])
+    result = run_command("plan {arguments} -c 3 -b 1K --at 2027-03-01T00:00:00Z")
+    expect result.stdout == "action,file,offset,length,overwritten_at,reason\nrequest,a,10,20,,\n"
+    expect result.exit_code == 0 and result.stderr.contains("no line ending")
+  })
+}
+
+test "deferred ranges go by overwrite time, which is printed in UTC" with scenarios {
+  with_downlink(() => {
+    manifest = """
+      never,9,
+      "day1/a,b",45,2027-03-02T02:00:00+02:00
+      gone,7,2027-03-01T01:00:00+01:00
+      """
+    write_solid(manifest, "file,offset,length\n\"day1/a,b\",0,5\n", [("day1/a,b", "xxxxx")])
+    expect run_command("plan {arguments} -c 5 -b 25 --at 2027-03-01T00:00:00Z") == CommandResult {
+      stdout: """
+        action,file,offset,length,overwritten_at,reason
+        request,"day1/a,b",5,25,2027-03-02T00:00:00Z,
+        defer,gone,0,7,2027-03-01T00:00:00Z,overwritten
+        defer,"day1/a,b",30,15,2027-03-02T00:00:00Z,budget
+        defer,never,0,9,,budget
+
+        """,
+      stderr: """
+        Commands: 1 of 5. Bytes: 25 of 25.
+        Missing bytes: 25 requested, 24 over budget, 7 overwritten aboard.
+
+        """,
+    }
+  })
+}
+
+test "the nearest gaps of any file are merged until the commands are enough" with scenarios {
+  with_downlink(() => {
+    write_solid(
+      "a,60,2027-03-02T00:00:00Z\nb,20,2027-03-03T00:00:00Z",
+      "file,offset,length\na,5,3\na,12,38\nb,4,10\n",
+      [("a", "x".repeat(60)), ("b", "x".repeat(20))],
+    )
+    result = run_command("plan {arguments} -c 3 -b 1K --at 2027-03-01T00:00:00Z")
+    expect result.stdout.lines()[1..] == [
+      "request,a,0,12,2027-03-02T00:00:00Z,",
+      "request,a,50,10,2027-03-02T00:00:00Z,",
+      "request,b,0,20,2027-03-03T00:00:00Z,",
+    ]
+    expect result.exit_code == 0
+      and result.stderr.starts_with("Commands: 3 of 3. Bytes: 42 of 1,000.")
   })
 }
 
