@@ -13,18 +13,11 @@ test "both budgets are required, and have to be in range" with scenarios {
   })
 }
 
-test "a second manifest is refused" with scenarios {
-  with_downlink(() => {
-    write_file("other.csv", "file,size,overwritten_at\nimage,30,\n")
-    result = run_command("survey {arguments} -m other.csv")
-    expect result.exit_code == 2 and result.stdout == "" and result.stderr.contains("--manifest")
-  })
-}
-
 // The options come from the help, so one that's added later is tried too.
 test "no option that's given twice loses either value" with scenarios {
   with_downlink(() => {
     write_file("p.csv", "pass,at,commands,bytes\n{mon},1,1\n")
+    write_file("other.csv", "file,size,overwritten_at\nimage,30,\n")
     write_file("s.csv", "pass,file,offset,length\n")
     (command, own) = each(
       ("survey", ""),
@@ -48,7 +41,7 @@ test "no option that's given twice loses either value" with scenarios {
             expect run_command(both) == refusal(`"gone": no such file or folder`)
           }
         } else {
-          for second in ["{name} {value}", "{long}={value}"] {
+          for second in ["{name} {value}", "{long}={value}", "{name} other.csv"] {
             result = run_command("{line} {second}")
             expect result.exit_code == 2 and result.stdout == "" and result.stderr.contains(long)
           }
@@ -81,14 +74,6 @@ test "the error for a bad limit says that it begins at 1" with scenarios {
   })
 }
 
-test "megabits aren't taken for megabytes" with scenarios {
-  with_downlink(() => {
-    result = run_command("plan {arguments} -c 3 --bytes 20Mb")
-    expect result.exit_code == 2 and result.stdout == ""
-    expect result.stderr.contains("--bytes") and result.stderr.contains("bytes, not bits")
-  })
-}
-
 test "wherever a size is read, a unit of bytes has its value and one of bits is refused"
     with scenarios {
   set_time_limit(120s)
@@ -108,14 +93,15 @@ test "wherever a size is read, a unit of bytes has its value and one of bits is 
     manifest = "a,{30 * scale},"
     for ending in ["", "B", "b"] {
       size = "20{prefix}{ending}"
-      for (result, bad_exit) in [
-        (plan_march(manifest, "", "-c 1 --bytes {size}"), 2),
-        (plan_march(manifest, "", "-c 1 -b 99PiB --longest {size}"), 2),
-        (schedule(manifest, "", "{mon},1,99PiB", options: "--longest {size}"), 2),
-        (schedule(manifest, "", "{mon},1,{size}"), 1),
+      for (result, source, bad_exit) in [
+        (plan_march(manifest, "", "-c 1 --bytes {size}"), "--bytes", 2),
+        (plan_march(manifest, "", "-c 1 -b 99PiB --longest {size}"), "--longest", 2),
+        (schedule(manifest, "", "{mon},1,99PiB", options: "--longest {size}"), "--longest", 2),
+        (schedule(manifest, "", "{mon},1,{size}"), "passes.csv", 1),
       ] {
         if ending == "b" {
           expect result.exit_code == bad_exit and result.stdout == ""
+          expect result.stderr.contains(source)
           expect result.stderr.contains("sizes are in bytes, not bits")
         } else {
           expect result.stdout.contains(",a,0,{20 * scale},,\n")
