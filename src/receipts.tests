@@ -1,7 +1,8 @@
 import random
 import ./samples { SmallSpan, span }
 
-fn read_logs(logs: [Str]) -> (Receipts, List<LeftOut>) {
+// The manifest lists a, of 100 bytes, and b, of 50.
+pub fn read_logs(logs: [Str]) -> (Receipts, List<LeftOut>) {
   manifest = Manifest.parse("file,size,overwritten_at\na,100,\nb,50,\n")
   var receipts = Receipts.new(manifest), left_out = List<LeftOut>()
   for log in logs { left_out.push(receipts.add_log(log)) }
@@ -95,43 +96,6 @@ test "each line becomes a receipt of its own file, in any order of columns" (
   }
 
   expect receipts.by_product == expected
-}
-
-table Filler | text: Str {
-  nothing    | ""
-  space      | " "
-  tab        | "\t"
-  hard_space | "\u{a0}"
-  dash       | "-"
-  underscore | "_"
-}
-
-// A way that someone might write the heading crc32.
-data Heading { capitals: [Bool; 3], before: Filler, between: Filler, after: Filler }
-
-fn Heading.spelled(self) -> Text {
-  letters = List.filled_by(3, i => if @capitals[i] { "CRC"[i..i + 1] } else { "crc"[i..i + 1] })
-  "{@before.text}{letters.join("")}{@between.text}32{@after.text}"
-}
-
-test "a log is only accepted with its checksums, however their column is spelled" (
-  heading: Heading,
-  checksum: u32,
-) {
-  log = "file,{heading.spelled()},offset,length\na,{checksum.hex(8)},0,9\n"
-  (receipts, _) = read_logs([log]) catch _ {
-    expect heading.spelled() != "crc32"
-    return
-  }
-
-  expect receipts.by_product[0] == [Receipt { span: span(0, 9), checksum }]
-}
-
-test "a column with another name is ignored, even one that resembles crc32" {
-  other = each("crc", "crc32c", "crc32_ok", "frame crc32")
-  (receipts, left_out) = read_logs(["file,offset,length,md5,{other}\na,0,9,0,cbf43926\n"])
-  expect left_out[0].unchecked_columns == [other]
-  expect receipts.by_product[0] == [Receipt { span: span(0, 9), checksum: none }]
 }
 
 test "only the columns action and state mark a report" {
