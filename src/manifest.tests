@@ -1,9 +1,7 @@
 import time
+import ./samples { refusal }
 
-fn refusal(rows: Str) -> Text {
-  _ = Manifest.parse("file,size,overwritten_at\n{rows}") catch e { return "{e}" }
-  "accepted"
-}
+fn parse_rows(rows: Str) -> Manifest { Manifest.parse("file,size,overwritten_at\n{rows}") }
 
 test "reads columns by name, and a blank time as no overwrite" {
   manifest = Manifest.parse(
@@ -22,12 +20,13 @@ test "a manifest needs its header, even with no rows" {
 
 test "a name can't leave the folder or have a second spelling" {
   name = each("", "/etc/passwd", "../a", "./a", "a//b", "a/", "a\u{0}b")
-  expect refusal("{name},1,").contains("must be a relative path")
+  expect refusal(parse_rows, "{name},1,").contains("must be a relative path")
 }
 
 test "bad rows are refused, with their line" {
-  expect refusal("a,1,\na,2,") == "line 3: a is listed twice"
-  expect refusal("a,{max_offset},\nb,1,") == "line 3: the sizes add up to more than 2^62 bytes"
-  expect refusal("a,{max_offset},\nb,0,") == "accepted"
-  expect refusal(each("a,-1,", "a,,", "a,1,tomorrow", "a,1")).contains("line 2")
+  expect refusal(parse_rows, "a,1,\na,2,") == "line 3: a is listed twice"
+  expect refusal(parse_rows, "a,{max_offset},\nb,1,")
+    == "line 3: the sizes add up to more than 2^62 bytes"
+  expect refusal(parse_rows, "a,{max_offset},\nb,0,") == "accepted"
+  expect refusal(parse_rows, each("a,-1,", "a,,", "a,1,tomorrow", "a,1")).contains("line 2")
 }

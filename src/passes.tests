@@ -1,9 +1,6 @@
-import ./samples { at_hour }
+import ./samples { at_hour, refusal }
 
-fn refusal(rows: Str) -> Text {
-  _ = parse("pass,at,commands,bytes\n{rows}") catch e { return "{e}" }
-  "accepted"
-}
+fn parse_rows(rows: Str) -> List<Pass> { parse("pass,at,commands,bytes\n{rows}") }
 
 test "reads columns by name, and puts the passes in time order" {
   passes = parse("""
@@ -19,17 +16,18 @@ test "reads columns by name, and puts the passes in time order" {
 
 test "there has to be a header and a pass" {
   expect parse(each("", "pass,at,commands\n")) fails Problem.no_header
-  expect refusal("") == "there are no passes"
+  expect refusal(parse_rows, "") == "there are no passes"
 }
 
 test "bad rows are refused, with their line" {
   time = "2027-03-01T00:00:00Z"
-  expect refusal("a,{time},1,1\na,2027-03-02T00:00:00Z,1,1") == "line 3: a is listed twice"
-  expect refusal("a,{time},1,1\nb,2027-03-01T01:00:00+01:00,1,1")
+  expect refusal(parse_rows, "a,{time},1,1\na,2027-03-02T00:00:00Z,1,1")
+    == "line 3: a is listed twice"
+  expect refusal(parse_rows, "a,{time},1,1\nb,2027-03-01T01:00:00+01:00,1,1")
     == "line 3: b is at the same time as another pass"
-  expect refusal("{each("", " ")},{time},1,1").contains("line 2")
-  expect refusal("a,{each("", "monday")},1,1").contains("line 2")
-  expect refusal("a,{time},{each("-1,1", ",1", "1K,1", "1,-1", "1,", "1,5000P")}")
+  expect refusal(parse_rows, "{each("", " ")},{time},1,1").contains("line 2")
+  expect refusal(parse_rows, "a,{each("", "monday")},1,1").contains("line 2")
+  expect refusal(parse_rows, "a,{time},{each("-1,1", ",1", "1K,1", "1,-1", "1,", "1,5000P")}")
     .contains("line 2")
 }
 

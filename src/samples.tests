@@ -1,4 +1,4 @@
-// Small values for generated tests, and the plain forms that tests compare them in.
+// Small values for generated tests, and the plain forms in which tests compare results.
 import ./passes { Pass }
 import ./plan { Budget, Need }
 import ./ranges { Offset, Ranges, Span }
@@ -34,4 +34,10 @@ pub fn need(hour: Int?, gaps: [(Offset, Offset)]) -> Need {
 
 pub fn pass(hour: Int, commands: Size, bytes: Offset) -> Pass {
   Pass { name: "p{hour}", at: at_hour(hour), budget: Budget { commands, bytes } }
+}
+
+// Returns the message with which a parser refuses this text, or "accepted".
+pub fn refusal<T, E: Shown>(parse: fn(Str) -> T fails E, text: Str) -> Text {
+  _ = parse(text) catch e { return "{e}" }
+  "accepted"
 }

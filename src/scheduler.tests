@@ -267,7 +267,7 @@ fn is_more_urgent(one: Need, other: Need, passes: [Pass]) -> Bool {
   one.overwritten_at is some(moment) and (other.overwritten_at else moment + 1h) > moment
 }
 
-// Checks each rule in the ticket's own terms, a byte at a time.
+// Checks each of a schedule's rules in README.md and NOTES.md, a byte at a time.
 fn check_rules(sent: Schedule, chosen: Schedule, longest: Longest) {
   needs = sent.needs
   passes = sent.passes

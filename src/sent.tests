@@ -1,14 +1,11 @@
-import ./samples { pass, span }
+import ./samples { pass, refusal, span }
 
 fn parsed(text: Str) -> Sent {
   manifest = Manifest.parse("file,size,overwritten_at\na,10,\nb,50,\n")
   parse(text, [pass(0, 9, 99), pass(1, 9, 99)], manifest)
 }
 
-fn refusal(row: Str) -> Text {
-  _ = parsed("pass,file,offset,length\n{row}") catch e { return "{e}" }
-  "accepted"
-}
+fn parse_rows(rows: Str) -> Sent { parsed("pass,file,offset,length\n{rows}") }
 
 test "an earlier schedule can be given back" {
   sent = parsed("""
@@ -31,14 +28,14 @@ test "rows for a blank or unlisted pass are left out, whatever they say" {
 
 test "there has to be a header, even with no rows" {
   expect parsed(each("", "action,file,offset,length\n")) fails Problem.no_header
-  expect refusal("") == "accepted"
+  expect refusal(parse_rows, "") == "accepted"
 }
 
 test "bad rows are refused, with their line" {
-  expect refusal("p0,a,3,0") == "line 2: the request is empty"
-  expect refusal("p0,c,0,1") == "line 2: c isn't in the manifest"
+  expect refusal(parse_rows, "p0,a,3,0") == "line 2: the request is empty"
+  expect refusal(parse_rows, "p0,c,0,1") == "line 2: c isn't in the manifest"
   most = ranges.max_offset
-  expect refusal(each("p0,a,5,6", "p0,a,{most},{most}"))
+  expect refusal(parse_rows, each("p0,a,5,6", "p0,a,{most},{most}"))
     == "line 2: the request ends past the 10 bytes that the manifest gives a"
-  expect refusal(each("p0,a,-1,1", "p0,a,0,", "p0,a,0")).contains("line 2")
+  expect refusal(parse_rows, each("p0,a,-1,1", "p0,a,0,", "p0,a,0")).contains("line 2")
 }

@@ -3,7 +3,7 @@ import server/scenarios { CommandResult, run_command, write_file }
 import /src/main
 import /src/receipts { Receipt, read_logs }
 import /src/samples { span }
-import ./helpers { arguments, refusal, with_downlink }
+import ./helpers { arguments, bad_input, with_downlink }
 
 with main
 
@@ -17,7 +17,7 @@ test "a misspelled crc32 is refused, even beside the real one" with scenarios {
       ),
     )
     expect run_command("map {arguments}")
-      == refusal(`"a.csv": the column CRC32 must be spelled crc32`)
+      == bad_input(`"a.csv": the column CRC32 must be spelled crc32`)
   })
 }
 

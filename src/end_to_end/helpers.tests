@@ -28,7 +28,7 @@ pub fn with_downlink(scene: fn()) {
 }
 
 // How a run ends if an input is bad.
-pub fn refusal(message: Str) -> CommandResult {
+pub fn bad_input(message: Str) -> CommandResult {
   CommandResult { exit_code: 1, stderr: "downlink: {message}\n" }
 }
 

@@ -1,7 +1,7 @@
 // Which inputs are refused, and which get a warning.
 import server/scenarios { run_command, write_file }
 import /src/main { with_machine }
-import ./helpers { arguments, mon, refusal, schedule, with_downlink }
+import ./helpers { arguments, mon, bad_input, schedule, with_downlink }
 import ./model { ModelFile, Overwrite }
 
 with main
@@ -22,17 +22,19 @@ test "what's left out of a survey gets a warning" with scenarios {
 
 test "a bad input ends the run with no report" with scenarios {
   with_downlink(() => {
-    expect run_command("map {arguments} --log b.csv") == refusal(`"b.csv": no such file or folder`)
-    expect run_command("map -f typo -m manifest.csv -l a.csv")
-      == refusal(`"typo": no such file or folder`)
-    write_file("b.csv", "file,offset,length\nradar,5,6\n")
     expect run_command("map {arguments} --log b.csv")
-      == refusal(`"b.csv": line 2: the piece ends past the 10 bytes that the manifest gives radar`)
+      == bad_input(`"b.csv": no such file or folder`)
+    expect run_command("map -f typo -m manifest.csv -l a.csv")
+      == bad_input(`"typo": no such file or folder`)
+    write_file("b.csv", "file,offset,length\nradar,5,6\n")
+    expect run_command("map {arguments} --log b.csv") == bad_input(
+      `"b.csv": line 2: the piece ends past the 10 bytes that the manifest gives radar`
+    )
     write_file("b.csv", "file,offset,length\nradar,five,1\n")
     expect run_command("map {arguments} --log b.csv")
-      == refusal(`"b.csv": offset: must be a whole number, on line 2`)
+      == bad_input(`"b.csv": offset: must be a whole number, on line 2`)
     write_file("data/radar/part", "")
-    expect run_command("map {arguments}") == refusal(`"data/radar": it's a folder`)
+    expect run_command("map {arguments}") == bad_input(`"data/radar": it's a folder`)
     expect run_command("map -f data -m manifest.csv").exit_code == 2
   })
 }
@@ -40,15 +42,15 @@ test "a bad input ends the run with no report" with scenarios {
 test "a log or a manifest that can't be parsed is named, with what's wrong" with scenarios {
   with_downlink(() => {
     write_file("a.csv", concat(["file,offset,length\nimage", [0xff], ",0,4\n"]))
-    expect run_command("map {arguments}") == refusal(`"a.csv": the log isn't UTF-8`)
+    expect run_command("map {arguments}") == bad_input(`"a.csv": the log isn't UTF-8`)
     write_file("a.csv", "image,0,4\n")
     expect run_command("survey {arguments}")
-      == refusal(`"a.csv": the first line must name the columns file, offset and length`)
+      == bad_input(`"a.csv": the first line must name the columns file, offset and length`)
     write_file("a.csv", "file,offset,length,crc32\nimage,0,4,\nimage,4,4,bad\n")
     expect run_command("plan {arguments} -c 1 -b 1")
-      == refusal(`"a.csv": line 3: crc32 must be 8 hex digits, or blank`)
+      == bad_input(`"a.csv": line 3: crc32 must be 8 hex digits, or blank`)
     write_file("manifest.csv", "image,30,\n")
-    expect run_command("map {arguments}") == refusal(
+    expect run_command("map {arguments}") == bad_input(
       `"manifest.csv": the first line must name the columns file, size and overwritten_at`
     )
   })
@@ -57,8 +59,9 @@ test "a log or a manifest that can't be parsed is named, with what's wrong" with
 test "one receipt past its file's end spoils the whole log" with scenarios {
   with_downlink(() => {
     write_file("a.csv", "file,offset,length\nradar,0,5\nradar,5,6\n")
-    expect run_command("survey {arguments}")
-      == refusal(`"a.csv": line 3: the piece ends past the 10 bytes that the manifest gives radar`)
+    expect run_command("survey {arguments}") == bad_input(
+      `"a.csv": line 3: the piece ends past the 10 bytes that the manifest gives radar`
+    )
   })
 }
 
@@ -66,7 +69,7 @@ test "the manifest can't name a file outside the folder" with scenarios {
   with_downlink(() => {
     write_file("secret", "x".repeat(10))
     write_file("manifest.csv", "file,size,overwritten_at\nimage,30,\n../secret,10,\n")
-    expect run_command("map {arguments}") == refusal(
+    expect run_command("map {arguments}") == bad_input(
       `"manifest.csv": file: must be a relative path with no empty, . or .. part, on line 3`
     )
   })
@@ -76,12 +79,12 @@ test "the passes are required, and a bad or missing file is named" with scenario
   with_downlink(() => {
     expect run_command("schedule {arguments}").exit_code == 2
     expect run_command("schedule {arguments} --passes passes.csv")
-      == refusal(`"passes.csv": no such file or folder`)
+      == bad_input(`"passes.csv": no such file or folder`)
     expect schedule("a,100,", "x", "{mon},3,1K\nagain,2027-03-01T01:00:00+01:00,3,1K")
-      == refusal(`"passes.csv": line 3: again is at the same time as another pass`)
+      == bad_input(`"passes.csv": line 3: again is at the same time as another pass`)
     expect schedule("a,100,", "x", "{mon},3,1K").exit_code == 0
     expect run_command("schedule {arguments} --passes passes.csv --sent sent.csv")
-      == refusal(`"sent.csv": no such file or folder`)
+      == bad_input(`"sent.csv": no such file or folder`)
   })
 }
 
@@ -90,7 +93,7 @@ test "a saved plan or map is refused as a log" with scenarios {
     (command, column) = each(("plan -c 9 -b 1K", "action"), ("map", "state"))
     write_file("b.csv", run_command("{command} {arguments}").stdout)
     expect run_command("survey {arguments} --log b.csv")
-      == refusal(`"b.csv": the column ` + column + " belongs to a report, not a log of receipts")
+      == bad_input(`"b.csv": the column ` + column + " belongs to a report, not a log of receipts")
   })
 }
 

@@ -1,7 +1,7 @@
 // Which command lines are refused, and how a size is read.
 import server/scenarios { run_command, write_file }
 import /src/main
-import ./helpers { arguments, mon, plan_march, refusal, schedule, with_downlink }
+import ./helpers { arguments, mon, plan_march, bad_input, schedule, with_downlink }
 
 with main
 
@@ -38,7 +38,7 @@ test "no option that's given twice loses either value" with scenarios {
       for name in spellings {
         if long == "--log" or long == "--sent" {
           for both in ["{line} {name} gone", line.replace(long, "{name} gone {long}")] {
-            expect run_command(both) == refusal(`"gone": no such file or folder`)
+            expect run_command(both) == bad_input(`"gone": no such file or folder`)
           }
         } else {
           for second in ["{name} {value}", "{long}={value}", "{name} other.csv"] {
@@ -50,7 +50,7 @@ test "no option that's given twice loses either value" with scenarios {
     }
 
     // The shared options may also come before the command.
-    expect run_command("-l gone {line}") == refusal(`"gone": no such file or folder`)
+    expect run_command("-l gone {line}") == bad_input(`"gone": no such file or folder`)
     expect run_command("{each("-f data", "-m manifest.csv")} {line}").exit_code == 2
   })
 }

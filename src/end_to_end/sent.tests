@@ -2,7 +2,7 @@
 import server/scenarios { CommandResult, run_command, write_file }
 import /src/main
 import /src/samples
-import ./helpers { arguments, mon, refusal, schedule, schedule_header, tue, wed, with_downlink }
+import ./helpers { arguments, mon, bad_input, schedule, schedule_header, tue, wed, with_downlink }
 
 with main
 
@@ -94,14 +94,14 @@ fn schedule_after(sent_rows: Str) -> CommandResult {
 test "sent requests that break a rule end the run with no report" with scenarios {
   with_downlink(() => {
     expect schedule_after("mon,a,40,20\ntue,a,59,10")
-      == refusal(`"sent.csv": two requests for a overlap at offset 59`)
+      == bad_input(`"sent.csv": two requests for a overlap at offset 59`)
     expect schedule_after("mon,a,0,1\nmon,a,1,1\nmon,b,0,1")
-      == refusal(`"sent.csv": the requests for mon take more commands than it has`)
+      == bad_input(`"sent.csv": the requests for mon take more commands than it has`)
     expect schedule_after("mon,a,0,51")
-      == refusal(`"sent.csv": the requests for mon take more bytes than it has`)
+      == bad_input(`"sent.csv": the requests for mon take more bytes than it has`)
     expect schedule_after("tue,b,0,1")
-      == refusal(`"sent.csv": "b" is overwritten by the time of tue`)
-    expect schedule_after("tue,b,0,0") == refusal(`"sent.csv": line 2: the request is empty`)
+      == bad_input(`"sent.csv": "b" is overwritten by the time of tue`)
+    expect schedule_after("tue,b,0,0") == bad_input(`"sent.csv": line 2: the request is empty`)
   })
 }
 
@@ -122,7 +122,7 @@ test "sent files that only break a rule together are all named" with scenarios {
     write_file("more.csv", "pass,file,offset,length\nmon,a,50,1\n")
     sent = "pass,file,offset,length\nmon,a,0,1\n"
     expect schedule("a,100,", "", "{mon},1,9", sent, "--sent more.csv")
-      == refusal(`"more.csv, sent.csv": the requests for mon take more commands than it has`)
+      == bad_input(`"more.csv, sent.csv": the requests for mon take more commands than it has`)
   })
 }
 
