@@ -5,16 +5,8 @@
 // cheapest runs. No others take fewer bytes with as few commands, so this searches for the right
 // price.
 import ./division { Longest, commands_for }
-import ./ranges { Offset, Span }
-
-// `can_merge` is about the gap before this one.
-pub data Gap { span: Span, can_merge: Bool }
-
-pub fn are_in_order(gaps: [Gap]) -> Bool {
-  every i in 1..gaps.size {
-    not gaps[i].can_merge or gaps[i - 1].span.end < gaps[i].span.start
-  }
-}
+import ./gaps { Gap, bridge_width, have_real_bridges }
+import ./ranges { Offset }
 
 // `crossed` says whether each gap is merged with the one before.
 pub data Cover { crossed: List<Bool>, commands: i128, bytes: i128 }
@@ -32,7 +24,7 @@ pub fn is_limited(gaps: [Gap], longest: Longest) -> Bool {
 
 // If the commands are too few for any cover, this returns one that takes the fewest.
 pub fn cheapest(gaps: [Gap], commands: Offset, longest: Longest) -> Cover {
-  require are_in_order(gaps)
+  require have_real_bridges(gaps)
   claim never panics
   claim terminates
   claim result.crossed.size == gaps.size
@@ -76,8 +68,6 @@ pub fn cheapest(gaps: [Gap], commands: Offset, longest: Longest) -> Cover {
   best
 }
 
-fn bridge_width(gaps: [Gap], i: Size) -> Offset { gaps[i].span.start - gaps[i - 1].span.end }
-
 // A way to cover the gaps so far. Its last run began at the gap `first`, and has `room` left in its
 // last request. It costs `extra` more than the cheapest way.
 data Way { first: Size, room: Offset, extra: F64 }
@@ -90,7 +80,7 @@ spec fn come_from(ways: [Way], earlier: [Way]) -> Bool {
 
 // A merge that breaks even is only made among the first `eager` gaps.
 fn at_price(gaps: [Gap], price: Offset, eager: Size, longest: Longest) -> Cover {
-  proved require are_in_order(gaps)
+  proved require have_real_bridges(gaps)
   claim never panics
   claim terminates
   claim result.crossed.size == gaps.size

@@ -1,10 +1,8 @@
-import ./samples { span }
+import ./samples { gaps_at, span }
 
 // Returns the starts of one file's gaps that are merged with the one before.
 fn merges(spans: [(Offset, Offset)], commands: Size, longest: Longest) -> List<Int> {
-  gaps =
-    List.filled_by(spans.size, i => Gap { span: span(spans[i].0, spans[i].1), can_merge: i > 0 })
-  crossed = cheapest(gaps, commands, longest).crossed
+  crossed = cheapest(gaps_at(spans), commands, longest).crossed
   List.filled_by(spans.size, i => i).filter(i => crossed[i]).map(i => Int(spans[i].0))
 }
 
@@ -50,7 +48,8 @@ test "no cover takes fewer bytes, for any number of commands" (
   for stride in strides {
     start = end + (stride.bridge else 1)
     end = start + stride.length
-    gaps.push(Gap { span: span(start, end), can_merge: stride.bridge is not none })
+    can_merge = stride.bridge is not none
+    gaps.push(Gap { file: 0, span: span(start, end), deadline: 0, reach: 1, can_merge })
   }
 
   covers = every_cover(gaps, longest)

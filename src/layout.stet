@@ -4,9 +4,10 @@
 // proposed, a pass only has both commands and bytes to spare if nothing that it reaches is left.
 // The requests aren't divided yet, but each counts for the commands that it will take.
 import ./division { Longest, can_cross, commands_for, room_left }
+import ./gaps { Gap, bridge_width }
 import ./plan { Budget }
 import ./ranges { Offset, Span }
-import ./runs { Gap, Run }
+import ./runs { Run }
 import ./schedule { Request }
 
 // Some bytes of a run, bridges included, that one pass is to fetch. It takes the commands
@@ -101,7 +102,7 @@ fn Layout.fetch(
 
   first = progress.gap
   for gap in first..runs[share.run].end {
-    bridge = if gap == first { 0 } else { gaps[gap].bridge_width() }
+    bridge = if gap == first { 0 } else { bridge_width(gaps, gap) }
     if room <= bridge { break }
 
     // The bytes go on the end of the latest part's range if they can, and otherwise begin one.
@@ -149,7 +150,7 @@ fn Layout.undo_merge(edit self, gaps: [Gap], first: Size) {
   pass = @parts[first].pass
   loop {
     edit part = @parts[at]
-    bridge = gaps[part.gap].bridge_width()
+    bridge = bridge_width(gaps, part.gap)
     commands -= part.commands(@longest)
     part.lead = if can_cross(range_length, bridge, @longest) { range_length + bridge } else { 0 }
     commands += part.commands(@longest)
@@ -178,10 +179,10 @@ pub fn Layout.cost(self, gaps: [Gap]) -> Cost {
   var fetched = List.filled(@spare.size, 0), merged = 0
   for part in @parts {
     fetched[part.pass] += part.length
-    if part.is_merged() { merged += gaps[part.gap].bridge_width() }
+    if part.is_merged() { merged += bridge_width(gaps, part.gap) }
   }
 
-  sooner_count = gaps.partition_point(gap => gap.urgency < gaps[gaps.size - 1].urgency)
+  sooner_count = gaps.partition_point(gap => gap.deadline < gaps[gaps.size - 1].deadline)
   Cost {
     sooner_deferred: @left[..sooner_count].sum(),
     deferred: @left.sum(),

@@ -1,4 +1,4 @@
-import ./runs { gaps_of, runs_of }
+import ./runs { unsent_gaps, runs_of }
 import ./samples { need, pass }
 import ./schedule { Schedule }
 
@@ -12,8 +12,8 @@ fn laid_out(
 ) -> Text {
   passes = List.filled_by(budgets.size, hour => pass(hour, budgets[hour].0, budgets[hour].1))
   nothing_sent = Schedule.of([need(none, spans)], passes, [])
-  gaps = gaps_of(nothing_sent)
-  runs = runs_of(gaps, gaps.map(gap => gap.bridge is not none), longest)
+  gaps = unsent_gaps(nothing_sent)
+  runs = runs_of(gaps, gaps.map(gap => gap.can_merge), longest)
   shares: List<List<Share>> = lengths.map(length => [Share { run: 0, length }])
   Layout.of(gaps, runs, nothing_sent.spare, shares, longest)
     .requests(gaps)

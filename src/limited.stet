@@ -98,15 +98,20 @@ fn Run.bid(self, run: Size, up_to: Offset, request_length: Offset) -> Bid {
 
 // The narrowest bridges may not be the cheapest, and a merge can push better bytes out of a
 // request. So this returns the best of these runs and those of other merges.
-fn improved(take best: List<Run>, gaps: [Gap], budget: Budget, longest: Longest) -> List<Run> {
-  proved require are_in_order(gaps), are_good_choice(best, gaps, budget, longest)
+fn improved(
+  take best: List<Run>,
+  gaps: [Gap],
+  by_width: [Size],
+  budget: Budget,
+  longest: Longest,
+) -> List<Run> {
+  proved require are_in_order(gaps), are_bridges(by_width, gaps)
+  proved require are_good_choice(best, gaps, budget, longest)
   claim are_good_choice(result, gaps, budget, longest)
 
-  var by_width = bridges_of(gaps)
-  by_width.sort_by_int(i => bridge_width(gaps, i))
   for crossed in cheapest_merges(gaps, budget, longest) {
     // After those come none of the other bridges, or the narrowest quarter, and so on.
-    bridges = by_width.sorted_by(i => not crossed[i])
+    bridges = put_first(by_width, i => crossed[i])
     others = by_width.count(i => not crossed[i])
     for quarters in 0..=4 {
       count = bridges.size - others + others * quarters / 4
@@ -126,7 +131,9 @@ fn cheapest_merges(gaps: [Gap], budget: Budget, longest: Longest) -> List<List<B
   proved require are_in_order(gaps)
   claim every crossed in result { crossed.size == gaps.size }
 
-  var deadlines = gaps.map(gap => gap.deadline).sorted()
+  var deadlines = gaps.map(gap => gap.deadline)
+  deadlines.dedup()  // This leaves at most one for each file to sort.
+  deadlines.sort()
   deadlines.dedup()
   met_count = deadlines.partition_point(deadline => {
     // A cover takes long to find, so this first rules out a deadline that's plainly out of reach.
@@ -167,21 +174,18 @@ fn cover_until(deadline: Int, gaps: [Gap], commands: Size, longest: Longest) -> 
       due[b] < i and every a in 0..b { due[a] < due[b] }
     }
 
+    // A file's gaps have one deadline, so each that can be merged still follows its neighbor.
+    invariant if i > 0 and gaps[i - 1].deadline <= deadline { due.last() == i - 1 }
+    invariant every b in 1..due.size {
+      if gaps[due[b]].can_merge { due[b - 1] == due[b] - 1 }
+    }
+
     if gap.deadline <= deadline { due.push(i) }
   }
 
-  found = cover.cheapest(to_cover(due.map(i => gaps[i])), commands, longest)
+  found = cover.cheapest(due.map(i => gaps[i]), commands, longest)
   var crossed = List.filled(gaps.size, false)
   for position, i in due { crossed[i] = found.crossed[position] }
 
   Cover { ..found, crossed }
-}
-
-fn to_cover(gaps: [Gap]) -> List<cover.Gap> {
-  proved require are_in_order(gaps)
-  claim result.size == gaps.size and cover.are_in_order(result)
-
-  List.filled_by(gaps.size, i => {
-    cover.Gap { span: gaps[i].span, can_merge: i > 0 and gaps[i].file == gaps[i - 1].file }
-  })
 }

@@ -15,7 +15,7 @@ pub type Style =
 // Returns each pass's shares. The runs are in order of urgency. The least urgent get what the
 // others leave, and the others may not all fit.
 pub fn pack(runs: [Run], budgets: [Budget], style: Style, longest: Longest) -> List<List<Share>> {
-  sooner_count = runs.partition_point(run => run.urgency < runs[runs.size - 1].urgency)
+  sooner_count = runs.partition_point(run => run.deadline < runs[runs.size - 1].deadline)
   var all = shares_of(runs, budgets, longest)
   first_last = all.partition_point(share => share.run < sooner_count)
   if all.size > runs.size {

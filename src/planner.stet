@@ -1,13 +1,11 @@
 // Chooses which ranges to request. Plan checks the choice against the budget.
 //
-// A bridge is the data that we already have between two gaps of a file. Requesting it again merges
-// the gaps, which saves a command and costs bytes. So the planner crosses the cheapest bridges
-// first, for as long as commands are short and the bytes last. If a request's length is limited, a
-// run of merged gaps may take several commands, and a merge may save none.
+// It crosses the cheapest bridges first, for as long as commands are short and the bytes last.
 part limited, proofs/planner
 
 import ./cover { Cover }
 import ./division { Longest, commands_for }
+import ./gaps { Gap, bridge_width, bridges_by_width, bridges_of, merges_needed, put_first, waste }
 import ./plan { Budget, Need, Plan }
 import ./ranges { Offset, Ranges, Span }
 
@@ -67,7 +65,7 @@ pub fn make_plan(
     every file in result.files { not file.waits(resend_at) }
   }
 
-  gaps = gaps_of(needs, resend_at)
+  gaps = gaps_aboard(needs, resend_at)
   runs = choose_runs(gaps, budget, longest)
   prove every run in runs {
     needs[run.file].missing.has(run.span.start) and needs[run.file].missing.has(run.span.end - 1)
@@ -83,7 +81,7 @@ pub fn make_plan(
   prove every file, need in needs {
     if not need.is_overwritten(resend_at)
         and (every gap in gaps {
-          if gap.file == file { gap.is_in(runs) }
+          if gap.file == file { have_gap(runs, gap) }
         }) {
       every at: Int {
         if need.missing.has(at) { requests[file].has(at) }
@@ -94,7 +92,7 @@ pub fn make_plan(
   plan = Plan.of(needs, requests, budget, longest) else panic("the planner exceeded its budget")
   prove every i, file in plan.files {
     if file.waits(resend_at) {
-      any gap in gaps { gap.file == i and not gap.is_in(runs) }
+      any gap in gaps { gap.file == i and not have_gap(runs, gap) }
     }
   } by {
     prove file.deferred.has(file.deferred.spans[0].start)
@@ -188,24 +186,21 @@ fn requests_by_file(runs: [Run], file_count: Size, longest: Longest) -> List<Ran
   requests
 }
 
-// A missing range. `file` is a position in the needs, and a lower `deadline` is more urgent.
-data Gap { file: Size, deadline: Int, span: Span }
-
 // A range to request. It begins and ends in a gap, and `missing` leaves out its
 // bridges.
 data Run { file: Size, deadline: Int, span: Span, first_gap: Size, missing: Offset }
 
 fn Run.commands(self, longest: Longest) -> Offset { commands_for(@span.length(), longest) }
 
-// Returns the gaps that can still be filled, with each file's together and in order.
-fn gaps_of(needs: [Need], resend_at: Moment) -> List<Gap> {
+// Returns the gaps of the files that aren't overwritten yet, in the manifest's order.
+fn gaps_aboard(needs: [Need], resend_at: Moment) -> List<Gap> {
   claim are_in_order(result)
   claim every longest: Longest {
     commands_apart(result, longest) == gap_commands(needs, resend_at, longest)
   }
 
   claim bytes_missing(result) == gap_bytes(needs, resend_at)
-  claim every gap in result { gap.is_of(needs, resend_at) }
+  claim every gap in result { is_gap_of(gap, needs, resend_at) }
   claim every file, need in needs {
     need.is_overwritten(resend_at) or lists_all(result, file, need)
   }
@@ -217,10 +212,13 @@ fn gaps_of(needs: [Need], resend_at: Moment) -> List<Gap> {
     }
 
     invariant bytes_missing(gaps) == gap_bytes(needs[..file], resend_at)
-    invariant every gap in gaps { gap.file < file and gap.is_of(needs, resend_at) }
+    invariant every gap in gaps { gap.file < file and is_gap_of(gap, needs, resend_at) }
 
     if need.is_overwritten(resend_at) { continue }
-    gaps.append(need.missing.spans.map(span => Gap { file, deadline: need.deadline(), span }))
+    spans = need.missing.spans
+    gaps.append(List.filled_by(spans.size, i => {
+      Gap { file, span: spans[i], deadline: need.deadline(), reach: 1, can_merge: i > 0 }
+    }))
   }
 
   gaps
@@ -230,42 +228,37 @@ fn choose_runs(gaps: [Gap], budget: Budget, longest: Longest) -> List<Run> {
   proved require are_in_order(gaps)
   claim are_good_choice(result, gaps, budget, longest)
 
-  runs = best_of_orders(gaps, budget, longest)
-  is_limited = cover.is_limited(to_cover(gaps), longest)
-  if is_limited { improved(runs, gaps, budget, longest) } else { runs }
+  by_width = bridges_by_width(gaps)
+  runs = best_of_orders(gaps, by_width, budget, longest)
+  if not cover.is_limited(gaps, longest) { return runs }
+  improved(runs, gaps, by_width, budget, longest)
 }
 
-// Without a limit, crossing the narrowest bridges first is the cheapest way to request everything.
-// If something has to wait, other orders can bring back more, so this tries two of them.
-fn best_of_orders(gaps: [Gap], budget: Budget, longest: Longest) -> List<Run> {
-  proved require are_in_order(gaps)
+// Crosses the narrowest bridges first. If something then has to wait, other orders can bring back
+// more, so this tries two of them.
+fn best_of_orders(gaps: [Gap], by_width: [Size], budget: Budget, longest: Longest) -> List<Run> {
+  proved require are_in_order(gaps), are_bridges(by_width, gaps)
   claim are_good_choice(result, gaps, budget, longest)
 
-  var bridges = bridges_of(gaps)
-  bridges.sort_by_int(i => bridge_width(gaps, i))
-  by_width = merge_to_fit(gaps, bridges, budget, longest)
-  unmet = first_unmet_deadline(gaps, by_width) else return by_width
+  narrowest = merge_to_fit(gaps, by_width, budget, longest)
+  unmet = first_unmet_deadline(gaps, narrowest) else return narrowest
 
   // Merging only the data that's due sooner frees commands for this deadline's largest gaps, which
-  // their own bridges could put out of reach. The sort is stable, so each part stays by width.
+  // their own bridges could put out of reach.
   sooner_first =
-    merge_to_fit(gaps, bridges.sorted_by(i => gaps[i].deadline >= unmet), budget, longest)
+    merge_to_fit(gaps, put_first(by_width, i => gaps[i].deadline < unmet), budget, longest)
 
-  // The narrowest bridges can spend all the bytes on a trail of tiny gaps. These are the narrowest
-  // for the size of their gaps.
-  bridges.sort_by(
-    i => F64(bridge_width(gaps, i)) / F64(gaps[i - 1].span.length() + gaps[i].span.length())
-  )
-  by_waste = merge_to_fit(gaps, bridges, budget, longest)
-  better_of(better_of(by_width, by_waste), sooner_first)
+  least_waste = merge_to_fit(gaps, by_width.sorted_by(i => waste(gaps, i)), budget, longest)
+  better_of(better_of(narrowest, least_waste), sooner_first)
 }
 
 // Returns the soonest deadline whose gaps aren't all in these runs, which serve the urgent first.
 fn first_unmet_deadline(gaps: [Gap], runs: [Run]) -> Int? {
-  var fetched = total_missing(runs)
-  for gap in gaps.sorted_by(gap => gap.deadline) {
-    if fetched < gap.span.length() { return gap.deadline }
-    fetched -= gap.span.length()
+  var fetched = total_missing(runs), due = gaps.map(gap => (gap.deadline, gap.span.length()))
+  due.sort_by_int(((deadline, _)) => deadline)
+  for (deadline, length) in due {
+    if fetched < length { return deadline }
+    fetched -= length
   }
 
   none
@@ -293,7 +286,10 @@ fn merge_to_fit(gaps: [Gap], bridges: [Size], budget: Budget, longest: Longest) 
   claim are_good_choice(result, gaps, budget, longest)
 
   // Once every run has its commands, another merge would only waste bytes.
-  most_merges = merges_needed(gaps, bridges, budget.commands, longest)
+  excess = gaps.sum(gap => i128(commands_for(gap.span.length(), longest))) - budget.commands
+  most_merges = merges_needed(bridges.size, excess, count => {
+    total_commands(merged(gaps, bridges[..count], longest), longest) > budget.commands
+  })
 
   // If the commands can't ask for more bytes than there are, every number of merges fits.
   if i128(budget.commands) * longest <= budget.bytes {
@@ -333,38 +329,6 @@ fn merge_to_fit(gaps: [Gap], bridges: [Size], budget: Budget, longest: Longest) 
   prove are_good_choice(other, gaps, budget, longest)
   better_of(chosen, other)
 }
-
-// Returns how many of the bridges have to be crossed for the runs to fit the commands, or all of
-// them.
-fn merges_needed(gaps: [Gap], bridges: [Size], commands: Size, longest: Longest) -> Size {
-  proved require are_in_order(gaps), are_bridges(bridges, gaps)
-  claim result <= bridges.size
-  claim if commands_apart(gaps, longest) <= commands { result == 0 }
-
-  // A merge saves at most one command, and without a limit it always does.
-  excess = gaps.sum(gap => i128(commands_for(gap.span.length(), longest))) - commands
-  if excess <= 0 { return 0 }
-  if excess >= bridges.size { return bridges.size }
-  least = Size(excess)
-  if total_commands(merged(gaps, bridges[..least], longest), longest) <= commands { return least }
-  bridges.size.partition_point(
-    count => total_commands(merged(gaps, bridges[..count], longest), longest) > commands
-  )
-}
-
-// Names each bridge by the gap that follows it.
-fn bridges_of(gaps: [Gap]) -> List<Size> {
-  claim are_bridges(result, gaps)
-
-  var bridges = List<Size>()
-  for i in 1..gaps.size {
-    if gaps[i].file == gaps[i - 1].file { bridges.push(i) }
-  }
-
-  bridges
-}
-
-fn bridge_width(gaps: [Gap], i: Size) -> Int { gaps[i].span.start - gaps[i - 1].span.end }
 
 // Merges the gaps across these bridges, and gives the commands to the most urgent runs. Between
 // equals, they go to the requests with the most missing bytes.

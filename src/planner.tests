@@ -303,7 +303,7 @@ test "leaving out runs that can't get a command changes no choice" (seed: u32, c
     need(1 + rng.below(hours), spans)
   })
 
-  gaps = gaps_of(needs, at_hour(0))
+  gaps = gaps_aboard(needs, at_hour(0))
   longest = 1 + rng.below(120)
   bridges = bridges_of(gaps).filter(_ => rng.below(4) == 0)
   expect best_runs(gaps, bridges, commands, longest)

@@ -3,7 +3,7 @@
 // Give a command a price and a missing byte a worth, both in bytes of bridge, and one scan finds
 // the runs that gain the most. No other runs fetch more with as few commands and bytes. So this
 // searches for the price and the worth at which those runs just fit the budgets.
-import ./runs { Gap }
+import ./gaps { Gap, bridge_width }
 
 data Choice { crossed: List<Bool>, commands: Int, bytes: Int }
 
@@ -36,8 +36,8 @@ fn best_choice(gaps: [Gap], required: Size, worth: F64, price: F64) -> Choice {
   var pays = List.filled(gaps.size, true), loss = 0.0
   for i, gap in gaps {
     var cost = price
-    if gap.bridge is some(width) and loss + F64(width) < price {
-      cost = loss + F64(width)
+    if gap.can_merge and loss + F64(bridge_width(gaps, i)) < price {
+      cost = loss + F64(bridge_width(gaps, i))
       choice.crossed[i] = true
     }
 
@@ -52,7 +52,11 @@ fn best_choice(gaps: [Gap], required: Size, worth: F64, price: F64) -> Choice {
     leads_on = is_fetched and choice.crossed[i]
     choice.crossed[i] = leads_on
     if is_fetched { choice.bytes += gap.span.length() }
-    if leads_on { choice.bytes += gap.bridge_width() } else if is_fetched { choice.commands += 1 }
+    if leads_on {
+      choice.bytes += bridge_width(gaps, i)
+    } else if is_fetched {
+      choice.commands += 1
+    }
   }
 
   choice

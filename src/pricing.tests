@@ -1,14 +1,9 @@
-import ./ranges { Offset, Span }
+import ./ranges { Offset }
+import ./samples { gaps_at }
 
 // Returns the starts of one file's gaps that are merged with the one before.
 fn merges(spans: [(Offset, Offset)], required: Size, commands: Int, bytes: Int) -> List<Int> {
-  gaps = List.filled_by(spans.size, i => {
-    (start, end) = spans[i]
-    bridge: Offset? = if i > 0 { start - spans[i - 1].1 } else { none }
-    Gap { file: 0, span: Span { start, end }, reach: 1, urgency: 0, bridge }
-  })
-
-  crossed = paying_merges(gaps, required, commands, bytes)
+  crossed = paying_merges(gaps_at(spans), required, commands, bytes)
   List.filled_by(spans.size, i => i).filter(i => crossed[i]).map(i => Int(spans[i].0))
 }
 

@@ -5,11 +5,12 @@
 // fetched, or merge gaps while a later pass is idle. So their ranges only serve as shares for a
 // layout, which keeps a schedule's rules and never gets less far along a run than they do.
 import ./division { Longest }
+import ./gaps { Gap }
 import ./layout { Layout, Share }
 import ./plan { Need }
 import ./planner
 import ./ranges { Offset, Ranges, Span }
-import ./runs { Gap, runs_of }
+import ./runs { runs_of }
 import ./schedule { Request, Schedule }
 
 // A range of one pass's plan, which begins in this gap.
@@ -25,7 +26,7 @@ data Stretch { first: Size, end: Size }
 fn stretches_of(gaps: [Gap]) -> List<Stretch> {
   var stretches = List<Stretch>()
   for i, gap in gaps {
-    if gap.bridge is none { stretches.push(Stretch { first: i, end: i }) }
+    if not gap.can_merge { stretches.push(Stretch { first: i, end: i }) }
     stretches[stretches.size - 1].end += 1
   }
 
@@ -70,7 +71,7 @@ pub fn Plans.laid_out(self, sent: Schedule, gaps: [Gap], longest: Longest) -> Li
   var crossed = List.filled(gaps.size, false)
   for range in @planned {
     for i in range.gap + 1..gaps.size {
-      if gaps[i].bridge is none or gaps[i].span.start >= range.span.end { break }
+      if not gaps[i].can_merge or gaps[i].span.start >= range.span.end { break }
       crossed[i] = true
     }
   }

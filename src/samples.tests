@@ -1,4 +1,5 @@
 // Small values for generated tests, and the plain forms in which tests compare results.
+import ./gaps { Gap }
 import ./passes { Pass }
 import ./plan { Budget, Need }
 import ./ranges { Offset, Ranges, Span }
@@ -30,6 +31,14 @@ pub fn need(hour: Int?, gaps: [(Offset, Offset)]) -> Need {
     missing: ranges_of(gaps),
     overwritten_at: hour.map(each => at_hour(each)),
   }
+}
+
+// The gaps of one file, which can all be merged.
+pub fn gaps_at(pairs: [(Offset, Offset)]) -> List<Gap> {
+  List.filled_by(pairs.size, i => {
+    (start, end) = pairs[i]
+    Gap { file: 0, span: span(start, end), deadline: 0, reach: 1, can_merge: i > 0 }
+  })
 }
 
 pub fn pass(hour: Int, commands: Size, bytes: Offset) -> Pass {

@@ -7,10 +7,11 @@
 // That search is a heuristic. Where it saves less than running `plan` before each pass would, the
 // schedule follows those plans instead.
 import ./division { Longest, divide }
+import ./gaps { Gap }
 import ./plan { Budget }
 import ./planner
 import ./replanning { Plans }
-import ./runs { Gap, gaps_of }
+import ./runs { unsent_gaps }
 import ./schedule { Request, Schedule }
 import ./stage { Proposal, Stage }
 
@@ -28,7 +29,7 @@ pub fn make_schedule(sent: Schedule, longest: Longest = division.no_limit) -> Sc
     return with_ranges(sent, as_planned(sent, longest), longest)
   }
 
-  gaps = gaps_of(sent)
+  gaps = unsent_gaps(sent)
   searched = with_ranges(sent, choose_ranges(gaps, sent.spare, longest), longest)
   plans = Plans.beating(searched.deferred_bytes(), sent, gaps, longest) else return searched
 
@@ -78,8 +79,8 @@ fn next_stage(gaps: [Gap], budgets: [Budget], longest: Longest) -> Proposal {
   var fitted = Proposal.empty(budgets.size)
   loop {
     fitted = with_more_files(fitted, gaps, budgets, longest)
-    urgency = gaps[fitted.gap_count()].urgency
-    end = gaps.partition_point(gap => gap.urgency <= urgency)
+    deadline = gaps[fitted.gap_count()].deadline
+    end = gaps.partition_point(gap => gap.deadline <= deadline)
     stage = Stage.of(gaps[..end], budgets, longest)
     fitted = stage.best_proposal(fitted)
     if end < gaps.size and fitted.fetches_all() { continue }
@@ -102,7 +103,7 @@ fn with_more_files(
 
   var ends = List<Size>()
   for i in fitted.gap_count() + 1..gaps.size {
-    if gaps[i - 1].urgency < gaps[i].urgency { ends.push(i) }
+    if gaps[i - 1].deadline < gaps[i].deadline { ends.push(i) }
   }
 
   var low = 0, high = ends.size

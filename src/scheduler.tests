@@ -384,7 +384,7 @@ test "a schedule that follows the plans keeps every rule, and saves as much" (se
   var rng = random.new(seed)
   for _ in 0..10 {
     sent = uneven_world(edit rng, 6)
-    gaps = gaps_of(sent)
+    gaps = unsent_gaps(sent)
     for longest in [any_scale(edit rng, 7), division.no_limit] {
       deferred = sent.deferred_bytes() - bytes_saved_by_plans(sent, longest)
       expect Plans.beating(deferred, sent, gaps, longest) is none

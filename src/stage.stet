@@ -1,12 +1,13 @@
 // Searches for the best way to fetch some gaps, of which only the least urgent may be deferred.
 import ./cover
 import ./division { Longest, commands_for }
+import ./gaps { Gap, bridge_width, bridges_by_width, merges_needed, put_first, waste }
 import ./layout { Cost, Layout, Share }
 import ./packing { Style }
 import ./plan { Budget }
 import ./pricing
 import ./ranges { Offset }
-import ./runs { Gap, Run, runs_in_place, runs_of }
+import ./runs { Run, runs_in_place, runs_of }
 import ./schedule { Request }
 
 // `crossed` says whether each gap is merged with the one before, and `shares` are by pass.
@@ -74,10 +75,10 @@ pub fn Stage.best_proposal(self, take fitted: Proposal) -> Proposal {
   var best = @judged(crossed, _ => fitted.shares)
   if best.fetches_all() { return best }
 
-  by_width = @bridges_by_width().filter(i => not crossed[i])
-  adds_several = @gaps[fitted.gap_count()].urgency < @gaps[@gaps.size - 1].urgency
+  by_width = bridges_by_width(@gaps).filter(i => not crossed[i])
+  adds_several = @gaps[fitted.gap_count()].deadline < @gaps[@gaps.size - 1].deadline
   for order in if adds_several { Order.all[..3] } else { Order.all[..] } {
-    if order is :cheapest and not cover.is_limited(@to_cover(), @longest) { continue }
+    if order is :cheapest and not cover.is_limited(@gaps, @longest) { continue }
     bridges = @reordered(by_width, order, fitted.gap_count(), best.cost)
     best.keep_better(@merged_to_fit(crossed, @affordable(crossed, bridges)))
     if best.fetches_all() { break }
@@ -95,7 +96,7 @@ pub fn Stage.polished(self, take best: Proposal) -> Proposal {
   var is_improving = @gaps.size <= 64 and @usable_commands() <= 512
   while is_improving {
     is_improving = false
-    for i in @bridges_by_width() {
+    for i in bridges_by_width(@gaps) {
       var crossed = copy best.crossed
       crossed[i] = not crossed[i]
       if best.keep_better(@hastened(crossed)) { is_improving = true }
@@ -119,65 +120,53 @@ fn Stage.hastened(self, crossed: [Bool]) -> Proposal {
   best
 }
 
-fn Stage.bridges_by_width(self) -> List<Int> {
-  var bridges = List.filled_by(@gaps.size, i => i).filter(i => @gaps[i].bridge is not none)
-  bridges.sort_by_int(i => @gaps[i].bridge_width())
-  bridges
-}
-
-// The sorts are stable, so equals stay in order of width.
+// Bridges that an order ranks equally stay in order of width.
 fn Stage.reordered(
   self,
-  by_width: [Int],
+  by_width: [Size],
   order: Order,
   sooner_count: Size,
   so_far: Cost,
-) -> List<Int> {
+) -> List<Size> {
   match order {
     :cheapest => {
-      crossed = cover.cheapest(@to_cover(), @usable_commands(), @longest).crossed
-      by_width.sorted_by(i => not crossed[i])
+      crossed = cover.cheapest(@gaps, @usable_commands(), @longest).crossed
+      put_first(by_width, i => crossed[i])
     }
     :narrowest => by_width
-    :least_waste => by_width.sorted_by(i => {
-      F64(@gaps[i].bridge_width()) / F64(@gaps[i - 1].span.length() + @gaps[i].span.length())
-    })
-    :sooner => by_width.sorted_by(i => i >= sooner_count)
+    :least_waste => by_width.sorted_by(i => waste(@gaps, i))
+    :sooner => put_first(by_width, i => i < sooner_count)
     :paying => {
       // A pass with few commands can't use all its bytes, so this goes by those used so far.
       commands = packing.usable_commands(@budgets, @gaps.size)
       bytes = @gaps.sum(gap => gap.span.length()) - so_far.deferred + so_far.merged
       pays = pricing.paying_merges(@gaps, sooner_count, commands, bytes)
-      by_width.sorted_by(i => not pays[i])
+      put_first(by_width, i => pays[i])
     }
   }
 }
 
-fn Stage.to_cover(self) -> List<cover.Gap> {
-  @gaps.map(gap => cover.Gap { span: gap.span, can_merge: gap.bridge is not none })
-}
-
 // Whether all the gaps would fit if the passes could pool their budgets. If not, they can't fit.
 pub fn Stage.might_fit(self) -> Bool {
-  bridges = @bridges_by_width()
+  bridges = bridges_by_width(@gaps)
   merges = @wanted - @usable_commands()
   merges <= bridges.size
-    and @gaps.sum(gap => gap.span.length()) + bridges[..merges].sum(i => @gaps[i].bridge_width())
+    and @gaps.sum(gap => gap.span.length()) + bridges[..merges].sum(i => bridge_width(@gaps, i))
       <= @budgets.sum(budget => budget.usable_bytes(@longest))
 }
 
 // Leaves out the bridges that would take a file past the bytes of the passes that reach it. The
 // least urgent gaps needn't all be fetched, so they keep theirs.
-fn Stage.affordable(self, crossed: [Bool], bridges: [Int]) -> List<Int> {
+fn Stage.affordable(self, crossed: [Bool], bridges: [Size]) -> List<Size> {
   // For each pass, what the passes so far have left after the runs that no later one reaches.
   var spare = @budgets.map(budget => budget.usable_bytes(@longest))
   for run in @runs(crossed) { spare[run.reach - 1] -= run.length }
   for pass in 1..spare.size { spare[pass] += spare[pass - 1] }
 
-  var kept = List<Int>()
+  var kept = List<Size>()
   last_pass = @gaps[@gaps.size - 1].reach - 1
   for i in bridges {
-    width = @gaps[i].bridge_width()
+    width = bridge_width(@gaps, i)
     edit affected = spare[@gaps[i].reach - 1..last_pass]
     if affected.any(bytes => bytes < width) { continue }
     for edit bytes in affected { bytes -= width }
@@ -189,18 +178,14 @@ fn Stage.affordable(self, crossed: [Bool], bridges: [Int]) -> List<Int> {
 
 // Returns how many of these bridges to cross, if the passes could pool their budgets: as many as
 // the commands call for, so long as the runs that get the commands fit the bytes.
-fn Stage.pooled_merges(self, crossed: [Bool], bridges: [Int]) -> Int {
+fn Stage.pooled_merges(self, crossed: [Bool], bridges: [Size]) -> Int {
   wanted = @commands_with(crossed)
   commands = packing.usable_commands(@budgets, wanted)
   bytes = @budgets.sum(budget => budget.usable_bytes(@longest))
 
-  // A merge saves at most one command, and without a limit it always does.
-  var high = min(wanted - commands, bridges.size)
-  if @commands_with(crossing(crossed, bridges[..high])) > commands {
-    high = bridges.size.partition_point(
-      count => @commands_with(crossing(crossed, bridges[..count])) > commands
-    )
-  }
+  var high: Int = merges_needed(bridges.size, wanted - commands, count => {
+    @commands_with(crossing(crossed, bridges[..count])) > commands
+  })
 
   var low = 0, middle = high
   while low < high {
@@ -231,7 +216,7 @@ fn Stage.first_bytes(self, runs: [Run], commands: Offset) -> Int {
 
 // Searches for how many of these bridges to cross, from the first. It starts from the estimate, and
 // takes shorter and shorter steps to whichever side is better.
-fn Stage.merged_to_fit(self, crossed: [Bool], bridges: [Int]) -> Proposal {
+fn Stage.merged_to_fit(self, crossed: [Bool], bridges: [Size]) -> Proposal {
   var count = @pooled_merges(crossed, bridges)
   var best = @packed(crossing(crossed, bridges[..count]))
 
@@ -261,7 +246,7 @@ fn Stage.merged_to_fit(self, crossed: [Bool], bridges: [Int]) -> Proposal {
   best
 }
 
-fn crossing(crossed: [Bool], bridges: [Int]) -> List<Bool> {
+fn crossing(crossed: [Bool], bridges: [Size]) -> List<Bool> {
   var more = copy crossed
   for i in bridges { more[i] = true }
 

@@ -1,9 +1,9 @@
 // The terms in which the planner's steps make their claims.
 part of planner
 
-// Each file's gaps are together and in order, and have one deadline.
+// Each file's gaps are together and in order, have one deadline, and can all be merged.
 spec fn are_in_order(gaps: [Gap]) -> Bool {
-  every j in 0..gaps.size {
+  have_every_bridge(gaps) and every j in 0..gaps.size {
     every i in 0..j {
       gaps[i].file < gaps[j].file
         or (gaps[i].file == gaps[j].file
@@ -11,6 +11,10 @@ spec fn are_in_order(gaps: [Gap]) -> Bool {
           and gaps[i].span.end < gaps[j].span.start)
     }
   }
+}
+
+spec fn have_every_bridge(gaps: [Gap]) -> Bool {
+  every i, gap in gaps { gap.can_merge == (i > 0 and gaps[i - 1].file == gap.file) }
 }
 
 spec fn are_bridges(bridges: [Size], gaps: [Gap]) -> Bool {
@@ -64,12 +68,12 @@ spec fn are_runs_of(runs: [Run], gaps: [Gap]) -> Bool {
 }
 
 // One of the runs has all of the gap.
-spec fn Gap.is_in(self, runs: [Run]) -> Bool {
+spec fn have_gap(runs: [Run], gap: Gap) -> Bool {
   any run in runs {
-    run.file == @file
-      and run.deadline == @deadline
-      and run.span.start <= @span.start
-      and @span.end <= run.span.end
+    run.file == gap.file
+      and run.deadline == gap.deadline
+      and run.span.start <= gap.span.start
+      and gap.span.end <= run.span.end
   }
 }
 
@@ -77,7 +81,7 @@ spec fn Gap.is_in(self, runs: [Run]) -> Bool {
 spec fn respect_urgency(runs: [Run], gaps: [Gap]) -> Bool {
   every run in runs {
     every gap in gaps {
-      if gap.deadline < run.deadline { gap.is_in(runs) }
+      if gap.deadline < run.deadline { have_gap(runs, gap) }
     }
   }
 }
@@ -94,7 +98,7 @@ spec fn commands_apart(gaps: [Gap], longest: Longest) -> Int {
 }
 
 spec fn have_every_gap(runs: [Run], gaps: [Gap]) -> Bool {
-  every gap in gaps { gap.is_in(runs) }
+  every gap in gaps { have_gap(runs, gap) }
 }
 
 spec fn cross_no_bridge(runs: [Run], gaps: [Gap]) -> Bool {
@@ -121,11 +125,11 @@ spec fn are_good_choice(runs: [Run], gaps: [Gap], budget: Budget, longest: Longe
         }
 }
 
-spec fn Gap.is_of(self, needs: [Need], resend_at: Moment) -> Bool {
-  @file < needs.size
-    and not needs[@file].is_overwritten(resend_at)
-    and @deadline == needs[@file].deadline()
-    and needs[@file].missing.spans.has(@span)
+spec fn is_gap_of(gap: Gap, needs: [Need], resend_at: Moment) -> Bool {
+  gap.file < needs.size
+    and not needs[gap.file].is_overwritten(resend_at)
+    and gap.deadline == needs[gap.file].deadline()
+    and needs[gap.file].missing.spans.has(gap.span)
 }
 
 spec fn lists_all(gaps: [Gap], file: Int, need: Need) -> Bool {
