@@ -42,7 +42,8 @@ pub fn cheapest(gaps: [Gap], commands: Offset, longest: Longest) -> Cover {
 
   var best = at_price(gaps, high, gaps.size, longest)
   while best.commands < commands and low + 1 < high {
-    middle = low + min(3 * min(low, high / 4) + 1, (high - low) / 2)  // The price is usually small.
+    // The price is usually small, so this about quadruples it until halving the range is shorter.
+    middle = low + min(3 * min(low, high / 4) + 1, (high - low) / 2)
     cover = at_price(gaps, middle, gaps.size, longest)
     if cover.commands > commands {
       low = middle
@@ -78,6 +79,10 @@ spec fn come_from(ways: [Way], earlier: [Way]) -> Bool {
   }
 }
 
+// Costs are whole bytes, so this much on or off a command's price is meant only to settle ties.
+// It's a power of two so that floats add it exactly.
+const nudge = 0.25
+
 // A merge that breaks even is only made among the first `eager` gaps.
 fn at_price(gaps: [Gap], price: Offset, eager: Size, longest: Longest) -> Cover {
   proved require have_real_bridges(gaps)
@@ -97,7 +102,8 @@ fn at_price(gaps: [Gap], price: Offset, eager: Size, longest: Longest) -> Cover 
     if gap.can_merge and i > 0 { cross(edit ways, bridge_width(gaps, i)) } else { ways.clear() }
 
     ways.push(Way { first: i, room: 0, extra: 0.0 })
-    fetch(edit ways, gap.span.length(), F64(price) + if i < eager { 0.25 } else { -0.25 }, longest)
+    nudged_price = F64(price) + if i < eager { nudge } else { -nudge }
+    fetch(edit ways, gap.span.length(), nudged_price, longest)
     firsts.push(ways[0].first)
   }
 
@@ -147,10 +153,14 @@ fn fetch(edit ways: List<Way>, length: Offset, price: F64, longest: Longest) {
 
   ways.sort_by(way => (way.extra, -way.room))
   least = ways[0].extra
+
+  // More room saves at most one command, so it can't make up for an extra cost above that price. A
+  // later command's price may be nudged the other way, which the added byte allows for.
+  most_extra = price + 1.0
   var kept = 0
   for i in 0..ways.size {
     way = Way { ..ways[i], extra: ways[i].extra - least }
-    if kept == 0 or (way.room > ways[kept - 1].room and way.extra <= price + 1.0) {
+    if kept == 0 or (way.room > ways[kept - 1].room and way.extra <= most_extra) {
       ways[kept] = way
       kept += 1
     }

@@ -7,7 +7,7 @@ import ./division { Longest, can_cross, commands_for, room_left }
 import ./gaps { Gap, bridge_width }
 import ./plan { Budget }
 import ./ranges { Offset, Span }
-import ./runs { Run }
+import ./runs { ScheduleRun }
 import ./schedule { Request }
 
 // Some bytes of a run, bridges included, that one pass is to fetch. It takes the commands
@@ -44,7 +44,7 @@ pub type Layout {
 // The most urgent runs come first. `shares` has a list for each pass, within its budget.
 pub fn Layout.of(
   gaps: [Gap],
-  runs: [Run],
+  runs: [ScheduleRun],
   budgets: [Budget],
   shares: [List<Share>],
   longest: Longest,
@@ -87,7 +87,7 @@ pub fn Layout.of(
 fn Layout.fetch(
   edit self,
   gaps: [Gap],
-  runs: [Run],
+  runs: [ScheduleRun],
   share: Share,
   pass: Size,
   edit merges: Heap<(Offset, Size)>,

@@ -2,7 +2,7 @@
 part of planner
 
 // Gives out the commands a request at a time, and cuts each run where its commands end.
-fn best_parts(runs: [Run], gaps: [Gap], commands: Size, longest: Longest) -> List<Run> {
+fn best_parts(runs: [PlanRun], gaps: [Gap], commands: Size, longest: Longest) -> List<PlanRun> {
   proved require are_in_order(gaps), are_runs_of(runs, gaps), respect_urgency(runs, gaps)
   proved require have_missing_edges(runs, gaps, longest)
   claim are_runs_of(result, gaps) and respect_urgency(result, gaps)
@@ -14,7 +14,7 @@ fn best_parts(runs: [Run], gaps: [Gap], commands: Size, longest: Longest) -> Lis
   claim if commands_in(runs, longest) <= commands { is_permutation(result, runs) }
 
   given = commands_by_run(runs, commands, longest)
-  var kept = List<Run>()
+  var kept = List<PlanRun>()
   for i, run in runs {
     invariant commands_in(kept, longest) == given[..i].sum()
     invariant every part in kept {
@@ -41,7 +41,7 @@ fn best_parts(runs: [Run], gaps: [Gap], commands: Size, longest: Longest) -> Lis
 data Bid { run: Size, up_to: Offset, deadline: Int, worth: Offset, missing: Offset }
 
 // A run makes a separate bid for its last request, which may be short.
-fn commands_by_run(runs: [Run], commands: Size, longest: Longest) -> List<Offset> {
+fn commands_by_run(runs: [PlanRun], commands: Size, longest: Longest) -> List<Offset> {
   claim result.size == runs.size and result.sum() == min(commands_in(runs, longest), commands)
   claim every i, run in runs { result[i] <= run.commands(longest) }
   claim if commands_in(runs, longest) <= commands {
@@ -91,7 +91,7 @@ fn commands_by_run(runs: [Run], commands: Size, longest: Longest) -> List<Offset
   given
 }
 
-fn Run.bid(self, run: Size, up_to: Offset, request_length: Offset) -> Bid {
+fn PlanRun.bid(self, run: Size, up_to: Offset, request_length: Offset) -> Bid {
   worth = division.worth(request_length, @span.length(), @missing)
   Bid { run, up_to, deadline: @deadline, worth, missing: @missing }
 }
@@ -99,12 +99,12 @@ fn Run.bid(self, run: Size, up_to: Offset, request_length: Offset) -> Bid {
 // The narrowest bridges may not be the cheapest, and a merge can push better bytes out of a
 // request. So this returns the best of these runs and those of other merges.
 fn improved(
-  take best: List<Run>,
+  take best: List<PlanRun>,
   gaps: [Gap],
   by_width: [Size],
   budget: Budget,
   longest: Longest,
-) -> List<Run> {
+) -> List<PlanRun> {
   proved require are_in_order(gaps), are_bridges(by_width, gaps)
   proved require are_good_choice(best, gaps, budget, longest)
   claim are_good_choice(result, gaps, budget, longest)
@@ -123,7 +123,7 @@ fn improved(
   best
 }
 
-fn merit(runs: [Run]) -> (i128, i128) { (total_missing(runs), -total_length(runs)) }
+fn merit(runs: [PlanRun]) -> (i128, i128) { (total_missing(runs), -total_length(runs)) }
 
 // Returns one or two ways to meet as many deadlines as any plan can. Each says whether each gap is
 // merged with the one before.

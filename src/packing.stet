@@ -3,7 +3,7 @@ import ./division { Longest, commands_for, room_left }
 import ./layout { Share }
 import ./plan { Budget }
 import ./ranges { Offset }
-import ./runs { Run }
+import ./runs { ScheduleRun }
 
 // How a pass picks from the runs, if it can't take them all. Cutting a run uses the last of the
 // pass's bytes, but its rest takes another command. No style is always the best.
@@ -14,7 +14,12 @@ pub type Style =
 
 // Returns each pass's shares. The runs are in order of urgency. The least urgent get what the
 // others leave, and the others may not all fit.
-pub fn pack(runs: [Run], budgets: [Budget], style: Style, longest: Longest) -> List<List<Share>> {
+pub fn pack(
+  runs: [ScheduleRun],
+  budgets: [Budget],
+  style: Style,
+  longest: Longest,
+) -> List<List<Share>> {
   sooner_count = runs.partition_point(run => run.deadline < runs[runs.size - 1].deadline)
   var all = shares_of(runs, budgets, longest)
   first_last = all.partition_point(share => share.run < sooner_count)
@@ -47,7 +52,7 @@ pub fn pack(runs: [Run], budgets: [Budget], style: Style, longest: Longest) -> L
 }
 
 // Returns a share for each request of each run, but no more full ones than the passes could take.
-fn shares_of(runs: [Run], budgets: [Budget], longest: Longest) -> List<Share> {
+fn shares_of(runs: [ScheduleRun], budgets: [Budget], longest: Longest) -> List<Share> {
   var shares = List<Share>()
   shares.reserve(runs.size)
   var full_left =
@@ -66,7 +71,12 @@ fn shares_of(runs: [Run], budgets: [Budget], longest: Longest) -> List<Share> {
 }
 
 // Brings data back sooner, by sharing out each two passes' runs again in the earlier one's favor.
-pub fn hasten(edit shares: List<List<Share>>, runs: [Run], budgets: [Budget], longest: Longest) {
+pub fn hasten(
+  edit shares: List<List<Share>>,
+  runs: [ScheduleRun],
+  budgets: [Budget],
+  longest: Longest,
+) {
   for early in 0..budgets.size {
     // An urgent run that gives way to one pass can free its place for a run from another, so each
     // pass gets a second turn.
@@ -107,7 +117,7 @@ fn total_length(shares: [Share]) -> Int { shares.sum(share => share.length) }
 // pass leaves can go in any earlier one.
 fn place(
   wanted: [Share],
-  runs: [Run],
+  runs: [ScheduleRun],
   budgets: [Budget],
   style: Style,
   longest: Longest,

@@ -9,7 +9,7 @@ fn packed(
 ) -> Text {
   runs = List.filled_by(sizes.size, i => {
     (reach, length) = sizes[i]
-    Run { first: i, end: i + 1, reach, deadline: reach, length, missing: length }
+    ScheduleRun { first: i, end: i + 1, reach, deadline: reach, length, missing: length }
   })
 
   pack(runs, budgets.map(((commands, bytes)) => Budget { commands, bytes }), style, longest)

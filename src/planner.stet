@@ -140,7 +140,7 @@ pub spec fn gap_bytes(needs: [Need], resend_at: Moment) -> Int {
   })
 }
 
-fn requests_by_file(runs: [Run], file_count: Size, longest: Longest) -> List<Ranges> {
+fn requests_by_file(runs: [PlanRun], file_count: Size, longest: Longest) -> List<Ranges> {
   proved require are_clear(runs), every run in runs { run.file < file_count }
   claim result.size == file_count
   claim every file, requests in result {
@@ -186,11 +186,12 @@ fn requests_by_file(runs: [Run], file_count: Size, longest: Longest) -> List<Ran
   requests
 }
 
-// A range to request. It begins and ends in a gap, and `missing` leaves out its
-// bridges.
-data Run { file: Size, deadline: Int, span: Span, first_gap: Size, missing: Offset }
+// A range to request. It begins with a gap, and `missing` leaves out its bridges. Unlike a
+// ScheduleRun, it's cut short where a budget runs out, so it may end partway through a gap. The
+// search for merges builds millions of these, and slows down with each field that's added.
+data PlanRun { file: Size, deadline: Int, span: Span, first_gap: Size, missing: Offset }
 
-fn Run.commands(self, longest: Longest) -> Offset { commands_for(@span.length(), longest) }
+fn PlanRun.commands(self, longest: Longest) -> Offset { commands_for(@span.length(), longest) }
 
 // Returns the gaps of the files that aren't overwritten yet, in the manifest's order.
 fn gaps_aboard(needs: [Need], resend_at: Moment) -> List<Gap> {
@@ -224,7 +225,7 @@ fn gaps_aboard(needs: [Need], resend_at: Moment) -> List<Gap> {
   gaps
 }
 
-fn choose_runs(gaps: [Gap], budget: Budget, longest: Longest) -> List<Run> {
+fn choose_runs(gaps: [Gap], budget: Budget, longest: Longest) -> List<PlanRun> {
   proved require are_in_order(gaps)
   claim are_good_choice(result, gaps, budget, longest)
 
@@ -236,7 +237,12 @@ fn choose_runs(gaps: [Gap], budget: Budget, longest: Longest) -> List<Run> {
 
 // Crosses the narrowest bridges first. If something then has to wait, other orders can bring back
 // more, so this tries two of them.
-fn best_of_orders(gaps: [Gap], by_width: [Size], budget: Budget, longest: Longest) -> List<Run> {
+fn best_of_orders(
+  gaps: [Gap],
+  by_width: [Size],
+  budget: Budget,
+  longest: Longest,
+) -> List<PlanRun> {
   proved require are_in_order(gaps), are_bridges(by_width, gaps)
   claim are_good_choice(result, gaps, budget, longest)
 
@@ -253,7 +259,7 @@ fn best_of_orders(gaps: [Gap], by_width: [Size], budget: Budget, longest: Longes
 }
 
 // Returns the soonest deadline whose gaps aren't all in these runs, which serve the urgent first.
-fn first_unmet_deadline(gaps: [Gap], runs: [Run]) -> Int? {
+fn first_unmet_deadline(gaps: [Gap], runs: [PlanRun]) -> Int? {
   var fetched = total_missing(runs), due = gaps.map(gap => (gap.deadline, gap.span.length()))
   due.sort_by_int(((deadline, _)) => deadline)
   for (deadline, length) in due {
@@ -265,23 +271,23 @@ fn first_unmet_deadline(gaps: [Gap], runs: [Run]) -> Int? {
 }
 
 // Every choice serves the files in order of urgency, so the one with more missing bytes is better.
-fn better_of(take first: List<Run>, take second: List<Run>) -> List<Run> {
+fn better_of(take first: List<PlanRun>, take second: List<PlanRun>) -> List<PlanRun> {
   claim result == first or result == second
 
   if total_missing(second) > total_missing(first) { second } else { first }
 }
 
 // Totals over many files are 128 bits wide, so that no list of needs can overflow them.
-fn total_missing(runs: [Run]) -> i128 { runs.sum(run => i128(run.missing)) }
+fn total_missing(runs: [PlanRun]) -> i128 { runs.sum(run => i128(run.missing)) }
 
-fn total_length(runs: [Run]) -> i128 { runs.sum(run => i128(run.span.length())) }
+fn total_length(runs: [PlanRun]) -> i128 { runs.sum(run => i128(run.span.length())) }
 
-fn total_commands(runs: [Run], longest: Longest) -> i128 {
+fn total_commands(runs: [PlanRun], longest: Longest) -> i128 {
   runs.sum(run => i128(run.commands(longest)))
 }
 
 // Crosses as many of the bridges as the budget calls for, from the first.
-fn merge_to_fit(gaps: [Gap], bridges: [Size], budget: Budget, longest: Longest) -> List<Run> {
+fn merge_to_fit(gaps: [Gap], bridges: [Size], budget: Budget, longest: Longest) -> List<PlanRun> {
   proved require are_in_order(gaps), are_bridges(bridges, gaps)
   claim are_good_choice(result, gaps, budget, longest)
 
@@ -332,7 +338,7 @@ fn merge_to_fit(gaps: [Gap], bridges: [Size], budget: Budget, longest: Longest) 
 
 // Merges the gaps across these bridges, and gives the commands to the most urgent runs. Between
 // equals, they go to the requests with the most missing bytes.
-fn best_runs(gaps: [Gap], bridges: [Size], commands: Size, longest: Longest) -> List<Run> {
+fn best_runs(gaps: [Gap], bridges: [Size], commands: Size, longest: Longest) -> List<PlanRun> {
   proved require are_in_order(gaps), are_bridges(bridges, gaps)
   claim are_runs_of(result, gaps)
     and commands_in(result, longest) <= commands
@@ -357,17 +363,23 @@ fn best_runs(gaps: [Gap], bridges: [Size], commands: Size, longest: Longest) -> 
 }
 
 // Leaves out most of the runs that are too far down to get a command, which saves sorting them.
-fn contenders(take runs: List<Run>, gaps: [Gap], commands: Size, longest: Longest) -> List<Run> {
+fn contenders(
+  take runs: List<PlanRun>,
+  gaps: [Gap],
+  commands: Size,
+  longest: Longest,
+) -> List<PlanRun> {
   proved require are_runs_of(runs, gaps), have_every_gap(runs, gaps)
   claim are_runs_of(result, gaps) and respect_urgency(result, gaps)
   claim every run in result { runs.has(run) }
   claim result == runs
     or (commands < commands_in(result, longest) and commands < commands_in(runs, longest))
 
-  // A sample suggests a rank that's reached by somewhat more runs than there are commands.
+  // A sample suggests a rank that's reached by somewhat more runs than there are commands. If it's
+  // wrong, all the runs are kept, so the guess only affects the speed.
   var sample = List.filled_by(runs.size / sample_stride, i => runs[i * sample_stride].rank(longest))
   sample.sort()
-  cutoff = sample.get(commands / (sample_stride * 3 / 4) + 8) else return runs
+  cutoff = sample.get(commands / runs_per_sample + spare_samples) else return runs
   kept = runs.filter(run => run.deadline <= cutoff.0 and run.rank(longest) <= cutoff)
   if kept.size > commands { kept } else { runs }
 }
@@ -375,13 +387,18 @@ fn contenders(take runs: List<Run>, gaps: [Gap], commands: Size, longest: Longes
 // It's prime, so that files with the same number of gaps aren't all sampled at the same gap.
 const sample_stride = 61
 
+// Each sample is only counted on for three quarters of the runs that it stands for on average. With
+// few commands, chance matters more than that, so the cutoff also goes some samples further.
+const runs_per_sample = sample_stride * 3 / 4
+const spare_samples = 8
+
 // The order in which runs get their first command.
-fn Run.rank(self, longest: Longest) -> (Int, Int, Int) {
+fn PlanRun.rank(self, longest: Longest) -> (Int, Int, Int) {
   (@deadline, -division.worth(longest, @span.length(), @missing), -@missing)
 }
 
 // Crosses those of the bridges that fall inside a request.
-fn merged(gaps: [Gap], bridges: [Size], longest: Longest) -> List<Run> {
+fn merged(gaps: [Gap], bridges: [Size], longest: Longest) -> List<PlanRun> {
   proved require are_in_order(gaps), are_bridges(bridges, gaps)
   claim are_runs_of(result, gaps) and have_every_gap(result, gaps)
   claim have_missing_edges(result, gaps, longest)
@@ -400,7 +417,7 @@ fn merged(gaps: [Gap], bridges: [Size], longest: Longest) -> List<Run> {
     is_merged[i] = true
   }
 
-  var runs = List<Run>()
+  var runs = List<PlanRun>()
   runs.reserve(gaps.size)
   for i, gap in gaps {
     invariant if i == 0 {
@@ -433,7 +450,7 @@ fn merged(gaps: [Gap], bridges: [Size], longest: Longest) -> List<Run> {
         and division.can_cross(runs[runs.size - 1].span.length(), bridge_width(gaps, i), longest) {
       runs[runs.size - 1].add(gap.span)
     } else {
-      runs.push(Run {
+      runs.push(PlanRun {
         file: gap.file,
         deadline: gap.deadline,
         span: gap.span,
@@ -447,13 +464,13 @@ fn merged(gaps: [Gap], bridges: [Size], longest: Longest) -> List<Run> {
 }
 
 // Stretches the run over some missing bytes.
-fn Run.add(edit self, span: Span) {
+fn PlanRun.add(edit self, span: Span) {
   @span = Span { start: min(@span.start, span.start), end: max(@span.end, span.end) }
   @missing += span.length()
 }
 
 // Spends the bytes on the most urgent runs, and between equals on those that waste the least.
-fn trimmed(take runs: List<Run>, gaps: [Gap], bytes: Offset) -> List<Run> {
+fn trimmed(take runs: List<PlanRun>, gaps: [Gap], bytes: Offset) -> List<PlanRun> {
   proved require are_in_order(gaps), are_runs_of(runs, gaps), respect_urgency(runs, gaps)
   claim respect_urgency(result, gaps)
   claim are_runs_of(result, gaps) and bytes_in(result) <= bytes
@@ -468,7 +485,7 @@ fn trimmed(take runs: List<Run>, gaps: [Gap], bytes: Offset) -> List<Run> {
   // The second sort is stable, and keeps urgency from resting on how floats compare.
   runs.sort_by(run => F64(run.span.length()) / F64(run.missing))
   runs.sort_by_int(run => run.deadline)
-  var kept = List<Run>(), bytes_left = bytes, last_deadline = Int.max_value()
+  var kept = List<PlanRun>(), bytes_left = bytes, last_deadline = Int.max_value()
   prove are_runs_of(runs, gaps) and respect_urgency(runs, gaps)
   prove is_permutation(runs, old runs)
   prove if cross_no_bridge(old runs, gaps) { cross_no_bridge(runs, gaps) }
@@ -512,14 +529,14 @@ fn trimmed(take runs: List<Run>, gaps: [Gap], bytes: Offset) -> List<Run> {
 }
 
 // Returns the run up to its last missing byte before `end`.
-fn Run.cut_at(self, end: Offset, gaps: [Gap]) -> Run {
+fn PlanRun.cut_at(self, end: Offset, gaps: [Gap]) -> PlanRun {
   require @span.start < end < @span.end
   proved require are_in_order(gaps), @lies_on(gaps)
   claim result.is_start_of(self) and result.span.end <= end and result.lies_on(gaps)
   claim if @span.end <= gaps[@first_gap].span.end { result.span.end == end }
   claim if is_missing(gaps, @file, end - 1) { result.span.end == end }
 
-  var part = Run { ..self, missing: 0 }
+  var part = PlanRun { ..self, missing: 0 }
   for done, gap in gaps[@first_gap..] {
     invariant if done == 0 { part.missing == 0 } else { part.lies_on(gaps) }
 

@@ -33,14 +33,22 @@ pub fn unsent_gaps(sent: Schedule) -> List<Gap> {
 }
 
 // The gaps from `first` up to `end`, which could be requested as one range. `length` counts the
-// bridges between them, and `missing` doesn't.
-pub data Run { first: Size, end: Size, reach: Size, deadline: Int, length: Offset, missing: Offset }
+// bridges between them, and `missing` doesn't. Unlike a PlanRun, it always has whole gaps, since
+// several passes may each fetch a share of it.
+pub data ScheduleRun {
+  first: Size,
+  end: Size,
+  reach: Size,
+  deadline: Int,
+  length: Offset,
+  missing: Offset,
+}
 
 // About how many missing bytes a request of this length would fetch.
-pub fn Run.worth(self, length: Offset) -> Int { division.worth(length, @length, @missing) }
+pub fn ScheduleRun.worth(self, length: Offset) -> Int { division.worth(length, @length, @missing) }
 
 // Returns the most urgent runs first, and between equals those with the most missing in a request.
-pub fn runs_of(gaps: [Gap], crossed: [Bool], longest: Longest) -> List<Run> {
+pub fn runs_of(gaps: [Gap], crossed: [Bool], longest: Longest) -> List<ScheduleRun> {
   var runs = runs_in_place(gaps, crossed, longest)
   runs.sort_by_int(run => -run.missing)
   if runs.any(run => run.length > longest) { runs.sort_by_int(run => -run.worth(longest)) }
@@ -50,8 +58,8 @@ pub fn runs_of(gaps: [Gap], crossed: [Bool], longest: Longest) -> List<Run> {
 
 // `crossed` says whether to merge each gap with the one before, if their bridge is inside a
 // request.
-pub fn runs_in_place(gaps: [Gap], crossed: [Bool], longest: Longest) -> List<Run> {
-  var runs = List<Run>()
+pub fn runs_in_place(gaps: [Gap], crossed: [Bool], longest: Longest) -> List<ScheduleRun> {
+  var runs = List<ScheduleRun>()
   for i, gap in gaps {
     length = gap.span.length()
     if crossed[i] and can_cross(runs[runs.size - 1].length, bridge_width(gaps, i), longest) {
@@ -60,7 +68,7 @@ pub fn runs_in_place(gaps: [Gap], crossed: [Bool], longest: Longest) -> List<Run
       run.length += bridge_width(gaps, i) + length
       run.missing += length
     } else {
-      runs.push(Run {
+      runs.push(ScheduleRun {
         first: i,
         end: i + 1,
         reach: gap.reach,

@@ -25,6 +25,8 @@ pub fn make_schedule(sent: Schedule, longest: Longest = division.no_limit) -> Sc
     request.span.end - request.span.start <= longest
   }
 
+  // One pass with nothing sent is just what `plan` is asked, and the two commands have to agree.
+  // The search could choose other ranges, even where they save no more.
   if sent.passes.size == 1 and sent.requests.is_empty() {
     return with_ranges(sent, as_planned(sent, longest), longest)
   }

@@ -7,7 +7,7 @@ import ./packing { Style }
 import ./plan { Budget }
 import ./pricing
 import ./ranges { Offset }
-import ./runs { Run, runs_in_place, runs_of }
+import ./runs { ScheduleRun, runs_in_place, runs_of }
 import ./schedule { Request }
 
 // `crossed` says whether each gap is merged with the one before, and `shares` are by pass.
@@ -32,13 +32,31 @@ fn Proposal.keep_better(edit self, take other: Proposal) -> ignorable Bool {
   true
 }
 
-// Which bridges to cross first. The last two are only for fetching more of the least urgent gaps.
-type Order =
-  | cheapest     // those that fetch everything with the fewest bytes under a limit
-  | narrowest    // the cheapest way to fetch everything, if there's no limit
-  | least_waste  // the narrowest for the size of their gaps
-  | sooner       // those of the more urgent gaps, which frees commands for the others
-  | paying       // those that bring in the most for what they cost
+// Which bridges to cross first. If two orders do equally well, the earlier one is kept. Those that
+// favor some gaps over others only help to fetch more of the least urgent, so they're skipped when
+// several deadlines have to fit in full.
+table Order   | favors_some: Bool {
+  cheapest    | false  // those that fetch everything with the fewest bytes under a limit
+  narrowest   | false  // the cheapest way to fetch everything, if there's no limit
+  least_waste | false  // the narrowest for the size of their gaps
+  sooner      | true   // those of the more urgent gaps, which frees commands for the others
+  paying      | true   // those that bring in the most for what they cost
+}
+
+// These trade what a schedule saves against how long it takes. None affects its rules.
+//
+// With few gaps and requests, one merge can matter a lot, and there's time to try each the other
+// way.
+const max_gaps_to_polish = 64
+const max_commands_to_polish = 512
+
+// A cut costs a command, which matters if a pass has fewer than this. Trying it both ways doubles
+// the time.
+const many_commands_per_pass = 64
+
+// The search for a number of merges stops short of steps of one in this many gaps. Among thousands,
+// the shorter ones would take half the time and gain very little.
+const gaps_per_shortest_step = 512
 
 // The gaps are in order of urgency. With no merges, they'd take `wanted` commands.
 pub type Stage { gaps: [Gap], budgets: List<Budget>, longest: Longest, wanted: Offset }
@@ -58,7 +76,7 @@ pub fn Stage.of(gaps: [Gap], budgets: [Budget], longest: Longest) -> Stage {
   }
 }
 
-fn Stage.runs(self, crossed: [Bool]) -> List<Run> { runs_of(@gaps, crossed, @longest) }
+fn Stage.runs(self, crossed: [Bool]) -> List<ScheduleRun> { runs_of(@gaps, crossed, @longest) }
 
 fn Stage.usable_commands(self) -> Offset { packing.usable_commands(@budgets, @wanted) }
 
@@ -77,7 +95,8 @@ pub fn Stage.best_proposal(self, take fitted: Proposal) -> Proposal {
 
   by_width = bridges_by_width(@gaps).filter(i => not crossed[i])
   adds_several = @gaps[fitted.gap_count()].deadline < @gaps[@gaps.size - 1].deadline
-  for order in if adds_several { Order.all[..3] } else { Order.all[..] } {
+  for order in Order.all {
+    if order.favors_some and adds_several { continue }
     if order is :cheapest and not cover.is_limited(@gaps, @longest) { continue }
     bridges = @reordered(by_width, order, fitted.gap_count(), best.cost)
     best.keep_better(@merged_to_fit(crossed, @affordable(crossed, bridges)))
@@ -91,9 +110,8 @@ pub fn Stage.best_proposal(self, take fitted: Proposal) -> Proposal {
 pub fn Stage.polished(self, take best: Proposal) -> Proposal {
   best.keep_better(@hastened(best.crossed))
 
-  // With few gaps and requests, one merge can matter a lot, and there's time to try each the other
-  // way.
-  var is_improving = @gaps.size <= 64 and @usable_commands() <= 512
+  var is_improving =
+    @gaps.size <= max_gaps_to_polish and @usable_commands() <= max_commands_to_polish
   while is_improving {
     is_improving = false
     for i in bridges_by_width(@gaps) {
@@ -202,7 +220,7 @@ fn Stage.commands_with(self, crossed: [Bool]) -> Offset {
 }
 
 // How many bytes these commands would ask for, if they went to the runs in order.
-fn Stage.first_bytes(self, runs: [Run], commands: Offset) -> Int {
+fn Stage.first_bytes(self, runs: [ScheduleRun], commands: Offset) -> Int {
   var bytes = 0, left = commands
   for run in runs {
     needed = commands_for(run.length, @longest)
@@ -227,9 +245,8 @@ fn Stage.merged_to_fit(self, crossed: [Bool], bridges: [Size]) -> Proposal {
     step *= 4
   }
 
-  // Among thousands of gaps, the shortest steps would take half the time and gain very little.
   if not best.fetches_all() { step = bridges.size }
-  while step > @gaps.size / 512 {
+  while step > @gaps.size / gaps_per_shortest_step {
     for other in [count - step, count + step] {
       if 0 <= other <= bridges.size
           and best.keep_better(@packed(crossing(crossed, bridges[..other]))) {
@@ -253,17 +270,20 @@ fn crossing(crossed: [Bool], bridges: [Size]) -> List<Bool> {
   more
 }
 
-// A cut costs a command, which matters if a pass has few. Trying it both ways doubles the time.
 fn Stage.packed(self, crossed: [Bool]) -> Proposal {
   var best = @judged(crossed, runs => packing.pack(runs, @budgets, :cut, @longest))
-  if @usable_commands() < 64 * @budgets.size {
+  if @usable_commands() < many_commands_per_pass * @budgets.size {
     best.keep_better(@judged(crossed, runs => packing.pack(runs, @budgets, :whole, @longest)))
   }
 
   best
 }
 
-fn Stage.judged(self, crossed: [Bool], share_out: fn([Run]) -> List<List<Share>>) -> Proposal {
+fn Stage.judged(
+  self,
+  crossed: [Bool],
+  share_out: fn([ScheduleRun]) -> List<List<Share>>,
+) -> Proposal {
   runs = @runs(crossed)
   shares = share_out(runs)
   Proposal { crossed, shares, cost: Layout.of(@gaps, runs, @budgets, shares, @longest).cost(@gaps) }

@@ -22,7 +22,7 @@ spec fn are_bridges(bridges: [Size], gaps: [Gap]) -> Bool {
 }
 
 // The run begins with a gap, and ends in a gap of the same file.
-spec fn Run.lies_on(self, gaps: [Gap]) -> Bool {
+spec fn PlanRun.lies_on(self, gaps: [Gap]) -> Bool {
   @first_gap < gaps.size
     and gaps[@first_gap].file == @file
     and gaps[@first_gap].deadline == @deadline
@@ -36,7 +36,7 @@ spec fn is_missing(gaps: [Gap], file: Int, at: Int) -> Bool {
 }
 
 // Once the runs are divided, no request begins or ends in a bridge.
-spec fn have_missing_edges(runs: [Run], gaps: [Gap], longest: Longest) -> Bool {
+spec fn have_missing_edges(runs: [PlanRun], gaps: [Gap], longest: Longest) -> Bool {
   every run in runs {
     every at in run.span.start..run.span.end {
       if division.is_edge(at - run.span.start, longest) { is_missing(gaps, run.file, at) }
@@ -44,7 +44,7 @@ spec fn have_missing_edges(runs: [Run], gaps: [Gap], longest: Longest) -> Bool {
   }
 }
 
-spec fn Run.is_start_of(self, whole: Run) -> Bool {
+spec fn PlanRun.is_start_of(self, whole: PlanRun) -> Bool {
   @file == whole.file
     and @deadline == whole.deadline
     and @first_gap == whole.first_gap
@@ -52,23 +52,23 @@ spec fn Run.is_start_of(self, whole: Run) -> Bool {
     and @span.end <= whole.span.end
 }
 
-spec fn Run.is_clear_of(self, other: Run) -> Bool {
+spec fn PlanRun.is_clear_of(self, other: PlanRun) -> Bool {
   @file != other.file or @span.is_clear_of(other.span)
 }
 
 // No two runs overlap or touch, so each is a range of its own.
-spec fn are_clear(runs: [Run]) -> Bool {
+spec fn are_clear(runs: [PlanRun]) -> Bool {
   every i in 0..runs.size {
     every j in 0..runs.size { i == j or runs[i].is_clear_of(runs[j]) }
   }
 }
 
-spec fn are_runs_of(runs: [Run], gaps: [Gap]) -> Bool {
+spec fn are_runs_of(runs: [PlanRun], gaps: [Gap]) -> Bool {
   are_clear(runs) and every run in runs { run.lies_on(gaps) }
 }
 
 // One of the runs has all of the gap.
-spec fn have_gap(runs: [Run], gap: Gap) -> Bool {
+spec fn have_gap(runs: [PlanRun], gap: Gap) -> Bool {
   any run in runs {
     run.file == gap.file
       and run.deadline == gap.deadline
@@ -78,7 +78,7 @@ spec fn have_gap(runs: [Run], gap: Gap) -> Bool {
 }
 
 // The runs have every gap that's more urgent than one of them.
-spec fn respect_urgency(runs: [Run], gaps: [Gap]) -> Bool {
+spec fn respect_urgency(runs: [PlanRun], gaps: [Gap]) -> Bool {
   every run in runs {
     every gap in gaps {
       if gap.deadline < run.deadline { have_gap(runs, gap) }
@@ -86,9 +86,9 @@ spec fn respect_urgency(runs: [Run], gaps: [Gap]) -> Bool {
   }
 }
 
-spec fn bytes_in(runs: [Run]) -> Int { runs.sum(run => run.span.end - run.span.start) }
+spec fn bytes_in(runs: [PlanRun]) -> Int { runs.sum(run => run.span.end - run.span.start) }
 
-spec fn commands_in(runs: [Run], longest: Longest) -> Int {
+spec fn commands_in(runs: [PlanRun], longest: Longest) -> Int {
   runs.sum(run => division.request_count(run.span.end - run.span.start, longest))
 }
 
@@ -97,11 +97,11 @@ spec fn commands_apart(gaps: [Gap], longest: Longest) -> Int {
   gaps.sum(gap => division.request_count(gap.span.end - gap.span.start, longest))
 }
 
-spec fn have_every_gap(runs: [Run], gaps: [Gap]) -> Bool {
+spec fn have_every_gap(runs: [PlanRun], gaps: [Gap]) -> Bool {
   every gap in gaps { have_gap(runs, gap) }
 }
 
-spec fn cross_no_bridge(runs: [Run], gaps: [Gap]) -> Bool {
+spec fn cross_no_bridge(runs: [PlanRun], gaps: [Gap]) -> Bool {
   every run in runs {
     run.first_gap < gaps.size and run.span.end <= gaps[run.first_gap].span.end
   }
@@ -110,7 +110,7 @@ spec fn cross_no_bridge(runs: [Run], gaps: [Gap]) -> Bool {
 spec fn bytes_missing(gaps: [Gap]) -> Int { gaps.sum(gap => gap.span.end - gap.span.start) }
 
 // All that `make_plan` needs of a choice.
-spec fn are_good_choice(runs: [Run], gaps: [Gap], budget: Budget, longest: Longest) -> Bool {
+spec fn are_good_choice(runs: [PlanRun], gaps: [Gap], budget: Budget, longest: Longest) -> Bool {
   are_runs_of(runs, gaps)
     and have_missing_edges(runs, gaps, longest)
     and respect_urgency(runs, gaps)
@@ -138,7 +138,7 @@ spec fn lists_all(gaps: [Gap], file: Int, need: Need) -> Bool {
   }
 }
 
-spec fn Bid.is_for(self, runs: [Run], longest: Longest) -> Bool {
+spec fn Bid.is_for(self, runs: [PlanRun], longest: Longest) -> Bool {
   @run < runs.size and @deadline == runs[@run].deadline and @up_to <= runs[@run].commands(longest)
 }
 
@@ -148,7 +148,7 @@ proof fn order_is_free(one: [Span], other: [Span], longest: Longest) {
   claim one.sum(span => span.end - span.start) == other.sum(span => span.end - span.start)
 }
 
-proof fn commands_limit_bytes(runs: [Run], longest: Longest) {
+proof fn commands_limit_bytes(runs: [PlanRun], longest: Longest) {
   claim bytes_in(runs) <= commands_in(runs, longest) * longest
 
   if runs.size > 0 { commands_limit_bytes(runs[..runs.size - 1], longest) }
