@@ -3,7 +3,7 @@
 // The passes are filled in time order, and each run is fetched from its start. Whatever was
 // proposed, a pass only has both commands and bytes to spare if nothing that it reaches is left.
 // The requests aren't divided yet, but each counts for the commands that it will take.
-import ./division { Longest, can_cross, commands_for, room_left }
+import ./division { Longest, commands_for, room_left }
 import ./gaps { Gap, bridge_width }
 import ./plan { Budget }
 import ./ranges { Offset, Span }
@@ -14,21 +14,48 @@ import ./schedule { Request }
 // that a range of that length would.
 pub data Share { run: Size, length: Offset }
 
-// The bytes of a gap that one pass fetches. If it's merged, it continues the gap before's range.
+// The bytes of a gap that one pass fetches.
 data Part {
   gap: Size,
   pass: Size,
-  length: Offset,
-  lead: Offset,    // how many bytes of its range come before it, if it's merged
-  next: Size = 0,  // the part that was merged after it, or 0, since the first part is never merged
+  length: Offset = 0,
+  is_merged: Bool = false,  // whether it continues the range of the part before
+  room: Offset = 0,         // how many of its bytes can go in a request that began before it
+  next: Size? = none,       // the part that was merged after it
 }
-
-fn Part.is_merged(self) -> Bool { @lead > 0 }
 
 // How many of its range's requests begin in this part.
-fn Part.commands(self, longest: Longest) -> Int {
-  commands_for(@lead + @length, longest) - commands_for(@lead, longest)
+fn Part.commands(self, longest: Longest) -> Offset {
+  commands_for(max(@length - @room, 0), longest)
 }
+
+// How many more bytes its last request can take. Without a limit, a request never fills up.
+fn Part.room_after(self, longest: Longest) -> Offset {
+  if longest == division.no_limit { return division.no_limit }
+  if @length <= @room { @room - @length } else { room_left(@length - @room, longest) }
+}
+
+// Merges it with the range before, if that has room for the bridge and a missing byte.
+fn Part.follow(edit self, room_before: Offset, bridge: Offset) {
+  @is_merged = bridge < room_before
+  @room = max(room_before - bridge, 0)
+}
+
+fn Part.begin_range(edit self) {
+  @is_merged = false
+  @room = 0
+}
+
+// Gives a new part as many of these bytes as the spare commands can ask for, and pays for them.
+fn Part.fill(edit self, wanted: Offset, edit spare: Budget, longest: Longest) {
+  @length = wanted
+  if @commands(longest) > spare.commands { @length = @room + spare.commands * longest }
+  spare.commands -= @commands(longest)
+  spare.bytes -= @length
+}
+
+// The width of each bridge that a pass crosses, and the part that follows it.
+type Merges = Heap<(Offset, Size)>
 
 // `gap` is the run's first that isn't fetched in full, and `part` is the latest part of that gap.
 data Progress { gap: Size, part: Size? }
@@ -59,8 +86,7 @@ pub fn Layout.of(
 
   var next = 0
   for pass in 0..budgets.size {
-    // The width of each bridge that this pass crosses, and the part that follows it.
-    var merges = Heap<(Offset, Size)>()
+    var merges = Merges()
     for share in shares[pass] { layout.fetch(gaps, runs, share, pass, edit merges) }
 
     // A spare command fetches the most urgent run that's left, or else undoes the widest merge.
@@ -75,7 +101,7 @@ pub fn Layout.of(
         layout.fetch(gaps, runs, Share { run: next, length: bytes }, pass, edit merges)
       } else {
         (_, part) = merges.pop((a, b) => a > b) else break
-        if layout.parts[part].is_merged() { layout.undo_merge(gaps, part) }
+        layout.undo_merge(gaps, part)
       }
     }
   }
@@ -90,79 +116,76 @@ fn Layout.fetch(
   runs: [ScheduleRun],
   share: Share,
   pass: Size,
-  edit merges: Heap<(Offset, Size)>,
+  edit merges: Merges,
 ) {
-  edit progress = @progress[share.run]
-  edit spare = @spare[pass]
-  var room = share.length, latest: Size = 0, range_length: Offset = 0
-  if progress.part is some(part) and @parts[part].pass == pass {
-    latest = part
-    range_length = @parts[part].lead + @parts[part].length
-  }
-
-  first = progress.gap
+  first = @progress[share.run].gap
+  var bytes = share.length, latest = @open_part(share.run, pass)
   for gap in first..runs[share.run].end {
     bridge = if gap == first { 0 } else { bridge_width(gaps, gap) }
-    if room <= bridge { break }
+    if bytes <= bridge { break }
 
-    // The bytes go on the end of the latest part's range if they can, and otherwise begin one.
-    continues = gap == first or can_cross(range_length, bridge, @longest)
-    lead = if continues { range_length + bridge } else { 0 }
-    var length = min(@left[gap], room - bridge)
-    var commands = commands_for(lead + length, @longest) - commands_for(lead, @longest)
-    if commands > spare.commands {
-      commands = spare.commands
-      length = room_left(lead, @longest) + commands * @longest
-      if length == 0 { break }
-    }
+    var part = Part { gap, pass }
+    if latest is some(at) { part.follow(@parts[at].room_after(@longest), bridge) }
+    part.fill(min(@left[gap], bytes - bridge), edit @spare[pass], @longest)
+    if part.length == 0 { break }
 
-    room -= bridge + length
-    spare.commands -= commands
-    spare.bytes -= if continues { bridge + length } else { length }
-    @left[gap] -= length
-    range_length = lead + length
-
-    if lead > 0 and gap == first {
-      @parts[latest].length += length
-    } else {
-      if lead > 0 {
-        @parts[latest].next = @parts.size
-        merges.push((bridge, @parts.size), (a, b) => a > b)
-      }
-
-      latest = @parts.size
-      @parts.push(Part { gap, pass, length, lead })
-    }
-
+    bytes -= bridge + part.length
+    latest = @add(part, latest, bridge, edit merges)
     if @left[gap] > 0 {
-      progress.part = latest
+      @progress[share.run].part = latest
       break
     }
 
-    progress = Progress { gap: gap + 1, part: none }
+    @progress[share.run] = Progress { gap: gap + 1, part: none }
   }
 }
 
-// Begins a new range at this merged part, which takes at most one more command. That range is
-// divided from its own start, so a later bridge may no longer fall inside a request.
-fn Layout.undo_merge(edit self, gaps: [Gap], first: Size) {
-  var at = first, range_length: Offset = 0, commands = 0
-  pass = @parts[first].pass
-  loop {
-    edit part = @parts[at]
-    bridge = bridge_width(gaps, part.gap)
-    commands -= part.commands(@longest)
-    part.lead = if can_cross(range_length, bridge, @longest) { range_length + bridge } else { 0 }
-    commands += part.commands(@longest)
-    if not part.is_merged() { @spare[pass].bytes += bridge }
-    range_length = part.lead + part.length
+// Returns the part in which this pass left off, if that was partway through a gap of the run.
+fn Layout.open_part(self, run: Size, pass: Size) -> Size? {
+  at = try @progress[run].part
+  if @parts[at].pass == pass { at } else { none }
+}
 
-    // Without a limit, it doesn't matter that the later parts' leads are too long.
-    at = part.next
-    if @longest == division.no_limit or not @parts[at].is_merged() { break }
+// Records a part that comes after the latest, and returns where its bytes went. A pass has only one
+// part for each gap.
+fn Layout.add(edit self, part: Part, latest: Size?, bridge: Offset, edit merges: Merges) -> Size {
+  @left[part.gap] -= part.length
+  if latest is some(at) {
+    if @parts[at].gap == part.gap {
+      @parts[at].length += part.length
+      return at
+    }
+
+    if part.is_merged {
+      @spare[part.pass].bytes -= bridge
+      @parts[at].next = @parts.size
+      merges.push((bridge, @parts.size), (a, b) => a > b)
+    }
   }
 
-  @spare[pass].commands -= commands
+  @parts.push(part)
+  @parts.size - 1
+}
+
+// Begins a new range at this part, if it's still merged, which takes at most one more command. That
+// range is divided from its own start, so a later bridge may no longer fall inside a request.
+fn Layout.undo_merge(edit self, gaps: [Gap], first: Size) {
+  edit spare = @spare[@parts[first].pass]
+  var next: Size? = first, room: Offset = 0, commands = 0
+  while next is some(at) and @parts[at].is_merged {
+    edit part = @parts[at]
+    before = copy part
+    bridge = bridge_width(gaps, part.gap)
+    part.follow(room, bridge)
+    if part.room == before.room { break }  // From here on, the range is divided as it was.
+
+    commands += part.commands(@longest) - before.commands(@longest)
+    if not part.is_merged { spare.bytes += bridge }
+    room = part.room_after(@longest)
+    next = part.next
+  }
+
+  spare.commands -= commands
 }
 
 // Lower is better. The fields are compared in order.
@@ -179,7 +202,7 @@ pub fn Layout.cost(self, gaps: [Gap]) -> Cost {
   var fetched = List.filled(@spare.size, 0), merged = 0
   for part in @parts {
     fetched[part.pass] += part.length
-    if part.is_merged() { merged += bridge_width(gaps, part.gap) }
+    if part.is_merged { merged += bridge_width(gaps, part.gap) }
   }
 
   sooner_count = gaps.partition_point(gap => gap.deadline < gaps[gaps.size - 1].deadline)
@@ -201,7 +224,7 @@ pub fn Layout.requests(self, gaps: [Gap]) -> List<Request> {
     var start = gap.span.start
     for part in by_gap[i] {
       span = Span { start, end: start + part.length }
-      if part.is_merged() {
+      if part.is_merged {
         requests[requests.size - 1].span.end = span.end
       } else {
         requests.push(Request { pass: part.pass, file: gap.file, span, is_sent: false })
@@ -219,12 +242,12 @@ pub fn Layout.requests(self, gaps: [Gap]) -> List<Request> {
 // The gaps after this one have had their turn, so the part is the end of its range.
 fn unmerge(gap: Gap, edit parts: List<Part>, edit spare: List<Budget>, longest: Longest) {
   for pass in 0..gap.reach {
-    if not (parts.first() is some(first) and first.is_merged()) { return }
+    if not (parts.first() is some(first) and first.is_merged) { return }
     if spare[pass].is_spent() { continue }
 
     merged = parts[0]
     if merged.commands(longest) == commands_for(merged.length, longest) {
-      parts[0].lead = 0  // The merge saves no command.
+      parts[0].begin_range()  // The merge saves no command.
       return
     }
 
@@ -233,7 +256,7 @@ fn unmerge(gap: Gap, edit parts: List<Part>, edit spare: List<Budget>, longest: 
     length = min(excess, spare[pass].bytes)
     at = parts.partition_point(part => part.pass < pass)
     if not (parts.get(at) is some(part) and part.pass == pass) {
-      parts.insert(at, Part { ..merged, pass, length: 0, lead: 0 })
+      parts.insert(at, Part { gap: merged.gap, pass })
     }
 
     before = parts[at].commands(longest)
@@ -241,7 +264,7 @@ fn unmerge(gap: Gap, edit parts: List<Part>, edit spare: List<Budget>, longest: 
     spare[pass].commands -= parts[at].commands(longest) - before
     spare[pass].bytes -= length
     parts[0].length -= length
-    if length == excess { parts[0].lead = 0 }
+    if length == excess { parts[0].begin_range() }
     if parts[0].length == 0 { _ = parts.remove(0) }
   }
 }

@@ -34,6 +34,12 @@ test "a spare command undoes the widest merge" {
   expect laid_out([(0, 4), (9, 10), (11, 12)], [(2, 99)], [12]) == "0:0-4 0:9-12"
 }
 
+test "each spare command undoes another merge of the same range" {
+  spans: List<(Offset, Offset)> = [(0, 1), (9, 10), (11, 12), (16, 17), (19, 20)]
+  expect laid_out(spans, [(3, 99)], [20]) == "0:0-1 0:9-12 0:16-20"
+  expect laid_out(spans, [(4, 99)], [20]) == "0:0-1 0:9-12 0:16-17 0:19-20"
+}
+
 test "gaps don't stay merged while a later pass is idle" {
   spans: List<(Offset, Offset)> = [(0, 4), (6, 10), (12, 16)]
   expect laid_out(spans, [(1, 99), (9, 99)], [16, 0]) == "0:0-4 1:6-10 1:12-16"
