@@ -260,7 +260,13 @@ fn best_of_orders(
 
 // Returns the soonest deadline whose gaps aren't all in these runs, which serve the urgent first.
 fn first_unmet_deadline(gaps: [Gap], runs: [PlanRun]) -> Int? {
-  var fetched = total_missing(runs), due = gaps.map(gap => (gap.deadline, gap.span.length()))
+  var fetched = total_missing(runs)
+
+  // A file's gaps have one deadline, and there are far fewer files to sort.
+  var due = gaps
+    .chunks_by(gap => gap.file)
+    .map(own => { (own[0].deadline, own.sum(gap => i128(gap.span.length()))) })
+
   due.sort_by_int(((deadline, _)) => deadline)
   for (deadline, length) in due {
     if fetched < length { return deadline }
