@@ -4,9 +4,10 @@
 // only do so along with others. But give a command a price in bytes, and one scan finds the
 // cheapest runs. No others take fewer bytes with as few commands, so this searches for the right
 // price.
-import ./division { Longest, commands_for }
+import ./division { commands_for }
 import ./gaps { Gap, bridge_width, have_real_bridges }
 import ./ranges { Offset }
+import ./sizes { Longest }
 
 // `crossed` says whether each gap is merged with the one before.
 pub data Cover { crossed: List<Bool>, commands: i128, bytes: i128 }

@@ -1,9 +1,7 @@
 // How a range is asked for when a request's length is limited: as requests of exactly that length
 // from its start, and a last one for what remains. Each of them takes a command.
 import ./ranges { Offset, Ranges, Span, covers, max_offset }
-
-// The most bytes that one request may ask for.
-pub type Longest = Int where 1 <= it <= max_offset
+import ./sizes { Longest }
 
 // No file is longer than this, so it divides nothing.
 pub const no_limit: Longest = max_offset

@@ -3,12 +3,13 @@
 // The passes are filled in time order, and each run is fetched from its start. Whatever was
 // proposed, a pass only has both commands and bytes to spare if nothing that it reaches is left.
 // The requests aren't divided yet, but each counts for the commands that it will take.
-import ./division { Longest, commands_for, room_left }
+import ./division { commands_for, room_left }
 import ./gaps { Gap, bridge_width }
 import ./plan { Budget }
 import ./ranges { Offset, Span }
 import ./runs { ScheduleRun }
 import ./schedule { Request }
+import ./sizes { Longest }
 
 // Some bytes of a run, bridges included, that one pass is to fetch. It takes the commands
 // that a range of that length would.

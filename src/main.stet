@@ -2,16 +2,17 @@
 import cli
 import io
 import ./byte_map
-import ./division { Longest }
+import ./division
 import ./inputs
 import ./manifest { Manifest }
-import ./plan { Budget, ByteCount, Limit, Need }
+import ./plan { Budget, Need }
 import ./planner
 import ./ranges
 import ./receipts { Receipts }
 import ./report { FileMap }
 import ./scheduler
 import ./sheet
+import ./sizes { ByteCount, Longest }
 import ./survey
 
 // A survey never changes our files. The code in C is only granted the right to read.
@@ -41,14 +42,10 @@ type Command =
   | schedule(ScheduleOptions)  // list what to request in each of several passes, as CSV
 
 data PlanOptions {
-  commands: Size,    // the most resend commands to use
-  bytes: ByteCount,  // the most bytes to request, such as 500000, 500K or 2MiB
-  at: Moment?,       // when the resend will happen, in RFC 3339, if not now
-  longest: Limit?,   // the most bytes in one request, such as 65535 or 64KiB
-}
-
-fn longest_request(limit: Limit?) -> Longest {
-  if limit is some(size) { size.count } else { division.no_limit }
+  commands: Size,     // the most resend commands to use
+  bytes: ByteCount,   // the most bytes to request, such as 500000, 500K or 2MiB
+  at: Moment?,        // when the resend will happen, in RFC 3339, if not now
+  longest: Longest?,  // the most bytes in one request, such as 65535 or 64KiB
 }
 
 PlanOptions is cli.Cli {
@@ -61,7 +58,7 @@ PlanOptions is cli.Cli {
 data ScheduleOptions {
   passes: cli.File,      // CSV of pass, at, commands, bytes
   sent: List<cli.File>,  // CSV of pass, file, offset, length, such as an earlier schedule
-  longest: Limit?,       // the most bytes in one new request, in every pass
+  longest: Longest?,     // the most bytes in one new request, in every pass
 }
 
 ScheduleOptions is cli.Cli {
@@ -158,16 +155,16 @@ fn plan_resend(needs: [Need], options: PlanOptions) -> Output {
   // for.
   claim any planner.make_plan(planned, budget, resend_at, longest) returned chosen {
     planned == needs
-      and budget == Budget { commands: options.commands, bytes: options.bytes.count }
-      and longest == (options.longest?.count else ranges.max_offset)
+      and budget == Budget { commands: options.commands, bytes: options.bytes }
+      and longest == (options.longest else ranges.max_offset)
       and (options.at == resend_at
         or (options.at is none and any Clock.now() returned now { now == resend_at }))
       and sheet.reads_as(result.report, report.plan_rows(chosen.by_urgency(), resend_at))
   }
 
   resend_at = options.at else Clock.now()
-  budget = Budget { commands: options.commands, bytes: options.bytes.count }
-  chosen = planner.make_plan(needs, budget, resend_at, longest_request(options.longest))
+  budget = Budget { commands: options.commands, bytes: options.bytes }
+  chosen = planner.make_plan(needs, budget, resend_at, options.longest else division.no_limit)
   Output {
     report: report.plan_csv(chosen, resend_at),
     summary: report.plan_summary(chosen, resend_at),
@@ -179,7 +176,7 @@ fn schedule_resends(needs: [Need], manifest: Manifest, options: ScheduleOptions)
   claim if succeeds {
     any scheduler.make_schedule(sent, longest) returned chosen {
       chosen.needs == needs
-        and longest == (options.longest?.count else ranges.max_offset)
+        and longest == (options.longest else ranges.max_offset)
         and (any inputs.read_passes(file) returned passes {
           file == options.passes and chosen.passes == passes
         })
@@ -194,7 +191,7 @@ fn schedule_resends(needs: [Need], manifest: Manifest, options: ScheduleOptions)
   }
 
   sent = inputs.read_sent(options.sent, inputs.read_passes(options.passes), manifest, needs)
-  chosen = scheduler.make_schedule(sent, longest_request(options.longest))
+  chosen = scheduler.make_schedule(sent, options.longest else division.no_limit)
   Output { report: report.schedule_csv(chosen), summary: report.schedule_summary(chosen) }
 }
 

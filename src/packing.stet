@@ -1,9 +1,10 @@
 // Proposes how to share the runs among the passes, so that few commands or bytes go unused.
-import ./division { Longest, commands_for, room_left }
+import ./division { commands_for, room_left }
 import ./layout { Share }
 import ./plan { Budget }
 import ./ranges { Offset }
 import ./runs { ScheduleRun }
+import ./sizes { Longest }
 
 // How a pass picks from the runs, if it can't take them all. Cutting a run uses the last of the
 // pass's bytes, but its rest takes another command. No style is always the best.

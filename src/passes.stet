@@ -1,6 +1,7 @@
 // The coming passes, each of which is a resend with budgets of its own.
 import csv
-import ./plan { Budget, ByteCount }
+import ./plan { Budget }
+import ./sizes { ByteCount }
 
 pub data Pass { name: Text, at: Moment, budget: Budget }
 
@@ -49,7 +50,7 @@ pub fn parse(text: Str) -> List<Pass> {
     row = rows.decode<Row>()
     if not names.add(row.pass) { fail Problem.same_name(rows.line, row.pass) }
     if not times.add(row.at.micros()) { fail Problem.same_time(rows.line, row.pass) }
-    budget = Budget { commands: row.commands, bytes: row.bytes.count }
+    budget = Budget { commands: row.commands, bytes: row.bytes }
     passes.push(Pass { name: row.pass, at: row.at, budget })
   }
 

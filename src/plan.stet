@@ -1,7 +1,7 @@
 // A request list that has passed the rules. Whatever chooses the requests, only a Plan is printed.
-import settings
-import ./division { Longest, divide_all }
+import ./division { divide_all }
 import ./ranges { Offset, Ranges, Span }
+import ./sizes { Longest }
 
 // Each request takes one command. All of its bytes count, even those that we already have.
 pub data Budget { commands: Size, bytes: Offset }
@@ -11,39 +11,6 @@ pub fn Budget.is_spent(self) -> Bool { @commands == 0 or @bytes == 0 }
 // The most bytes that its commands can ask for.
 pub fn Budget.usable_bytes(self, longest: Longest) -> i128 {
   min(i128(@commands) * longest, i128(@bytes))
-}
-
-// A budget of bytes, as a person writes it.
-pub data ByteCount { count: Offset }
-
-pub ByteCount is Shown {
-  fn text(self) -> Text { "{@count}" }
-}
-
-pub ByteCount is FromText {
-  misfit = "must be a size from 0 to 2^62 bytes, such as 500000, 500K or 2MiB" + no_bits
-
-  fn read(text: Str) -> ByteCount? { ByteCount { count: try Offset.of(try parse_size(text)) } }
-}
-
-// The most bytes in one request, as a person writes it.
-pub data Limit { count: Longest }
-
-pub Limit is Shown {
-  fn text(self) -> Text { "{@count}" }
-}
-
-pub Limit is FromText {
-  misfit = "must be a size from 1 to 2^62 bytes, such as 65535 or 64KiB" + no_bits
-
-  fn read(text: Str) -> Limit? { Limit { count: try Longest.of(try parse_size(text)) } }
-}
-
-const no_bits = ", and can't end in b: sizes are in bytes, not bits"
-
-// Pass volumes are quoted in bits, and the library would take 20Mb for 20MB.
-fn parse_size(text: Str) -> Int? {
-  if text.ends_with("b") { none } else { settings.SizeBase.decimal.parse_size(text) }
 }
 
 // What one file lacks.

@@ -4,10 +4,11 @@
 part limited, proofs/planner
 
 import ./cover { Cover }
-import ./division { Longest, commands_for }
+import ./division { commands_for }
 import ./gaps { Gap, bridge_width, bridges_by_width, bridges_of, merges_needed, put_first, waste }
 import ./plan { Budget, Need, Plan }
 import ./ranges { Offset, Ranges, Span }
+import ./sizes { Longest }
 
 // `resend_at` is when the spacecraft will answer the requests.
 pub fn make_plan(

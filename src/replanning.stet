@@ -4,7 +4,7 @@
 // Those plans aren't a schedule as they stand. One may ask again for bytes that an earlier one
 // fetched, or merge gaps while a later pass is idle. So their ranges only serve as shares for a
 // layout, which keeps a schedule's rules and never gets less far along a run than they do.
-import ./division { Longest }
+import ./division
 import ./gaps { Gap }
 import ./layout { Layout, Share }
 import ./plan { Need }
@@ -12,6 +12,7 @@ import ./planner
 import ./ranges { Offset, Ranges, Span }
 import ./runs { runs_of }
 import ./schedule { Request, Schedule }
+import ./sizes { Longest }
 
 // A range of one pass's plan, which begins in this gap.
 data Planned { pass: Size, gap: Size, span: Span }

@@ -1,8 +1,9 @@
 // What's left for a schedule to fetch, in order of urgency.
-import ./division { Longest, can_cross }
+import ./division { can_cross }
 import ./gaps { Gap, bridge_width }
 import ./ranges { Offset, Ranges, Span }
 import ./schedule { Schedule, bytes_by_file }
+import ./sizes { Longest }
 
 // Returns the gaps that some pass reaches and no sent request covers, by overwrite time, then by
 // file and then by offset.

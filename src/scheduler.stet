@@ -6,13 +6,14 @@
 //
 // That search is a heuristic. Where it saves less than running `plan` before each pass would, the
 // schedule follows those plans instead.
-import ./division { Longest, divide }
+import ./division { divide }
 import ./gaps { Gap }
 import ./plan { Budget }
 import ./planner
 import ./replanning { Plans }
 import ./runs { unsent_gaps }
 import ./schedule { Request, Schedule }
+import ./sizes { Longest }
 import ./stage { Proposal, Stage }
 
 // Returns the sent requests, and new ones for what they leave.

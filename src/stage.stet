@@ -1,6 +1,6 @@
 // Searches for the best way to fetch some gaps, of which only the least urgent may be deferred.
 import ./cover
-import ./division { Longest, commands_for }
+import ./division { commands_for }
 import ./gaps { Gap, bridge_width, bridges_by_width, merges_needed, put_first, waste }
 import ./layout { Cost, Layout, Share }
 import ./packing { Style }
@@ -9,6 +9,7 @@ import ./pricing
 import ./ranges { Offset }
 import ./runs { ScheduleRun, runs_in_place, runs_of }
 import ./schedule { Request }
+import ./sizes { Longest }
 
 // `crossed` says whether each gap is merged with the one before, and `shares` are by pass.
 pub type Proposal { crossed: List<Bool>, shares: List<List<Share>>, cost: Cost }
