@@ -1,6 +1,6 @@
 // Gives every byte of a file a state, which says why it does or doesn't count as arrived.
 import ./ranges { Offset, Ranges, Span }
-import ./survey { Layout, Piece, bytes_judged, has_receipt, is_in }
+import ./survey { OnDisk, Piece, bytes_judged, has_receipt, is_in }
 
 pub table State | has_arrived: Bool {
   received      | true
@@ -36,13 +36,13 @@ pub spec fn bytes_not_arrived(found: [Region]) -> Int {
 }
 
 // README.md's table of states, but for which of the allocated bytes are zeros.
-pub spec fn State.is_true_of(self, at: Int, layout: Layout, pieces: [Piece]) -> Bool {
+pub spec fn State.is_true_of(self, at: Int, on_disk: OnDisk, pieces: [Piece]) -> Bool {
   is_believed = survey.is_believed(pieces, at)
   match self {
-    :received => is_believed and layout.allocated.has(at)
+    :received => is_believed and on_disk.allocated.has(at)
     :zeros => is_believed
-    :hole => not has_receipt(pieces, at) and not layout.allocated.has(at)
-    :unfilled | :unlogged => not has_receipt(pieces, at) and layout.allocated.has(at)
+    :hole => not has_receipt(pieces, at) and not on_disk.allocated.has(at)
+    :unfilled | :unlogged => not has_receipt(pieces, at) and on_disk.allocated.has(at)
     :disputed =>
       not is_believed and is_in(pieces, :disputed, at) and not is_in(pieces, :damaged, at)
     :damaged => not is_believed and is_in(pieces, :damaged, at)
@@ -53,7 +53,7 @@ pub spec fn State.is_true_of(self, at: Int, layout: Layout, pieces: [Piece]) -> 
 // file, and returns the runs of zeros in each.
 pub fn regions<E>(
   size: Offset,
-  layout: Layout,
+  on_disk: OnDisk,
   pieces: [Piece],
   find_zeros: fn(Span) -> List<Span> fails E,
 ) -> List<Region> {
@@ -61,7 +61,9 @@ pub fn regions<E>(
   claim if succeeds { tile(result, size) }
   claim if succeeds {
     every region in result {
-      every at in region.span.start..region.span.end { region.state.is_true_of(at, layout, pieces) }
+      every at in region.span.start..region.span.end {
+        region.state.is_true_of(at, on_disk, pieces)
+      }
     }
   }
 
@@ -87,23 +89,23 @@ pub fn regions<E>(
   unclaimed = missing.minus(damaged).minus(disputed)
 
   // These two are scanned apart, so that the empty end of a block is a stretch of its own.
-  arrived_blocks = arrived.intersection(layout.allocated)
-  unclaimed_blocks = unclaimed.intersection(layout.allocated)
+  arrived_blocks = arrived.intersection(on_disk.allocated)
+  unclaimed_blocks = unclaimed.intersection(on_disk.allocated)
   var runs = List<Span>()
   for stretch in arrived_blocks.spans + unclaimed_blocks.spans { runs.append(find_zeros(stretch)) }
-  written = layout.allocated.minus(Ranges.of(runs))
+  written = on_disk.allocated.minus(Ranges.of(runs))
 
   var found = List<Region>()
   add_regions(edit found, :received, arrived.intersection(written))
   add_regions(edit found, :zeros, arrived.minus(written))
-  add_regions(edit found, :hole, unclaimed.minus(layout.allocated))
+  add_regions(edit found, :hole, unclaimed.minus(on_disk.allocated))
   add_regions(edit found, :unfilled, unclaimed_blocks.minus(written))
   add_regions(edit found, :unlogged, unclaimed.intersection(written))
   add_regions(edit found, :disputed, disputed)
   add_regions(edit found, :damaged, damaged)
   prove every region in found {
     every at in region.span.start..region.span.end {
-      0 <= at < size and region.state.is_true_of(at, layout, pieces)
+      0 <= at < size and region.state.is_true_of(at, on_disk, pieces)
     }
   }
 

@@ -20,7 +20,7 @@ test "each byte is in one region, which has its state" (
   pieces = judged.map(((small, verdict)) => Piece { span: small.span(), verdict })
   allocated = Ranges.of(blocks.map(small => small.span()))
   zeros = Ranges.of(zero_runs.map(small => small.span()))
-  found = regions(world_size, Layout { size: world_size, allocated }, pieces, stretch => {
+  found = regions(world_size, OnDisk { size: world_size, allocated }, pieces, stretch => {
     expect allocated.contains(stretch)  // A hole may be terabytes long, so it's never read.
     zeros.intersection(Ranges.of([stretch])).spans
   })

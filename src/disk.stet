@@ -5,12 +5,12 @@ import io
 import ./extents { Extents, OpenedFile }
 import ./ranges { Offset, Ranges, Span }
 import ./receipts { Receipt }
-import ./survey { Layout, Piece }
+import ./survey { OnDisk, Piece }
 import ./zeros { ZeroFinder }
 
 // `file` is none if nothing has created it yet.
-pub type PartialFile { file: io.File?, pub readonly layout: Layout }
-  claim @file is not none or @layout.size == 0
+pub type PartialFile { file: io.File?, pub readonly on_disk: OnDisk }
+  claim @file is not none or @on_disk.size == 0
 
 pub data Unmappable { file: Text, reason: Text }
 
@@ -21,7 +21,7 @@ pub Unmappable is Shown {
 // `grant` is the same folder, for the code in C.
 pub fn PartialFile.open(folder: io.Folder, grant: grants.Readable, name: Str) -> PartialFile {
   file = folder.open(name) catch io.Error { reason: :missing, .. } {
-    return PartialFile { file: none, layout: Layout { size: 0, allocated: Ranges.below(0) } }
+    return PartialFile { file: none, on_disk: OnDisk { size: 0, allocated: Ranges.below(0) } }
   }
 
   stat = file.stat()
@@ -32,17 +32,17 @@ pub fn PartialFile.open(folder: io.Folder, grant: grants.Readable, name: Str) ->
   }
 
   allocated = Ranges.of(found.map(extent => Span { start: extent.start, end: extent.end }))
-  PartialFile { file, layout: Layout { size, allocated } }
+  PartialFile { file, on_disk: OnDisk { size, allocated } }
 }
 
 // Returns a piece for each receipt, and no others.
 pub fn PartialFile.check_all(self, receipts: [Receipt]) -> List<Piece> {
   claim if succeeds {
     (every receipt in receipts {
-      any piece in result { piece.is_judged_from(receipt, @layout) }
+      any piece in result { piece.is_judged_from(receipt, @on_disk) }
     })
       and every piece in result {
-        any receipt in receipts { piece.is_judged_from(receipt, @layout) }
+        any receipt in receipts { piece.is_judged_from(receipt, @on_disk) }
       }
   }
 
@@ -66,7 +66,7 @@ pub fn PartialFile.check_all(self, receipts: [Receipt]) -> List<Piece> {
 
 // Compares a receipt with the file. Its piece is only read if it has a checksum.
 pub fn PartialFile.check(self, receipt: Receipt) -> Piece {
-  claim if succeeds { result.is_judged_from(receipt, @layout) }
+  claim if succeeds { result.is_judged_from(receipt, @on_disk) }
 
   // A checksum is only said to match, or not to, after one was taken of just this piece.
   claim if succeeds and result.verdict is :verified | :damaged {
@@ -75,8 +75,8 @@ pub fn PartialFile.check(self, receipt: Receipt) -> Piece {
     }
   }
 
-  is_checkable = receipt.checksum is not none and receipt.span.end <= @layout.size
-  survey.judge(receipt, @layout, if is_checkable { @checksum(receipt.span) } else { none })
+  is_checkable = receipt.checksum is not none and receipt.span.end <= @on_disk.size
+  survey.judge(receipt, @on_disk, if is_checkable { @checksum(receipt.span) } else { none })
 }
 
 fn PartialFile.checksum(self, span: Span) -> u32 {
@@ -93,7 +93,7 @@ pub fn PartialFile.zero_runs(self, stretch: Span) -> List<Span> {
 
 // Passes on the bytes in chunks. Fails if the file has been cut short since it was opened.
 fn PartialFile.read(self, span: Span, visit: fn([u8])) {
-  require span.end <= @layout.size
+  require span.end <= @on_disk.size
 
   file = @file else panic("a file that has a size exists")
   var buffer = List.filled(min(span.length(), chunk_size), u8(0))

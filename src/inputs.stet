@@ -105,7 +105,7 @@ pub fn examine_each<E>(
   folder = io.Folder.open_to_read(path)
   for position, product in receipts.manifest.products {
     file = PartialFile.open(folder, grants.readable(path), product.file)
-    if file.layout.size > product.size {
+    if file.on_disk.size > product.size {
       warn("{product.file}: only the {product.size} bytes that the manifest gives it are surveyed")
     }
 
@@ -125,7 +125,9 @@ fn judged_pieces(file: PartialFile, receipts: Receipts, position: Size) -> List<
   // Their verdicts are those of the file's own receipts, checksums and all.
   claim if succeeds {
     any PartialFile.check_all(checked, given) returned pieces {
-      checked.layout == file.layout and given == receipts.by_product[position] and pieces == result
+      checked.on_disk == file.on_disk
+        and given == receipts.by_product[position]
+        and pieces == result
     }
   }
 

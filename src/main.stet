@@ -76,7 +76,7 @@ fn map_files(folder: Path, receipts: Receipts) -> List<FileMap> {
         position == i and every region in map.regions {
           every at in region.span.start..region.span.end {
             region.state.has_arrived == survey.is_believed(pieces, at)
-              and region.state.is_true_of(at, file.layout, pieces)
+              and region.state.is_true_of(at, file.on_disk, pieces)
           }
         }
       }
@@ -85,7 +85,7 @@ fn map_files(folder: Path, receipts: Receipts) -> List<FileMap> {
 
   var maps = List<FileMap>()
   inputs.examine_each(folder, receipts, (product, file, pieces) => {
-    regions = byte_map.regions(product.size, file.layout, pieces, span => file.zero_runs(span))
+    regions = byte_map.regions(product.size, file.on_disk, pieces, span => file.zero_runs(span))
     maps.push(FileMap { file: product.file, regions })
   })
 

@@ -16,7 +16,7 @@ test "map, survey, plan and schedule agree with a model of each byte" (
   files: [ModelFile; 3],
   commands: model.Commands,
   bytes: model.Bytes,
-  longest: model.Limit,
+  longest: model.SmallLimit,
 ) with scenarios {
   set_time_limit(120s)
   states = files.map(file => file.states())

@@ -9,9 +9,9 @@ import ./sizes { Longest }
 // How a pass picks from the runs, if it can't take them all. Cutting a run uses the last of the
 // pass's bytes, but its rest takes another command. No style is always the best.
 pub type Style =
-  | cut      // the shortest runs that use all of its commands and bytes
-  | whole    // much the same, but leaving a few bytes if that avoids a cut
-  | longest  // the longest runs
+  | cut     // the shortest runs that use all of its commands and bytes
+  | whole   // much the same, but leaving a few bytes if that avoids a cut
+  | greedy  // the longest runs
 
 // Returns each pass's shares. The runs are in order of urgency. The least urgent get what the
 // others leave, and the others may not all fit.
@@ -90,7 +90,7 @@ pub fn hasten(
       movable = shares[early].filter(share => runs[share.run].reach > late)
       var pool = joined(movable, shares[late], longest).reversed()
       pool.sort_by_int(share => share.length)
-      for style in [Style.longest, Style.whole, Style.cut] {
+      for style in [Style.greedy, Style.whole, Style.cut] {
         var rest = copy pool
         taken = fixed + fill(edit rest, left_after(budgets[early], fixed), style)
         if total_length(taken) > total_length(shares[early])
@@ -183,7 +183,7 @@ fn fill(edit pool: List<Share>, room: Budget, style: Style) -> List<Share> {
 // Returns a position in the pool for each command, in the order in which they get the bytes.
 fn picks(pool: [Share], room: Budget, style: Style) -> List<Int> {
   count = min(room.commands, pool.size)
-  if style is :longest { return List.filled_by(count, i => pool.size - 1 - i) }
+  if style is :greedy { return List.filled_by(count, i => pool.size - 1 - i) }
 
   var start = 0, length = total_length(pool[..count])
   while length < room.bytes and start + count < pool.size {

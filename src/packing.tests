@@ -21,7 +21,7 @@ test "each style has its own way to fill the last pass" {
   sizes: List<(Size, Offset)> = [(2, 1), (2, 4), (2, 7), (2, 20)]
   expect packed(sizes, [(9, 99), (2, 9)], :cut) == "0:1 2:2 3:20 | 1:4 2:5"
   expect packed(sizes, [(9, 99), (2, 9)], :whole) == "1:4 3:20 | 0:1 2:7"
-  expect packed(sizes, [(9, 99), (2, 9)], :longest) == "0:1 1:4 2:7 3:11 | 3:9"
+  expect packed(sizes, [(9, 99), (2, 9)], :greedy) == "0:1 1:4 2:7 3:11 | 3:9"
 }
 
 test "small urgent runs leave a command in each pass for a large later one" {

@@ -340,11 +340,11 @@ fn any_scale(edit rng: random.Rng, bits: Int) -> Offset {
 fn uneven_world(edit rng: random.Rng, bits: Int) -> Schedule {
   pass_count = 2 + rng.below(5)
   needs = List.filled_by(1 + rng.below(8), _ => {
-    (widest, longest) = (any_scale(edit rng, bits), any_scale(edit rng, bits))
+    (widest, largest) = (any_scale(edit rng, bits), any_scale(edit rng, bits))
     var gaps = List<(Offset, Offset)>(), end = 0
     for _ in 0..any_scale(edit rng, bits / 2) {
       start = end + 1 + rng.below(widest)
-      end = start + 1 + rng.below(longest)
+      end = start + 1 + rng.below(largest)
       gaps.push((start, end))
     }
 

@@ -4,7 +4,7 @@ import ./ranges { Offset, Ranges, Span }
 import ./receipts { Receipt }
 
 // What the file system says about a file. A file that doesn't exist has no size and no blocks.
-pub data Layout { size: Offset, allocated: Ranges }
+pub data OnDisk { size: Offset, allocated: Ranges }
 
 // How well the disk bears out a receipt. A piece is judged as a whole, since the ends of one that
 // was never written can lie in blocks that its neighbors allocated.
@@ -17,24 +17,24 @@ pub type Verdict =
 pub data Piece { span: Span, verdict: Verdict }
 
 // `found` is the checksum of the piece's bytes on disk, if they were read.
-pub fn judge(receipt: Receipt, layout: Layout, found: u32?) -> Piece {
+pub fn judge(receipt: Receipt, on_disk: OnDisk, found: u32?) -> Piece {
   claim result.span == receipt.span
   claim (result.verdict is :verified)
-    == (receipt.span.end <= layout.size and found is not none and found == receipt.checksum)
+    == (receipt.span.end <= on_disk.size and found is not none and found == receipt.checksum)
   claim (result.verdict is :damaged)
-    == (receipt.span.end <= layout.size
+    == (receipt.span.end <= on_disk.size
       and receipt.checksum is not none
       and found != receipt.checksum)
   claim (result.verdict is :stored)
-    == (receipt.span.end <= layout.size
+    == (receipt.span.end <= on_disk.size
       and receipt.checksum is none
-      and every at in receipt.span.start..receipt.span.end { layout.allocated.has(at) })
+      and every at in receipt.span.start..receipt.span.end { on_disk.allocated.has(at) })
 
-  verdict: Verdict = if receipt.span.end > layout.size {
+  verdict: Verdict = if receipt.span.end > on_disk.size {
     :disputed
   } else if receipt.checksum is some(logged) {
     if found == logged { :verified } else { :damaged }
-  } else if layout.allocated.contains(receipt.span) {
+  } else if on_disk.allocated.contains(receipt.span) {
     :stored
   } else {
     :disputed
@@ -44,8 +44,8 @@ pub fn judge(receipt: Receipt, layout: Layout, found: u32?) -> Piece {
 }
 
 // The piece is what `judge` makes of the receipt, for some bytes on disk.
-pub spec fn Piece.is_judged_from(self, receipt: Receipt, layout: Layout) -> Bool {
-  any found: u32? { self == judge(receipt, layout, found) }
+pub spec fn Piece.is_judged_from(self, receipt: Receipt, on_disk: OnDisk) -> Bool {
+  any found: u32? { self == judge(receipt, on_disk, found) }
 }
 
 pub spec fn is_in(pieces: [Piece], verdict: Verdict, at: Int) -> Bool {

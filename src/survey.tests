@@ -2,8 +2,8 @@ import ./samples { ranges_of, span }
 
 // A file of three blocks, whose middle one is a hole.
 fn verdict(start: Offset, end: Offset, logged: u32? = none, found: u32? = none) -> Verdict {
-  layout = Layout { size: 30, allocated: ranges_of([(0, 10), (20, 30)]) }
-  judge(Receipt { span: span(start, end), checksum: logged }, layout, found).verdict
+  on_disk = OnDisk { size: 30, allocated: ranges_of([(0, 10), (20, 30)]) }
+  judge(Receipt { span: span(start, end), checksum: logged }, on_disk, found).verdict
 }
 
 fn piece(start: Offset, end: Offset, judged: Verdict) -> Piece {

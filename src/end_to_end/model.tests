@@ -17,7 +17,7 @@ pub data Delivery { piece: SmallSpan, is_zeros: Bool, is_written: Bool, logging:
 pub data ModelFile { overwrite: Overwrite, deliveries: List<Delivery> }
 pub type Commands = Int where 0 <= it <= 8
 pub type Bytes = Int where 0 <= it <= 120
-pub type Limit = Int where 1 <= it <= 48
+pub type SmallLimit = Int where 1 <= it <= 48
 
 // The last has every character that CSV has to quote.
 pub const names: List<Text> = ["image", "day1/radar", `a,"b`]
@@ -141,7 +141,7 @@ pub fn check_plan(
   states: [List<Text>],
   commands: Commands,
   bytes: Bytes,
-  longest: Limit?,
+  longest: SmallLimit?,
 ) {
   var listed = List.filled(files.size, List.filled(world_size, false))
   var order = List<(Bool, Int, Int, Int)>(), served = List<Int>(), waiting = List<Int>()
