@@ -5,8 +5,8 @@ import io
 import system
 import ./disk { PartialFile }
 import ./manifest { Manifest, Product }
+import ./needs { Need }
 import ./passes { Pass }
-import ./plan { Need }
 import ./receipts { Receipts }
 import ./schedule { Request, Schedule }
 import ./sent

@@ -3,9 +3,9 @@
 // The passes are filled in time order, and each run is fetched from its start. Whatever was
 // proposed, a pass only has both commands and bytes to spare if nothing that it reaches is left.
 // The requests aren't divided yet, but each counts for the commands that it will take.
+import ./budget { Budget }
 import ./division { commands_for, room_left }
 import ./gaps { Gap, bridge_width }
-import ./plan { Budget }
 import ./ranges { Offset, Span }
 import ./runs { ScheduleRun }
 import ./schedule { Request }

@@ -1,11 +1,12 @@
 // The command line. README.md describes the commands and the formats.
 import cli
 import io
+import ./budget { Budget }
 import ./byte_map
 import ./division
 import ./inputs
 import ./manifest { Manifest }
-import ./plan { Budget, Need }
+import ./needs { Need }
 import ./planner
 import ./ranges
 import ./receipts { Receipts }

@@ -1,7 +1,7 @@
 // Proposes how to share the runs among the passes, so that few commands or bytes go unused.
+import ./budget { Budget }
 import ./division { commands_for, room_left }
 import ./layout { Share }
-import ./plan { Budget }
 import ./ranges { Offset }
 import ./runs { ScheduleRun }
 import ./sizes { Longest }

@@ -1,14 +1,12 @@
 // The coming passes, each of which is a resend with budgets of its own.
 import csv
-import ./plan { Budget }
+import ./budget { Budget }
+import ./needs { Need }
 import ./sizes { ByteCount }
 
 pub data Pass { name: Text, at: Moment, budget: Budget }
 
-// A pass reaches a file unless the file is overwritten by then.
-pub fn Pass.reaches(self, overwritten_at: Moment?) -> Bool {
-  if overwritten_at is some(moment) { @at < moment } else { true }
-}
+pub fn Pass.reaches(self, need: Need) -> Bool { not need.is_overwritten(@at) }
 
 data Row { pass: Name, at: Moment, commands: Size, bytes: ByteCount }
 Row is csv.Csv

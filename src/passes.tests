@@ -1,4 +1,4 @@
-import ./samples { at_hour, refusal }
+import ./samples { at_hour, need, refusal }
 
 fn parse_rows(rows: Str) -> List<Pass> { parse("pass,at,commands,bytes\n{rows}") }
 
@@ -33,6 +33,7 @@ test "bad rows are refused, with their line" {
 
 test "a pass doesn't reach a file that's overwritten at that very time" {
   pass = Pass { name: "mon", at: at_hour(1), budget: Budget { commands: 1, bytes: 1 } }
-  expect pass.reaches(none) and pass.reaches(at_hour(1) + 1us)
-  expect not pass.reaches(at_hour(each(0, 1)))
+  empty = need(none, [])
+  expect pass.reaches(empty) and pass.reaches(Need { ..empty, overwritten_at: at_hour(1) + 1us })
+  expect not pass.reaches(need(each(0, 1), []))
 }

@@ -1,34 +1,9 @@
 // A request list that has passed the rules. Whatever chooses the requests, only a Plan is printed.
+import ./budget { Budget }
 import ./division { divide_all }
+import ./needs { Need, Reason }
 import ./ranges { Offset, Ranges, Span }
 import ./sizes { Longest }
-
-// Each request takes one command. All of its bytes count, even those that we already have.
-pub data Budget { commands: Size, bytes: Offset }
-
-pub fn Budget.is_spent(self) -> Bool { @commands == 0 or @bytes == 0 }
-
-// The most bytes that its commands can ask for.
-pub fn Budget.usable_bytes(self, longest: Longest) -> i128 {
-  min(i128(@commands) * longest, i128(@bytes))
-}
-
-// What one file lacks.
-pub data Need { file: Text, size: Offset, missing: Ranges, overwritten_at: Moment? }
-  where missing.spans.all(span => span.end <= size)
-
-pub fn Need.is_overwritten(self, at: Moment) -> Bool {
-  @overwritten_at is some(moment) and moment <= at
-}
-
-pub spec fn Need.is_lost_before(self, other: Need) -> Bool {
-  @overwritten_at is some(ours) and if other.overwritten_at is some(theirs) { ours < theirs }
-}
-
-// The lower this is, the more urgent the file.
-pub fn Need.deadline(self) -> Int {
-  if @overwritten_at is some(moment) { moment.micros() } else { Int.max_value() }
-}
 
 // `requests` divides the `requested` ranges, and each of them is one command.
 pub type FilePlan {
@@ -59,6 +34,11 @@ pub type FilePlan {
 // Some of the file is deferred, though it could still be fetched.
 pub spec fn FilePlan.waits(self, resend_at: Moment) -> Bool {
   @deferred.spans.size > 0 and not @need.is_overwritten(resend_at)
+}
+
+// Why any of the file's bytes would be deferred.
+pub fn FilePlan.reason(self, resend_at: Moment) -> Reason {
+  if @need.is_overwritten(resend_at) { :overwritten } else { :budget }
 }
 
 // Each request has exactly `longest` bytes, counted from its range's start, or is what remains.
@@ -92,7 +72,9 @@ pub fn Plan.by_urgency(self) -> List<FilePlan> {
   claim never panics
   claim is_permutation(result, @files)
   claim every later in 0..result.size {
-    every earlier in 0..later { not result[later].need.is_lost_before(result[earlier].need) }
+    every earlier in 0..later {
+      not result[later].need.is_overwritten_before(result[earlier].need)
+    }
   }
 
   @files.sorted_by(file => file.need.deadline())

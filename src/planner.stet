@@ -3,10 +3,12 @@
 // It crosses the cheapest bridges first, for as long as commands are short and the bytes last.
 part limited, proofs/planner
 
+import ./budget { Budget }
 import ./cover { Cover }
 import ./division { commands_for }
 import ./gaps { Gap, bridge_width, bridges_by_width, bridges_of, merges_needed, put_first, waste }
-import ./plan { Budget, Need, Plan }
+import ./needs { Need }
+import ./plan { Plan }
 import ./ranges { Offset, Ranges, Span }
 import ./sizes { Longest }
 
@@ -49,7 +51,7 @@ pub fn make_plan(
   // Nothing is requested while data that will be overwritten sooner waits for budget.
   claim every served in result.files {
     every sooner in result.files {
-      if served.requests.size > 0 and sooner.need.is_lost_before(served.need) {
+      if served.requests.size > 0 and sooner.need.is_overwritten_before(served.need) {
         not sooner.waits(resend_at)
       }
     }

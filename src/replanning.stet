@@ -7,7 +7,7 @@
 import ./division
 import ./gaps { Gap }
 import ./layout { Layout, Share }
-import ./plan { Need }
+import ./needs { Need }
 import ./planner
 import ./ranges { Offset, Ranges, Span }
 import ./runs { runs_of }

@@ -2,8 +2,10 @@
 import printf
 import time
 import unicode
+import ./budget { Budget }
 import ./byte_map { Region, State, bytes_in_state }
-import ./plan { Budget, FilePlan, Need, Plan }
+import ./needs { Need }
+import ./plan { FilePlan, Plan }
 import ./ranges { Span }
 import ./schedule { Request, Schedule, bytes_by_file }
 import ./sheet { Sheet, reads_as }
@@ -137,8 +139,9 @@ pub spec fn plan_rows(files: [FilePlan], resend_at: Moment) -> List<List<Text>> 
 }
 
 spec fn defer_rows(file: FilePlan, resend_at: Moment) -> List<List<Text>> {
-  is_lost = file.need.overwritten_at is some(moment) and moment <= resend_at
-  span_rows("defer", file.need, file.deferred.spans, if is_lost { "overwritten" } else { "budget" })
+  is_overwritten = file.need.overwritten_at is some(moment) and moment <= resend_at
+  reason = if is_overwritten { "overwritten" } else { "budget" }
+  span_rows("defer", file.need, file.deferred.spans, reason)
 }
 
 spec fn span_rows(action: Str, need: Need, spans: [Span], reason: Str) -> List<List<Text>> {
@@ -171,8 +174,7 @@ pub fn plan_csv(plan: Plan, resend_at: Moment) -> Text {
   for done, file in files {
     invariant out.rows == requests + files[..done].flat_map(each => defer_rows(each, resend_at))
 
-    reason = if file.need.is_overwritten(resend_at) { "overwritten" } else { "budget" }
-    add_spans(edit out, "defer", file.need, file.deferred.spans, reason)
+    add_spans(edit out, "defer", file.need, file.deferred.spans, file.reason(resend_at).name)
   }
 
   out.finish()

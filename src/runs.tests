@@ -1,4 +1,4 @@
-import ./plan { Need }
+import ./needs { Need }
 import ./samples { need, pass, span }
 import ./schedule { Request }
 

@@ -1,7 +1,8 @@
 // Small values for generated tests, and the plain forms in which tests compare results.
+import ./budget { Budget }
 import ./gaps { Gap }
+import ./needs { Need }
 import ./passes { Pass }
-import ./plan { Budget, Need }
 import ./ranges { Offset, Ranges, Span }
 
 // Generated spans all end below this, so that they often touch and overlap.

@@ -1,7 +1,8 @@
 // Requests over several passes that have passed the rules. Those that were sent and those that the
 // scheduler chooses go through the same check, and only a Schedule is printed.
+import ./budget { Budget }
+import ./needs { Need, Reason }
 import ./passes { Pass }
-import ./plan { Budget, Need }
 import ./ranges { Ranges, Span }
 
 // One command. `pass` and `file` are positions in a schedule's passes and needs.
@@ -86,7 +87,7 @@ pub fn Schedule.of(needs: [Need], passes: [Pass], requests: [Request]) -> Schedu
   for request in requests {
     need = needs[request.file]
     if request.span.end > need.size { fail Problem.past_end(need.file, need.size) }
-    if not passes[request.pass].reaches(need.overwritten_at) {
+    if not passes[request.pass].reaches(need) {
       fail Problem.out_of_reach(passes[request.pass].name, need.file)
     }
   }
@@ -111,7 +112,7 @@ pub fn Schedule.files_by_overwrite(self) -> List<Size> {
   claim every file in 0..@needs.size { result.has(file) }
   claim every later in 0..result.size {
     every earlier in 0..later {
-      not @needs[result[later]].is_lost_before(@needs[result[earlier]])
+      not @needs[result[later]].is_overwritten_before(@needs[result[earlier]])
     }
   }
 
@@ -131,11 +132,6 @@ pub fn Schedule.requests_by_pass(self) -> List<Request> {
 
 pub fn Schedule.deferred_bytes(self) -> Int { @deferred.sum(ranges => ranges.byte_count()) }
 
-pub type Reason =
-  | budget       // a pass after the final one might still fetch it
-  | lost         // it will be gone by the time of the final pass
-  | overwritten  // no pass reaches it
-
 // Why any of this file's bytes would be deferred.
 pub fn Schedule.reason_for(self, file: Size) -> Reason {
   reach = @reach(file)
@@ -144,7 +140,7 @@ pub fn Schedule.reason_for(self, file: Size) -> Reason {
 
 // How many of the passes reach this file. They're in time order, so those are the first ones.
 pub fn Schedule.reach(self, file: Size) -> Size {
-  @passes.count(pass => pass.reaches(@needs[file].overwritten_at))
+  @passes.count(pass => pass.reaches(@needs[file]))
 }
 
 spec fn never_overlap(requests: [Request]) -> Bool {

@@ -6,9 +6,9 @@
 //
 // That search is a heuristic. Where it saves less than running `plan` before each pass would, the
 // schedule follows those plans instead.
+import ./budget { Budget }
 import ./division { divide }
 import ./gaps { Gap }
-import ./plan { Budget }
 import ./planner
 import ./replanning { Plans }
 import ./runs { unsent_gaps }

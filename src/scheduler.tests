@@ -1,6 +1,6 @@
 import random
+import ./needs { Need }
 import ./passes { Pass }
-import ./plan { Need }
 import ./ranges { Offset, Ranges }
 import ./samples { SmallSpan, is_covered, need, pass, world_size }
 

@@ -1,10 +1,10 @@
 // Searches for the best way to fetch some gaps, of which only the least urgent may be deferred.
+import ./budget { Budget }
 import ./cover
 import ./division { commands_for }
 import ./gaps { Gap, bridge_width, bridges_by_width, merges_needed, put_first, waste }
 import ./layout { Cost, Layout, Share }
 import ./packing { Style }
-import ./plan { Budget }
 import ./pricing
 import ./ranges { Offset }
 import ./runs { ScheduleRun, runs_in_place, runs_of }
