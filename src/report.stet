@@ -4,9 +4,9 @@ import time
 import unicode
 import ./budget { Budget }
 import ./byte_map { Region, State, bytes_in_state }
-import ./needs { Need }
+import ./needs { Need, Reason }
 import ./plan { FilePlan, Plan }
-import ./ranges { Span }
+import ./ranges { Ranges, Span }
 import ./schedule { Request, Schedule, bytes_by_file }
 import ./sheet { Sheet, reads_as }
 
@@ -134,25 +134,14 @@ expect percentage((1 << 62) - 1, 1 << 62) == "99.9%"
 // The requests of these files, and then their deferred ranges.
 pub spec fn plan_rows(files: [FilePlan], resend_at: Moment) -> List<List<Text>> {
   [["action", "file", "offset", "length", "overwritten_at", "reason"]]
-    + files.flat_map(file => span_rows("request", file.need, file.requests, ""))
+    + files.flat_map(file => span_rows("request", none, file.need, file.requests, ""))
     + files.flat_map(file => defer_rows(file, resend_at))
 }
 
 spec fn defer_rows(file: FilePlan, resend_at: Moment) -> List<List<Text>> {
   is_overwritten = file.need.overwritten_at is some(moment) and moment <= resend_at
   reason = if is_overwritten { "overwritten" } else { "budget" }
-  span_rows("defer", file.need, file.deferred.spans, reason)
-}
-
-spec fn span_rows(action: Str, need: Need, spans: [Span], reason: Str) -> List<List<Text>> {
-  spans.map(span => [
-    action,
-    need.file,
-    "{span.start}",
-    "{span.end - span.start}",
-    time_cell(need.overwritten_at),
-    reason,
-  ])
+  span_rows("defer", none, file.need, file.deferred.spans, reason)
 }
 
 // The requests and then the deferred ranges, each with the most urgent first.
@@ -165,50 +154,31 @@ pub fn plan_csv(plan: Plan, resend_at: Moment) -> Text {
   spec header = out.rows
   for done, file in files {
     invariant out.rows
-      == header + files[..done].flat_map(each => span_rows("request", each.need, each.requests, ""))
+      == header
+        + files[..done].flat_map(each => span_rows("request", none, each.need, each.requests, ""))
 
-    add_spans(edit out, "request", file.need, file.requests, "")
+    add_spans(edit out, "request", none, file.need, file.requests, none)
   }
 
   spec requests = out.rows
   for done, file in files {
     invariant out.rows == requests + files[..done].flat_map(each => defer_rows(each, resend_at))
 
-    add_spans(edit out, "defer", file.need, file.deferred.spans, file.reason(resend_at).name)
+    add_spans(edit out, "defer", none, file.need, file.deferred.spans, file.reason(resend_at))
   }
 
   out.finish()
 }
 
-fn add_spans(edit out: Sheet, action: Str, need: Need, spans: [Span], reason: Str) {
-  claim out.rows == old out.rows + span_rows(action, need, spans, reason)
-
-  overwritten_at = time_cell(need.overwritten_at)
-  for done, span in spans {
-    invariant out.rows == old out.rows + span_rows(action, need, spans[..done], reason)
-
-    out.add([action, need.file, "{span.start}", "{span.length()}", overwritten_at, reason])
-  }
-}
-
-fn time_cell(moment: Moment?) -> Text {
-  if moment is some(known) { "{time.Timestamp.of(known)}" } else { "" }
-}
-
 pub fn plan_summary(plan: Plan, resend_at: Moment) -> Text {
-  var commands = 0, bytes = 0, missing = 0, waiting = 0, overwritten = 0
+  var commands = 0, bytes = 0, totals = Totals {}
   for file in plan.files {
     commands += file.requests.size
     bytes += file.requested.byte_count()
-    missing += file.need.missing.byte_count()
-    deferred = file.deferred.byte_count()
-    if file.need.is_overwritten(resend_at) { overwritten += deferred } else { waiting += deferred }
+    totals.add(file.need, 0, file.deferred, file.reason(resend_at))
   }
 
-  requested = missing - waiting - overwritten
-  "{usage(commands, bytes, plan.budget)}\n"
-    + "Missing bytes: {requested.with_commas()} requested, {waiting.with_commas()} over budget, "
-    + "{overwritten.with_commas()} overwritten aboard."
+  "{usage(commands, bytes, plan.budget)}\n{totals.line(is_schedule: false)}"
 }
 
 // These requests, and then the deferred ranges of these files.
@@ -225,25 +195,12 @@ pub spec fn schedule_rows(
 spec fn request_rows(schedule: Schedule, request: Request) -> List<List<Text>> {
   pass = schedule.passes.get(request.pass) else return []
   need = schedule.needs.get(request.file) else return []
-  [pass_row(if request.is_sent { "sent" } else { "request" }, pass.name, need, request.span, "")]
+  span_rows(if request.is_sent { "sent" } else { "request" }, pass.name, need, [request.span], "")
 }
 
 spec fn deferred_rows(schedule: Schedule, file: Size) -> List<List<Text>> {
   need = schedule.needs.get(file) else return []
-  reason = schedule.reason_for(file).name
-  schedule.deferred[file].spans.map(span => pass_row("defer", "", need, span, reason))
-}
-
-spec fn pass_row(action: Str, pass: Str, need: Need, span: Span, reason: Str) -> List<Text> {
-  [
-    action,
-    pass,
-    need.file,
-    "{span.start}",
-    "{span.end - span.start}",
-    time_cell(need.overwritten_at),
-    reason,
-  ]
+  span_rows("defer", "", need, schedule.deferred[file].spans, schedule.reason_for(file).name)
 }
 
 // The requests, pass by pass, and then the deferred ranges.
@@ -262,7 +219,7 @@ pub fn schedule_csv(schedule: Schedule) -> Text {
 
     action = if request.is_sent { "sent" } else { "request" }
     pass = schedule.passes[request.pass].name
-    add_row(edit out, action, pass, schedule.needs[request.file], request.span, "")
+    add_spans(edit out, action, pass, schedule.needs[request.file], [request.span], none)
   }
 
   files = schedule.files_by_overwrite()
@@ -270,26 +227,11 @@ pub fn schedule_csv(schedule: Schedule) -> Text {
   for done, file in files {
     invariant out.rows == asked + files[..done].flat_map(each => deferred_rows(schedule, each))
 
-    add_deferred(edit out, schedule, file)
+    spans = schedule.deferred[file].spans
+    add_spans(edit out, "defer", "", schedule.needs[file], spans, schedule.reason_for(file))
   }
 
   out.finish()
-}
-
-fn add_deferred(edit out: Sheet, schedule: Schedule, file: Size) {
-  claim out.rows == old out.rows + deferred_rows(schedule, file)
-
-  reason = schedule.reason_for(file).name
-  for span in schedule.deferred[file].spans {
-    add_row(edit out, "defer", "", schedule.needs[file], span, reason)
-  }
-}
-
-fn add_row(edit out: Sheet, action: Str, pass: Str, need: Need, span: Span, reason: Str) {
-  claim out.rows == old out.rows + [pass_row(action, pass, need, span, reason)]
-
-  overwritten_at = time_cell(need.overwritten_at)
-  out.add([action, pass, need.file, "{span.start}", "{span.length()}", overwritten_at, reason])
 }
 
 pub fn schedule_summary(schedule: Schedule) -> Text {
@@ -302,23 +244,85 @@ pub fn schedule_summary(schedule: Schedule) -> Text {
   }
 
   sent_for = bytes_by_file(schedule.requests.filter(each => each.is_sent), schedule.needs.size)
-  var missing = 0, sent = 0, waiting = 0, lost = 0, overwritten = 0
+  var totals = Totals {}
   for file, need in schedule.needs {
-    missing += need.missing.byte_count()
-    sent += need.missing.intersection(sent_for[file]).byte_count()
-    deferred = schedule.deferred[file].byte_count()
-    match schedule.reason_for(file) {
-      :budget => waiting += deferred
-      :lost => lost += deferred
-      :overwritten => overwritten += deferred
-    }
+    sent = need.missing.intersection(sent_for[file]).byte_count()
+    totals.add(need, sent, schedule.deferred[file], schedule.reason_for(file))
   }
 
-  requested = missing - sent - waiting - lost - overwritten
-  summary
-    + "Missing bytes: {sent.with_commas()} sent, {requested.with_commas()} requested, "
-    + "{waiting.with_commas()} over budget, {lost.with_commas()} lost, "
-    + "{overwritten.with_commas()} overwritten aboard."
+  summary + totals.line(is_schedule: true)
+}
+
+spec fn span_rows(
+  action: Str,
+  pass: Str?,
+  need: Need,
+  spans: [Span],
+  reason: Str,
+) -> List<List<Text>> {
+  spans.map(span => {
+    start: List<Text> = if pass is some(name) { [action, name] } else { [action] }
+    start + [
+      need.file,
+      "{span.start}",
+      "{span.end - span.start}",
+      time_cell(need.overwritten_at),
+      reason,
+    ]
+  })
+}
+
+// Adds a row of a plan or a schedule for each span. `pass` is none for a plan, which has no such
+// column.
+fn add_spans(edit out: Sheet, action: Str, pass: Str?, need: Need, spans: [Span], reason: Reason?) {
+  claim out.rows == old out.rows + span_rows(action, pass, need, spans, reason?.name else "")
+
+  overwritten_at = time_cell(need.overwritten_at)
+  why = reason?.name else ""
+  for done, span in spans {
+    invariant out.rows == old out.rows + span_rows(action, pass, need, spans[..done], why)
+
+    (offset, length) = ("{span.start}", "{span.length()}")
+    if pass is some(name) {
+      out.add([action, name, need.file, offset, length, overwritten_at, why])
+    } else {
+      out.add([action, need.file, offset, length, overwritten_at, why])
+    }
+  }
+}
+
+fn time_cell(moment: Moment?) -> Text {
+  if moment is some(known) { "{time.Timestamp.of(known)}" } else { "" }
+}
+
+// What becomes of the missing bytes.
+data Totals {
+  sent: Int = 0,
+  requested: Int = 0,
+  over_budget: Int = 0,
+  lost: Int = 0,
+  overwritten: Int = 0,
+}
+
+// Counts one file. Whatever it lacks that isn't sent or deferred is requested.
+fn Totals.add(edit self, need: Need, sent: Int, deferred: Ranges, reason: Reason) {
+  waiting = deferred.byte_count()
+  @sent += sent
+  @requested += need.missing.byte_count() - sent - waiting
+  match reason {
+    :budget => @over_budget += waiting
+    :lost => @lost += waiting
+    :overwritten => @overwritten += waiting
+  }
+}
+
+// Only a schedule has sent or lost bytes.
+fn Totals.line(self, is_schedule: Bool) -> Text {
+  var line = "Missing bytes: "
+  if is_schedule { line.add("{@sent.with_commas()} sent, ") }
+  line.add("{@requested.with_commas()} requested, {@over_budget.with_commas()} over budget, ")
+  if is_schedule { line.add("{@lost.with_commas()} lost, ") }
+  line + "{@overwritten.with_commas()} overwritten aboard."
 }
 
 fn usage(commands: Int, bytes: Int, budget: Budget) -> Text {
