@@ -1,5 +1,7 @@
 // Asks Linux which parts of a file hold data. The library has no call for that, so extents.c
 // answers this port, from a sandbox that can only read.
+//
+// It serves the survey, but stays out of that folder, since the sandbox's messages name its path.
 import glue
 import grants
 import ./ranges { Offset }

@@ -3,14 +3,14 @@ import cli
 import grants
 import io
 import system
-import ./disk { PartialFile }
-import ./manifest { Manifest, Product }
-import ./needs { Need }
-import ./passes { Pass }
-import ./receipts { Receipts }
-import ./schedule { Request, Schedule }
-import ./sent
-import ./survey { Piece, has_receipt }
+import ./resend/needs { Need }
+import ./schedule/passes { Pass }
+import ./schedule/schedule { Request, Schedule }
+import ./schedule/sent
+import ./survey/disk { PartialFile }
+import ./survey/manifest { Manifest, Product }
+import ./survey/receipts { Receipts }
+import ./survey/survey { Piece, has_receipt }
 
 pub data BadInput { file: Text, reason: Text }
 

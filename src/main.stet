@@ -1,20 +1,20 @@
 // The command line. README.md describes the commands and the formats.
 import cli
 import io
-import ./budget { Budget }
-import ./byte_map
-import ./division
 import ./inputs
-import ./manifest { Manifest }
-import ./needs { Need }
-import ./planner
+import ./plan/planner
 import ./ranges
-import ./receipts { Receipts }
 import ./report { FileMap }
-import ./scheduler
+import ./resend/budget { Budget }
+import ./resend/division
+import ./resend/needs { Need }
+import ./resend/sizes { ByteCount, Longest }
+import ./schedule/scheduler
 import ./sheet
-import ./sizes { ByteCount, Longest }
-import ./survey
+import ./survey/byte_map
+import ./survey/manifest { Manifest }
+import ./survey/receipts { Receipts }
+import ./survey/survey
 
 // A survey never changes our files. The code in C is only granted the right to read.
 claim never uses files except [files.read]

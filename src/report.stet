@@ -2,13 +2,13 @@
 import printf
 import time
 import unicode
-import ./budget { Budget }
-import ./byte_map { Region, State, bytes_in_state }
-import ./needs { Need, Reason }
-import ./plan { FilePlan, Plan }
+import ./plan/plan { FilePlan, Plan }
 import ./ranges { Ranges, Span }
-import ./schedule { Request, Schedule, bytes_by_file }
+import ./resend/budget { Budget }
+import ./resend/needs { Need, Reason }
+import ./schedule/schedule { Request, Schedule, bytes_by_file }
 import ./sheet { Sheet, reads_as }
+import ./survey/byte_map { Region, State, bytes_in_state }
 
 pub data FileMap { file: Text, regions: List<Region> }
 

@@ -1,9 +1,9 @@
 // Small values for generated tests, and the plain forms in which tests compare results.
-import ./budget { Budget }
-import ./gaps { Gap }
-import ./needs { Need }
-import ./passes { Pass }
 import ./ranges { Offset, Ranges, Span }
+import ./resend/budget { Budget }
+import ./resend/gaps { Gap }
+import ./resend/needs { Need }
+import ./schedule/passes { Pass }
 
 // Generated spans all end below this, so that they often touch and overlap.
 pub const world_size = 48

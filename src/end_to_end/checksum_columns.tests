@@ -1,8 +1,8 @@
 // Which of a log's columns are read as checksums, which are refused, and which get a warning.
 import server/scenarios { CommandResult, run_command, write_file }
 import /src/main
-import /src/receipts { Receipt, read_logs }
 import /src/samples { span }
+import /src/survey/receipts { Receipt, read_logs }
 import ./helpers { arguments, bad_input, with_downlink }
 
 with main
