@@ -1,8 +1,10 @@
 // What the end-to-end tests share: a sample of inputs, and short ways to write others.
 import crc
 import server/scenarios { CommandResult, run_command, write_file }
-import /src/extents { Extent, Extents }
+import /src/extents { Extents }
 import /src/main { with_machine }
+
+with main
 
 pub const arguments = "--folder data --manifest manifest.csv --log a.csv"
 
@@ -32,15 +34,13 @@ pub fn bad_input(message: Str) -> CommandResult {
   CommandResult { exit_code: 1, stderr: "downlink: {message}\n" }
 }
 
-// Writes the inputs that `arguments` names, and adds the manifest's header. For the next run,
-// these files have no holes, whatever main.fakes says. Give them in the manifest's order.
+// Writes the inputs that `arguments` names, and adds the manifest's header. From then on, no file
+// has a hole.
 pub fn write_solid(manifest: Str, log: Str, files: [(Str, Str)]) {
   write_file("manifest.csv", "file,size,overwritten_at\n{manifest}\n")
   write_file("a.csv", log)
-  for (name, contents) in files {
-    write_file("data/{name}", contents)
-    Extents.allocated.answer_next([Extent { start: 0, end: contents.size }])
-  }
+  for (name, contents) in files { write_file("data/{name}", contents) }
+  Extents.has_hole = false
 }
 
 // A dot in a file's contents is a byte that hasn't arrived. The pieces between the dots are
