@@ -56,6 +56,8 @@ table Affix  | text: Str | word: Str {
   joined     | "_ok_"    | "ok"
 }
 
+type Filler = Affix where it.word == ""
+
 // A heading that someone might give a column of checksums.
 data Heading { before: Affix, stem: Stem, capitals: [Bool; 8], after: [Affix; 3] }
 
@@ -73,11 +75,11 @@ fn Heading.means_crc32(self) -> Bool {
 
 test "a log is only accepted with its checksums, however crc32 is spelled" (
   drawn: Heading,
+  fillers: [Filler; 3],
   checksum: u32,
 ) {
-  fillers = Affix.all.filter(affix => affix.word == "")
-  after = [each(fillers), Affix.bits, each(fillers)]
-  column = Heading { ..drawn, before: each(fillers), stem: :crc, after }.spelled()
+  after = [fillers[1], Affix.bits, fillers[2]]
+  column = Heading { ..drawn, before: fillers[0], stem: :crc, after }.spelled()
   (receipts, _) = read_logs(["file,{column},offset,length\na,{checksum.hex(8)},0,9\n"]) catch _ {
     expect column != "crc32"
     return
