@@ -170,10 +170,6 @@ fn cover_until(deadline: Int, gaps: [Gap], commands: Size, longest: Longest) -> 
 
   var due = List<Size>()
   for i, gap in gaps {
-    invariant every b in 0..due.size {
-      due[b] < i and every a in 0..b { due[a] < due[b] }
-    }
-
     // A file's gaps have one deadline, so each that can be merged still follows its neighbor.
     invariant if i > 0 and gaps[i - 1].deadline <= deadline { due.last() == i - 1 }
     invariant every b in 1..due.size {
